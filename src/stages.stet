@@ -1,0 +1,62 @@
+// The stages that remove and restore a core, and the order that they come in.
+
+pub type Goal = remove | restore
+
+// A closed core is on its way out or in. It runs what it has, but nothing new is placed on it.
+pub type CoreState = online | closed | offline
+
+// A rollback borrows the stages of the opposite goal, and has undo_moves to itself.
+pub table Stage       | goal: Goal? {
+  stop_placements     | :remove
+  drain_calls         | :remove
+  move_tasks          | :remove
+  move_timers         | :remove
+  redirect_interrupts | :remove
+  power_off           | :remove
+  power_on            | :restore
+  allow_placements    | :restore
+  return_interrupts   | :restore
+  return_tasks        | :restore
+  undo_moves          | none
+}
+
+pub table first_stage(goal: Goal) -> Stage {
+  :remove  => :stop_placements
+  :restore => :power_on
+}
+
+// Returns none after the last stage. A rollback opens or closes the core before it undoes any move,
+// and then carries on through the remaining stages, which deal with whatever arrived meanwhile.
+pub table next_stage(stage: Stage, goal: Goal, is_rollback: Bool) -> Stage? {
+  :stop_placements     | _        | false => :drain_calls
+  :stop_placements     | _        | true  => :undo_moves
+  :undo_moves          | :restore | _     => :drain_calls
+  :drain_calls         | _        | _     => :move_tasks
+  :move_tasks          | _        | _     => :move_timers
+  :move_timers         | _        | _     => :redirect_interrupts
+  :redirect_interrupts | _        | _     => :power_off
+  :power_off           | _        | _     => none
+  :power_on            | _        | _     => :allow_placements
+  :allow_placements    | _        | false => :return_interrupts
+  :allow_placements    | _        | true  => :undo_moves
+  :undo_moves          | :remove  | _     => :return_interrupts
+  :return_interrupts   | _        | _     => :return_tasks
+  :return_tasks        | _        | _     => none
+}
+
+// Returns none if the very first stage failed, which leaves nothing to roll back.
+pub table first_rollback_stage(goal: Goal, failed: Stage) -> Stage? {
+  :remove  | :stop_placements  => none
+  :remove  | _                 => :allow_placements
+  :restore | :power_on         => none
+  :restore | :allow_placements => :drain_calls
+  :restore | _                 => :stop_placements
+}
+
+// The state that a stage puts its core in by finishing, if it changes that state.
+pub table state_after(stage: Stage) -> CoreState? {
+  :stop_placements or :power_on => :closed
+  :power_off                    => :offline
+  :allow_placements             => :online
+  else                          => none
+}
