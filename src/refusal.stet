@@ -2,16 +2,22 @@
 
 pub type Refusal =
   | no_such_core(Int)
+  | no_such_task
+  | no_such_interrupt
+  | no_permitted_core
   | already_offline(Int)
   | already_online(Int)
   | last_online_core(Int)
   | change_under_way
   | no_change_under_way
 
-Refusal is Shown {
+pub Refusal is Shown {
   fn text(self) -> Text {
     match self {
       :no_such_core(core) => "there is no core {core}"
+      :no_such_task => "there is no such task"
+      :no_such_interrupt => "there is no such interrupt"
+      :no_permitted_core => "the set of permitted cores is empty"
       :already_offline(core) => "core {core} is already offline"
       :already_online(core) => "core {core} is already online"
       :last_online_core(core) => "core {core} is the last one online"

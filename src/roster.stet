@@ -1,0 +1,76 @@
+// Keeps each core's queue of tasks, or of interrupts. The two are placed by the same rules, and
+// "resident" here means either.
+import ./arena { Arena, Id }
+import ./core_set { CoreSet }
+import ./loads { CoreCount, Loads }
+import ./queues { Queues }
+
+type Resident { core: u32, permitted: CoreSet }
+
+// What happened to a resident. If it stayed on its core, from and to are the same.
+pub data Move<Kind> { id: Id<Kind>, from: u32, to: u32 }
+
+pub type Roster<Kind> { residents: Arena<Resident>, queues: Queues, loads: Loads }
+
+pub fn Roster.new(core_count: CoreCount) -> Roster<Kind> {
+  Roster { residents: Arena.new(), queues: Queues.new(core_count), loads: Loads.new(core_count) }
+}
+
+pub fn Roster.core_of(self, id: Id<Kind>) -> Int? {
+  Int(@residents.at(try @residents.slot_of(id)).core)
+}
+
+pub fn Roster.list(self, core: Int) -> List<Id<Kind>> {
+  @queues.list(core).map(slot => @id_at(slot))
+}
+
+pub fn Roster.add(edit self, take permitted: CoreSet) -> Move<Kind> {
+  core = @best_core(permitted)
+  slot = @residents.insert(Resident { core, permitted })
+  @queues.push_back(core, slot)
+  @loads.add(core, 1)
+  Move { id: @id_at(slot), from: core, to: core }
+}
+
+// Returns false if the resident had already gone.
+pub fn Roster.remove(edit self, id: Id<Kind>) -> Bool {
+  slot = @residents.slot_of(id) else return false
+  @queues.remove(slot)
+  @loads.add(@residents.at(slot).core, -1)
+  @residents.remove(slot)
+  true
+}
+
+// Returns none if the resident has gone.
+pub fn Roster.set_permitted(edit self, id: Id<Kind>, take permitted: CoreSet) -> Move<Kind>? {
+  slot = try @residents.slot_of(id)
+  core = @residents.at(slot).core
+  better = if permitted.has(core) { none } else { @loads.lightest_of(permitted) }
+  @residents.at(slot).permitted = permitted
+  if better is some(to) { return @move(slot, u32(to)) }
+  Move { id, from: core, to: core }
+}
+
+// Sends the first of a core's queue to the back, and returns the new first.
+pub fn Roster.rotate(edit self, core: Int) -> Id<Kind>? {
+  slot = try @queues.first(core)
+  @queues.remove(slot)
+  @queues.push_back(core, slot)
+  @id_at(try @queues.first(core))
+}
+
+fn Roster.id_at(self, slot: u32) -> Id<Kind> { @residents.id_at(slot) }
+
+fn Roster.best_core(self, permitted: CoreSet) -> u32 {
+  u32(@loads.lightest_of(permitted) else @loads.lightest())
+}
+
+// Moves a resident to the back of another core's queue.
+fn Roster.move(edit self, slot: u32, to: u32) -> Move<Kind> {
+  from = replace(edit @residents.at(slot).core, to)
+  @queues.remove(slot)
+  @queues.push_back(to, slot)
+  @loads.add(from, -1)
+  @loads.add(to, 1)
+  Move { id: @id_at(slot), from, to }
+}
