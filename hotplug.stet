@@ -12,20 +12,25 @@ import ./src/lifecycle { Lifecycle }
 import ./src/loads
 import ./src/refusal
 import ./src/roster { Move, Roster }
+import ./src/timers { Timers }
 
 pub type CoreCount = loads.CoreCount
 pub type CoreSet = core_set.CoreSet
 pub type Event = events.Event
+pub type Fired = timers.Fired
 pub type Interrupt = events.Interrupt
 pub type InterruptId = arena.Id<Interrupt>
 pub type Item = events.Item
 pub type Refusal = refusal.Refusal
 pub type Task = events.Task
 pub type TaskId = arena.Id<Task>
+pub type Timer = events.Timer
+pub type TimerId = arena.Id<Timer>
 
 pub type Machine {
   cores: Lifecycle,
   tasks: Roster<Task>,
+  timers: Timers,
   interrupts: Roster<Interrupt>,
   log: List<Event> = [],
   // Permits every core, online or not.
@@ -37,6 +42,7 @@ pub fn Machine.new(core_count: CoreCount) -> Machine {
   Machine {
     cores: Lifecycle.new(core_count),
     tasks: Roster.new(core_count),
+    timers: Timers.new(core_count),
     interrupts: Roster.new(core_count),
     all_cores: CoreSet.range(0, core_count),
   }
@@ -79,6 +85,31 @@ pub fn Machine.core_of_task(self, task: TaskId) -> Int? { @tasks.core_of(task) }
 pub fn Machine.tasks_on(self, core: Int) -> List<TaskId> fails Refusal {
   @check_core(core)
   @tasks.list(core)
+}
+
+// Timers
+
+// Arms a timer on this core, or if it isn't online, on the online core that has the fewest. The
+// machine has no clock, so a deadline is in whatever unit you pass to fire_timers.
+pub fn Machine.arm_timer(edit self, core: Int, deadline: Int) -> TimerId fails Refusal {
+  @check_core(core)
+  @timers.arm(core, deadline)
+}
+
+pub fn Machine.cancel_timer(edit self, timer: TimerId) fails Refusal {
+  if not @timers.cancel(timer) { fail :no_such_timer }
+}
+
+// Removes and returns every timer that's due, by deadline and then in the order they were armed.
+pub fn Machine.fire_timers(edit self, now: Int) -> List<Fired> { @timers.fire(now) }
+
+// Returns none if the timer has fired or been canceled.
+pub fn Machine.core_of_timer(self, timer: TimerId) -> Int? { @timers.core_of(timer) }
+
+// Returns a core's timers in the order that they'll fire.
+pub fn Machine.timers_on(self, core: Int) -> List<TimerId> fails Refusal {
+  @check_core(core)
+  @timers.list(core)
 }
 
 // Interrupts

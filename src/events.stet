@@ -3,9 +3,10 @@ import ./arena { Id }
 
 // These only keep one kind of id from being used as another.
 pub type Task {}
+pub type Timer {}
 pub type Interrupt {}
 
-pub type Item = task(Id<Task>) | interrupt(Id<Interrupt>)
+pub type Item = task(Id<Task>) | timer(Id<Timer>) | interrupt(Id<Interrupt>)
 
 pub type Event = | moved(item: Item, from: Int, to: Int)
 
@@ -13,6 +14,7 @@ pub Item is Shown {
   fn text(self) -> Text {
     match self {
       :task(id) => "task {id.number}"
+      :timer(id) => "timer {id.number}"
       :interrupt(id) => "interrupt {id.number}"
     }
   }

@@ -3,6 +3,7 @@
 pub type Refusal =
   | no_such_core(Int)
   | no_such_task
+  | no_such_timer
   | no_such_interrupt
   | no_permitted_core
   | already_offline(Int)
@@ -16,6 +17,7 @@ pub Refusal is Shown {
     match self {
       :no_such_core(core) => "there is no core {core}"
       :no_such_task => "there is no such task"
+      :no_such_timer => "there is no such timer"
       :no_such_interrupt => "there is no such interrupt"
       :no_permitted_core => "the set of permitted cores is empty"
       :already_offline(core) => "core {core} is already offline"

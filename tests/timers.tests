@@ -1,0 +1,35 @@
+import hotplug { Fired, Machine }
+import random
+
+test "a timer fires once, when its deadline comes" {
+  var machine = Machine.new(2)
+  timer = machine.arm_timer(1, deadline: 10)
+  expect machine.fire_timers(9) == [] and machine.core_of_timer(timer) == 1
+  expect machine.fire_timers(10) == [Fired { timer, deadline: 10, core: 1 }]
+  expect machine.fire_timers(11) == [] and machine.core_of_timer(timer) is none
+  expect machine.cancel_timer(timer) fails :no_such_timer
+}
+
+test "deadlines may be any Int, and a tie goes to the timer that was armed first" {
+  var machine = Machine.new(2)
+  _ = machine.arm_timer(1, Int.max_value())
+  _ = machine.arm_timer(0, Int.max_value())
+  _ = machine.arm_timer(1, Int.min_value())
+  expect machine.timers_on(1).map(timer => timer.number) == [3, 1]
+  expect machine.fire_timers(Int.max_value()).map(fired => fired.timer.number) == [3, 1, 2]
+}
+
+test "the heaps agree with a plain list" (seed: u64) {
+  var rng = random.new(seed), machine = Machine.new(2), pending = List<Fired>()
+  for now in 0..300 {
+    core = rng.below(2)
+    deadline = now + rng.below(200)
+    pending.push(Fired { timer: machine.arm_timer(core, deadline), deadline, core })
+    if rng.below(3) == 0 {
+      machine.cancel_timer(pending.remove(rng.below(pending.size)).timer)
+    }
+
+    expect machine.fire_timers(now) == pending.filter(timer => timer.deadline == now)
+    pending.retain(timer => timer.deadline > now)
+  }
+}
