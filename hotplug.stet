@@ -14,6 +14,7 @@ import ./src/refusal
 import ./src/roster { Move, Roster }
 import ./src/timers { Timers }
 
+pub type Call = events.Call
 pub type CoreCount = loads.CoreCount
 pub type CoreSet = core_set.CoreSet
 pub type Event = events.Event
@@ -32,6 +33,8 @@ pub type Machine {
   tasks: Roster<Task>,
   timers: Timers,
   interrupts: Roster<Interrupt>,
+  mailboxes: List<Deque<Call>>,
+  calls_sent: Int = 0,
   log: List<Event> = [],
   // Permits every core, online or not.
   pub readonly all_cores: CoreSet,
@@ -44,6 +47,7 @@ pub fn Machine.new(core_count: CoreCount) -> Machine {
     tasks: Roster.new(core_count),
     timers: Timers.new(core_count),
     interrupts: Roster.new(core_count),
+    mailboxes: List.filled(core_count, Deque<Call>()),
     all_cores: CoreSet.range(0, core_count),
   }
 }
@@ -139,6 +143,31 @@ pub fn Machine.core_of_interrupt(self, interrupt: InterruptId) -> Int? {
 pub fn Machine.interrupts_on(self, core: Int) -> List<InterruptId> fails Refusal {
   @check_core(core)
   @interrupts.list(core)
+}
+
+// Cross-core calls
+
+// Queues a call for the core `to`. No other core can run it, so it's never moved.
+pub fn Machine.send_call(edit self, from: Int, to: Int) -> Call fails Refusal {
+  @check_core(from)
+  @check_core(to)
+
+  @calls_sent += 1
+  call = Call { number: @calls_sent, from, to }
+  @mailboxes[to].push_back(call)
+  call
+}
+
+// Removes and returns a core's pending calls, oldest first.
+pub fn Machine.run_calls(edit self, core: Int) -> List<Call> fails Refusal {
+  calls = @calls_on(core)
+  @mailboxes[core].clear()
+  calls
+}
+
+pub fn Machine.calls_on(self, core: Int) -> List<Call> fails Refusal {
+  @check_core(core)
+  @mailboxes[core].map(call => call)
 }
 
 // Helpers

@@ -8,6 +8,9 @@ pub type Interrupt {}
 
 pub type Item = task(Id<Task>) | timer(Id<Timer>) | interrupt(Id<Interrupt>)
 
+// One core's request that another do something. Calls are numbered from 1.
+pub data Call { number: Int, from: Int, to: Int }
+
 pub type Event = | moved(item: Item, from: Int, to: Int)
 
 pub Item is Shown {
