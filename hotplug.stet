@@ -5,6 +5,8 @@
 
 pub module
 
+part src/changes
+
 import ./src/arena
 import ./src/core_set
 import ./src/events
@@ -12,21 +14,30 @@ import ./src/lifecycle { Lifecycle }
 import ./src/loads
 import ./src/refusal
 import ./src/roster { Move, Roster }
+import ./src/stages
 import ./src/timers { Timers }
 
 pub type Call = events.Call
+pub type Change = lifecycle.Change
 pub type CoreCount = loads.CoreCount
 pub type CoreSet = core_set.CoreSet
+pub type CoreState = stages.CoreState
 pub type Event = events.Event
 pub type Fired = timers.Fired
+pub type Goal = stages.Goal
 pub type Interrupt = events.Interrupt
 pub type InterruptId = arena.Id<Interrupt>
 pub type Item = events.Item
+pub type Outcome = lifecycle.Outcome
 pub type Refusal = refusal.Refusal
+pub type Stage = stages.Stage
 pub type Task = events.Task
 pub type TaskId = arena.Id<Task>
 pub type Timer = events.Timer
 pub type TimerId = arena.Id<Timer>
+
+// The most calls, tasks, timers or interrupts that one step handles.
+pub type BatchSize = Int where it >= 1
 
 pub type Machine {
   cores: Lifecycle,
@@ -36,18 +47,20 @@ pub type Machine {
   mailboxes: List<Deque<Call>>,
   calls_sent: Int = 0,
   log: List<Event> = [],
+  pub readonly batch_size: BatchSize,
   // Permits every core, online or not.
   pub readonly all_cores: CoreSet,
 }
 
 // Every core starts online.
-pub fn Machine.new(core_count: CoreCount) -> Machine {
+pub fn Machine.new(core_count: CoreCount, batch_size: BatchSize = 32) -> Machine {
   Machine {
     cores: Lifecycle.new(core_count),
     tasks: Roster.new(core_count),
     timers: Timers.new(core_count),
     interrupts: Roster.new(core_count),
     mailboxes: List.filled(core_count, Deque<Call>()),
+    batch_size,
     all_cores: CoreSet.range(0, core_count),
   }
 }
@@ -59,17 +72,21 @@ pub fn Machine.take_log(edit self) -> List<Event> { replace(edit @log, []) }
 
 // Tasks
 
-// Queues a new task on the permitted online core that has the fewest.
+// Queues a new task on the permitted online core that has the fewest. If none of them is online, it
+// goes to another core, with a notice, until one is.
 pub fn Machine.spawn_task(edit self, take permitted: CoreSet) -> TaskId fails Refusal {
   @check_cores(permitted)
-  @tasks.add(permitted).id
+  move = @tasks.add(permitted)
+  @log_move(:task(move.id), move)
+  move.id
 }
 
 pub fn Machine.end_task(edit self, task: TaskId) fails Refusal {
   if not @tasks.remove(task) { fail :no_such_task }
 }
 
-// Replaces a task's permitted cores. It moves only if its own core isn't one of them.
+// Replaces a task's permitted cores. It moves only if they leave out its own core and include one
+// that's online.
 pub fn Machine.set_task_cores(edit self, task: TaskId, take permitted: CoreSet) fails Refusal {
   @check_cores(permitted)
   move = @tasks.set_permitted(task, permitted) else fail :no_such_task
@@ -121,7 +138,9 @@ pub fn Machine.timers_on(self, core: Int) -> List<TimerId> fails Refusal {
 // Routes a new interrupt line to a core. Interrupts are placed by the same rules as tasks.
 pub fn Machine.add_interrupt(edit self, take permitted: CoreSet) -> InterruptId fails Refusal {
   @check_cores(permitted)
-  @interrupts.add(permitted).id
+  move = @interrupts.add(permitted)
+  @log_move(:interrupt(move.id), move)
+  move.id
 }
 
 pub fn Machine.remove_interrupt(edit self, interrupt: InterruptId) fails Refusal {
@@ -147,10 +166,16 @@ pub fn Machine.interrupts_on(self, core: Int) -> List<InterruptId> fails Refusal
 
 // Cross-core calls
 
-// Queues a call for the core `to`. No other core can run it, so it's never moved.
+// Queues a call for the core `to`. No other core can run it, so it's never moved. A closed core
+// takes calls only while it has less than a batch, which keeps the final pause short. If it fails
+// with mailbox_full, try again after a step.
 pub fn Machine.send_call(edit self, from: Int, to: Int) -> Call fails Refusal {
-  @check_core(from)
-  @check_core(to)
+  if @state_of(from) == :offline { fail :core_offline(from) }
+  match @state_of(to) {
+    :offline => fail :core_offline(to)
+    :closed => if @mailboxes[to].size >= @batch_size { fail :mailbox_full(to) }
+    :online => {}
+  }
 
   @calls_sent += 1
   call = Call { number: @calls_sent, from, to }
@@ -158,7 +183,8 @@ pub fn Machine.send_call(edit self, from: Int, to: Int) -> Call fails Refusal {
   call
 }
 
-// Removes and returns a core's pending calls, oldest first.
+// Removes and returns a core's pending calls, oldest first. Those that it runs on its way offline
+// are in the log instead, as `drained` events.
 pub fn Machine.run_calls(edit self, core: Int) -> List<Call> fails Refusal {
   calls = @calls_on(core)
   @mailboxes[core].clear()
@@ -180,4 +206,5 @@ fn Machine.check_cores(self, permitted: CoreSet) fails Refusal {
 
 fn Machine.log_move<Kind>(edit self, item: Item, move: Move<Kind>) {
   if move.from != move.to { @log.push(:moved(item, move.from, move.to)) }
+  if move.is_displaced { @log.push(:displaced(item, move.to)) }
 }

@@ -1,5 +1,6 @@
 // Keeps each core's queue of tasks, or of interrupts. The two are placed by the same rules, and
-// "resident" here means either.
+// "resident" here means either. A resident is displaced while it's on a core that it doesn't
+// permit.
 import ./arena { Arena, Id }
 import ./core_set { CoreSet }
 import ./loads { CoreCount, Loads }
@@ -8,13 +9,15 @@ import ./queues { Queues }
 type Resident { core: u32, permitted: CoreSet }
 
 // What happened to a resident. If it stayed on its core, from and to are the same.
-pub data Move<Kind> { id: Id<Kind>, from: u32, to: u32 }
+pub data Move<Kind> { id: Id<Kind>, from: u32, to: u32, is_displaced: Bool }
 
 pub type Roster<Kind> { residents: Arena<Resident>, queues: Queues, loads: Loads }
 
 pub fn Roster.new(core_count: CoreCount) -> Roster<Kind> {
   Roster { residents: Arena.new(), queues: Queues.new(core_count), loads: Loads.new(core_count) }
 }
+
+pub fn Roster.count(self, core: Int) -> Size { @loads.count(core) }
 
 pub fn Roster.core_of(self, id: Id<Kind>) -> Int? {
   Int(@residents.at(try @residents.slot_of(id)).core)
@@ -29,7 +32,7 @@ pub fn Roster.add(edit self, take permitted: CoreSet) -> Move<Kind> {
   slot = @residents.insert(Resident { core, permitted })
   @queues.push_back(core, slot)
   @loads.add(core, 1)
-  Move { id: @id_at(slot), from: core, to: core }
+  @settle(slot, core)
 }
 
 // Returns false if the resident had already gone.
@@ -48,7 +51,7 @@ pub fn Roster.set_permitted(edit self, id: Id<Kind>, take permitted: CoreSet) ->
   better = if permitted.has(core) { none } else { @loads.lightest_of(permitted) }
   @residents.at(slot).permitted = permitted
   if better is some(to) { return @move(slot, u32(to)) }
-  Move { id, from: core, to: core }
+  @settle(slot, core)
 }
 
 // Sends the first of a core's queue to the back, and returns the new first.
@@ -57,6 +60,19 @@ pub fn Roster.rotate(edit self, core: Int) -> Id<Kind>? {
   @queues.remove(slot)
   @queues.push_back(core, slot)
   @id_at(try @queues.first(core))
+}
+
+pub fn Roster.set_open(edit self, core: Int, is_open: Bool) { @loads.set_open(core, is_open) }
+
+// Moves the first of a closed core's queue to the best open core.
+pub fn Roster.evict_first(edit self, core: Int) -> Move<Kind>? { @evict(try @queues.first(core)) }
+
+pub fn Roster.evict_second(edit self, core: Int) -> Move<Kind>? {
+  @evict(try @queues.after(try @queues.first(core)))
+}
+
+fn Roster.evict(edit self, slot: u32) -> Move<Kind> {
+  @move(slot, @best_core(@residents.at(slot).permitted))
 }
 
 fn Roster.id_at(self, slot: u32) -> Id<Kind> { @residents.id_at(slot) }
@@ -72,5 +88,12 @@ fn Roster.move(edit self, slot: u32, to: u32) -> Move<Kind> {
   @queues.push_back(to, slot)
   @loads.add(from, -1)
   @loads.add(to, 1)
-  Move { id: @id_at(slot), from, to }
+  @settle(slot, from)
+}
+
+// Ends every change to a resident's core or permitted cores.
+fn Roster.settle(self, slot: u32, from: u32) -> Move<Kind> {
+  resident = @residents.at(slot)
+  is_displaced = not resident.permitted.has(resident.core)
+  Move { id: @id_at(slot), from, to: resident.core, is_displaced }
 }

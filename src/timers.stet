@@ -16,6 +16,7 @@ pub fn Timers.new(core_count: CoreCount) -> Timers {
   Timers { places: Arena.new(), heaps: List.filled(core_count, []), loads: Loads.new(core_count) }
 }
 
+pub fn Timers.count(self, core: Int) -> Size { @heaps[core].size }
 pub fn Timers.core_of(self, id: Id<Timer>) -> Int? { Int(@places.at(try @places.slot_of(id)).core) }
 
 // Returns a core's timers in the order that they'll fire.
@@ -52,6 +53,17 @@ pub fn Timers.fire(edit self, now: Int) -> List<Fired> {
 
   fired.sort_by(each => (each.deadline, each.timer.number))
   fired
+}
+
+pub fn Timers.set_open(edit self, core: Int, is_open: Bool) { @loads.set_open(core, is_open) }
+
+// Moves one timer off a closed core, and returns it with its new core. It takes the heap's last,
+// which leaves the rest in order.
+pub fn Timers.evict(edit self, core: Int) -> (Id<Timer>, Int)? {
+  slot = (try @heaps[core].last()).slot
+  to = @loads.lightest()
+  @push(to, @pull(slot))
+  (@id_at(slot), to)
 }
 
 fn Timers.id_at(self, slot: u32) -> Id<Timer> { @places.id_at(slot) }

@@ -1,0 +1,27 @@
+import hotplug { CoreSet, Event, Machine, Stage }
+
+// Three cores, with batches of two. Each has five tasks, timers, interrupts and calls. Its first
+// and last task and interrupt permit only that core.
+pub fn busy_machine() -> Machine {
+  var machine = Machine.new(3, batch_size: 2)
+  for round in 0..5 {
+    for core in 0..3 {
+      permitted = if round is 0 | 4 { CoreSet.of([core]) } else { machine.all_cores }
+      _ = machine.spawn_task(permitted)
+      _ = machine.add_interrupt(permitted)
+      _ = machine.arm_timer(core, deadline: 100 - round)
+      _ = machine.send_call(from: (core + 1) % 3, to: core)
+    }
+  }
+
+  machine
+}
+
+pub fn step_to(edit machine: Machine, stage: Stage) {
+  while machine.change()?.stage != stage { _ = machine.step() }
+}
+
+// Takes the log, and returns just what it says about tasks, timers and interrupts.
+pub fn item_events(edit machine: Machine) -> List<Event> {
+  machine.take_log().filter(event => event is :moved(_, _, _) | :displaced(_, _))
+}
