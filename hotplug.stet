@@ -206,5 +206,9 @@ fn Machine.check_cores(self, permitted: CoreSet) fails Refusal {
 
 fn Machine.log_move<Kind>(edit self, item: Item, move: Move<Kind>) {
   if move.from != move.to { @log.push(:moved(item, move.from, move.to)) }
-  if move.is_displaced { @log.push(:displaced(item, move.to)) }
+  if move.is_displaced {
+    @log.push(:displaced(item, move.to))
+  } else if move.was_displaced {
+    @log.push(:regained(item, move.to))
+  }
 }

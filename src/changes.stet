@@ -7,6 +7,12 @@ pub fn Machine.remove_core(edit self, core: Int) -> Outcome fails Refusal {
   @finish()
 }
 
+// Brings a core back, running every step at once.
+pub fn Machine.restore_core(edit self, core: Int) -> Outcome fails Refusal {
+  @begin(:restore, core)
+  @finish()
+}
+
 // Starts a change, for step to carry out. Only one can be under way at a time.
 pub fn Machine.begin(edit self, goal: Goal, core: Int) fails Refusal {
   @cores.begin(core, goal)
@@ -41,7 +47,7 @@ pub fn Machine.change(self) -> Change? { @cores.change }
 // Returns whether the stage has done all its work.
 fn Machine.run_batch(edit self, core: Int, stage: Stage) -> Bool {
   match stage {
-    :stop_placements => true  // It only changes the core's state.
+    :stop_placements | :power_on | :allow_placements => true  // These only change the core's state.
     :drain_calls => @drain_calls(core)
     :move_tasks => @move_tasks(core)
     :move_timers => @move_timers(core)
@@ -50,7 +56,9 @@ fn Machine.run_batch(edit self, core: Int, stage: Stage) -> Bool {
       @final_pause(core)
       true
     }
-    else => true
+    :return_interrupts => @return_interrupts(core)
+    :return_tasks => @return_tasks(core)
+    :undo_moves => panic("no stage can fail yet")
   }
 }
 
@@ -101,6 +109,24 @@ fn Machine.final_pause(edit self, core: Int) {
   if not is_drained or @tasks.count(core) + @timers.count(core) + @interrupts.count(core) > 0 {
     panic("a core is empty by the time it's powered off")
   }
+}
+
+fn Machine.return_interrupts(edit self, core: Int) -> Bool {
+  for _ in 0..@batch_size {
+    if @interrupts.review_next(core) is some(move) { @log_move(:interrupt(move.id), move) }
+    if @interrupts.is_reviewed() { return true }
+  }
+
+  false
+}
+
+fn Machine.return_tasks(edit self, core: Int) -> Bool {
+  for _ in 0..@batch_size {
+    if @tasks.review_next(core) is some(move) { @log_move(:task(move.id), move) }
+    if @tasks.is_reviewed() { return true }
+  }
+
+  false
 }
 
 fn Machine.set_open(edit self, core: Int, is_open: Bool) {

@@ -19,6 +19,7 @@ pub type Event =
   | drained(call: Call)  // The core ran this call on its way out.
   | moved(item: Item, from: Int, to: Int)
   | displaced(item: Item, core: Int)  // The notice that it's on a core that it doesn't permit.
+  | regained(item: Item, core: Int)  // It was displaced, and is now on a core that it permits.
   | paused(core: Int, calls: Int, tasks: Int)  // What was left for the final pause.
   | ended(core: Int, outcome: Outcome)
 
@@ -40,6 +41,7 @@ pub Event is Shown {
       :drained(call) => "call {call.number} from core {call.from} ran on core {call.to}"
       :moved(item, from, to) => "{item} moved from core {from} to core {to}"
       :displaced(item, core) => "notice: {item} is on core {core}, as its permitted cores are gone"
+      :regained(item, core) => "{item} regained its preference on core {core}"
       :paused(core, calls, tasks) =>
         "core {core}: paused for {calls.with_noun("call", "calls")} and "
           + tasks.with_noun("task", "tasks")

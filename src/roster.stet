@@ -5,16 +5,27 @@ import ./arena { Arena, Id }
 import ./core_set { CoreSet }
 import ./loads { CoreCount, Loads }
 import ./queues { Queues }
+import ./waiting_list { WaitingList }
 
-type Resident { core: u32, permitted: CoreSet }
+type Resident { core: u32, permitted: CoreSet, is_displaced: Bool = false }
 
 // What happened to a resident. If it stayed on its core, from and to are the same.
-pub data Move<Kind> { id: Id<Kind>, from: u32, to: u32, is_displaced: Bool }
+pub data Move<Kind> { id: Id<Kind>, from: u32, to: u32, was_displaced: Bool, is_displaced: Bool }
 
-pub type Roster<Kind> { residents: Arena<Resident>, queues: Queues, loads: Loads }
+pub type Roster<Kind> {
+  residents: Arena<Resident>,
+  queues: Queues,
+  loads: Loads,
+  displaced: WaitingList,
+}
 
 pub fn Roster.new(core_count: CoreCount) -> Roster<Kind> {
-  Roster { residents: Arena.new(), queues: Queues.new(core_count), loads: Loads.new(core_count) }
+  Roster {
+    residents: Arena.new(),
+    queues: Queues.new(core_count),
+    loads: Loads.new(core_count),
+    displaced: WaitingList.new(),
+  }
 }
 
 pub fn Roster.count(self, core: Int) -> Size { @loads.count(core) }
@@ -62,7 +73,19 @@ pub fn Roster.rotate(edit self, core: Int) -> Id<Kind>? {
   @id_at(try @queues.first(core))
 }
 
-pub fn Roster.set_open(edit self, core: Int, is_open: Bool) { @loads.set_open(core, is_open) }
+// Opening a core starts a review of the displaced residents, since any of them may permit it.
+pub fn Roster.set_open(edit self, core: Int, is_open: Bool) {
+  if is_open and not @loads.is_open(core) { @displaced.start_review() }
+  @loads.set_open(core, is_open)
+}
+
+pub fn Roster.is_reviewed(self) -> Bool { @displaced.is_reviewed() }
+
+// Looks at one displaced resident, and moves it to the core that opened if it permits that one.
+pub fn Roster.review_next(edit self, opened: Int) -> Move<Kind>? {
+  slot = try @displaced.review_next()
+  if @residents.at(slot).permitted.has(opened) { @move(slot, u32(opened)) } else { none }
+}
 
 // Moves the first of a closed core's queue to the best open core.
 pub fn Roster.evict_first(edit self, core: Int) -> Move<Kind>? { @evict(try @queues.first(core)) }
@@ -92,8 +115,12 @@ fn Roster.move(edit self, slot: u32, to: u32) -> Move<Kind> {
 }
 
 // Ends every change to a resident's core or permitted cores.
-fn Roster.settle(self, slot: u32, from: u32) -> Move<Kind> {
-  resident = @residents.at(slot)
+fn Roster.settle(edit self, slot: u32, from: u32) -> Move<Kind> {
+  id = @id_at(slot)
+  edit resident = @residents.at(slot)
   is_displaced = not resident.permitted.has(resident.core)
-  Move { id: @id_at(slot), from, to: resident.core, is_displaced }
+  was_displaced = replace(edit resident.is_displaced, is_displaced)
+  if is_displaced and not was_displaced { @displaced.add(slot) }
+  if was_displaced and not is_displaced { @displaced.remove(slot) }
+  Move { id, from, to: resident.core, was_displaced, is_displaced }
 }

@@ -23,5 +23,5 @@ pub fn step_to(edit machine: Machine, stage: Stage) {
 
 // Takes the log, and returns just what it says about tasks, timers and interrupts.
 pub fn item_events(edit machine: Machine) -> List<Event> {
-  machine.take_log().filter(event => event is :moved(_, _, _) | :displaced(_, _))
+  machine.take_log().filter(event => event is :moved(_, _, _) | :displaced(_, _) | :regained(_, _))
 }
