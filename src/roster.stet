@@ -51,6 +51,7 @@ pub fn Roster.remove(edit self, id: Id<Kind>) -> Bool {
   slot = @residents.slot_of(id) else return false
   @queues.remove(slot)
   @loads.add(@residents.at(slot).core, -1)
+  if @residents.at(slot).is_displaced { @displaced.remove(slot) }
   @residents.remove(slot)
   true
 }

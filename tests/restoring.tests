@@ -53,3 +53,10 @@ test "no task is overlooked when another ends between two batches" {
   machine.end_task(tasks[each(0..3)])
   expect machine.finish() == :completed and machine.tasks_on(1) == tasks[3..]
 }
+
+test "a task that ended while it was displaced doesn't come back" {
+  var machine = Machine.new(2)
+  _ = machine.remove_core(1)
+  machine.end_task(machine.spawn_task(CoreSet.of([1])))
+  expect machine.restore_core(1) == :completed and machine.tasks_on(1) == []
+}
