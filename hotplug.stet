@@ -5,7 +5,7 @@
 
 pub module
 
-part src/changes
+part src/changes, src/rollback
 
 import ./src/arena
 import ./src/core_set
@@ -47,6 +47,8 @@ pub type Machine {
   mailboxes: List<Deque<Call>>,
   calls_sent: Int = 0,
   log: List<Event> = [],
+  journal: List<JournalEntry> = [],  // What the latest change has moved, oldest first.
+  fault: Fault? = none,
   pub readonly batch_size: BatchSize,
   // Permits every core, online or not.
   pub readonly all_cores: CoreSet,

@@ -2,20 +2,23 @@
 part of hotplug
 
 // Removes a core, running every step at once.
-pub fn Machine.remove_core(edit self, core: Int) -> Outcome fails Refusal {
-  @begin(:remove, core)
+pub fn Machine.remove_core(edit self, core: Int, fault: Fault? = none) -> Outcome fails Refusal {
+  @begin(:remove, core, fault)
   @finish()
 }
 
 // Brings a core back, running every step at once.
-pub fn Machine.restore_core(edit self, core: Int) -> Outcome fails Refusal {
-  @begin(:restore, core)
+pub fn Machine.restore_core(edit self, core: Int, fault: Fault? = none) -> Outcome fails Refusal {
+  @begin(:restore, core, fault)
   @finish()
 }
 
 // Starts a change, for step to carry out. Only one can be under way at a time.
-pub fn Machine.begin(edit self, goal: Goal, core: Int) fails Refusal {
+pub fn Machine.begin(edit self, goal: Goal, core: Int, fault: Fault? = none) fails Refusal {
+  if fault is some(planned) and planned.stage.goal != goal { fail :unreachable_fault }
   @cores.begin(core, goal)
+  @fault = fault
+  @journal.clear()
   @log.push(:began(core, goal))
   @log_progress(core, none)
 }
@@ -24,7 +27,11 @@ pub fn Machine.begin(edit self, goal: Goal, core: Int) fails Refusal {
 // can be used as usual between steps.
 pub fn Machine.step(edit self) -> Outcome? fails Refusal {
   Change { core, stage, .. } = @cores.change else fail :no_change_under_way
-  if not @run_batch(core, stage) { return none }
+  if @is_fault_due(stage) { return @fail_stage() }
+  is_done = @run_batch(core, stage)
+  @count_batch(stage, is_last: is_done)
+  if @is_fault_due(stage) { return @fail_stage() }
+  if not is_done { return none }
 
   outcome = @cores.finish_stage()
   @set_open(core, @cores.states[core] == :online)
@@ -58,7 +65,7 @@ fn Machine.run_batch(edit self, core: Int, stage: Stage) -> Bool {
     }
     :return_interrupts => @return_interrupts(core)
     :return_tasks => @return_tasks(core)
-    :undo_moves => panic("no stage can fail yet")
+    :undo_moves => @undo_moves(core)
   }
 }
 
@@ -75,7 +82,7 @@ fn Machine.drain_calls(edit self, core: Int) -> Bool {
 fn Machine.move_tasks(edit self, core: Int) -> Bool {
   for _ in 0..@batch_size {
     move = @tasks.evict_second(core) else break
-    @log_move(:task(move.id), move)
+    @record_task(move)
   }
 
   @tasks.count(core) <= 1
@@ -84,6 +91,7 @@ fn Machine.move_tasks(edit self, core: Int) -> Bool {
 fn Machine.move_timers(edit self, core: Int) -> Bool {
   for _ in 0..@batch_size {
     (timer, to) = @timers.evict(core) else break
+    @journal.push(:timer(timer))
     @log.push(:moved(:timer(timer), core, to))
   }
 
@@ -93,7 +101,7 @@ fn Machine.move_timers(edit self, core: Int) -> Bool {
 fn Machine.redirect_interrupts(edit self, core: Int) -> Bool {
   for _ in 0..@batch_size {
     move = @interrupts.evict_first(core) else break
-    @log_move(:interrupt(move.id), move)
+    @record_interrupt(move)
   }
 
   @interrupts.count(core) == 0
@@ -104,7 +112,7 @@ fn Machine.redirect_interrupts(edit self, core: Int) -> Bool {
 fn Machine.final_pause(edit self, core: Int) {
   @log.push(:paused(core, @mailboxes[core].size, @tasks.count(core)))
   is_drained = @drain_calls(core)
-  if @tasks.evict_first(core) is some(move) { @log_move(:task(move.id), move) }
+  if @tasks.evict_first(core) is some(move) { @record_task(move) }
 
   if not is_drained or @tasks.count(core) + @timers.count(core) + @interrupts.count(core) > 0 {
     panic("a core is empty by the time it's powered off")
@@ -113,7 +121,7 @@ fn Machine.final_pause(edit self, core: Int) {
 
 fn Machine.return_interrupts(edit self, core: Int) -> Bool {
   for _ in 0..@batch_size {
-    if @interrupts.review_next(core) is some(move) { @log_move(:interrupt(move.id), move) }
+    if @interrupts.review_next(core) is some(move) { @record_interrupt(move) }
     if @interrupts.is_reviewed() { return true }
   }
 
@@ -122,7 +130,7 @@ fn Machine.return_interrupts(edit self, core: Int) -> Bool {
 
 fn Machine.return_tasks(edit self, core: Int) -> Bool {
   for _ in 0..@batch_size {
-    if @tasks.review_next(core) is some(move) { @log_move(:task(move.id), move) }
+    if @tasks.review_next(core) is some(move) { @record_task(move) }
     if @tasks.is_reviewed() { return true }
   }
 

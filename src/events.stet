@@ -21,6 +21,7 @@ pub type Event =
   | displaced(item: Item, core: Int)  // The notice that it's on a core that it doesn't permit.
   | regained(item: Item, core: Int)  // It was displaced, and is now on a core that it permits.
   | paused(core: Int, calls: Int, tasks: Int)  // What was left for the final pause.
+  | failed(core: Int, stage: Stage)  // The stages after this are the rollback.
   | ended(core: Int, outcome: Outcome)
 
 pub Item is Shown {
@@ -45,6 +46,7 @@ pub Event is Shown {
       :paused(core, calls, tasks) =>
         "core {core}: paused for {calls.with_noun("call", "calls")} and "
           + tasks.with_noun("task", "tasks")
+      :failed(core, stage) => "core {core}: {stage.name} failed"
       :ended(core, :completed) => "core {core}: completed"
       :ended(core, :rolled_back(_)) => "core {core}: rolled back"
     }

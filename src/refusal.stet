@@ -13,6 +13,8 @@ pub type Refusal =
   | last_online_core(Int)
   | change_under_way
   | no_change_under_way
+  | already_rolling_back
+  | unreachable_fault
 
 pub Refusal is Shown {
   fn text(self) -> Text {
@@ -29,6 +31,8 @@ pub Refusal is Shown {
       :last_online_core(core) => "core {core} is the last one online"
       :change_under_way => "a core is already being removed or restored"
       :no_change_under_way => "no core is being removed or restored"
+      :already_rolling_back => "the change is already being rolled back"
+      :unreachable_fault => "the fault names a stage that this change doesn't have"
     }
   }
 }

@@ -10,7 +10,14 @@ import ./waiting_list { WaitingList }
 type Resident { core: u32, permitted: CoreSet, is_displaced: Bool = false }
 
 // What happened to a resident. If it stayed on its core, from and to are the same.
-pub data Move<Kind> { id: Id<Kind>, from: u32, to: u32, was_displaced: Bool, is_displaced: Bool }
+pub data Move<Kind> {
+  id: Id<Kind>,
+  from: u32,
+  to: u32,
+  was_behind: Id<Kind>? = none,  // Its neighbor in the queue that it left.
+  was_displaced: Bool,
+  is_displaced: Bool,
+}
 
 pub type Roster<Kind> {
   residents: Arena<Resident>,
@@ -95,6 +102,28 @@ pub fn Roster.evict_second(edit self, core: Int) -> Move<Kind>? {
   @evict(try @queues.after(try @queues.first(core)))
 }
 
+// Puts a resident back where it was. Returns none, and leaves it alone, if it has since gone, moved
+// again, or been given permitted cores that rule that out.
+pub fn Roster.undo(edit self, move: Move<Kind>) -> Move<Kind>? {
+  slot = try @slot_on(move.to, move.id)
+  permitted = @residents.at(slot).permitted
+  if not permitted.has(move.from) and @loads.lightest_of(permitted) is not none { return none }
+
+  @queues.remove(slot)
+  if move.was_behind is some(id) and @slot_on(move.from, id) is some(ahead) {
+    @queues.insert_after(ahead, slot)
+  } else {
+    @queues.push_front(move.from, slot)
+  }
+
+  @reassign(slot, move.from)
+}
+
+fn Roster.slot_on(self, core: u32, id: Id<Kind>) -> u32? {
+  slot = try @residents.slot_of(id)
+  if @residents.at(slot).core == core { slot } else { none }
+}
+
 fn Roster.evict(edit self, slot: u32) -> Move<Kind> {
   @move(slot, @best_core(@residents.at(slot).permitted))
 }
@@ -107,9 +136,15 @@ fn Roster.best_core(self, permitted: CoreSet) -> u32 {
 
 // Moves a resident to the back of another core's queue.
 fn Roster.move(edit self, slot: u32, to: u32) -> Move<Kind> {
-  from = replace(edit @residents.at(slot).core, to)
+  was_behind = @queues.before(slot).map(ahead => @id_at(ahead))
   @queues.remove(slot)
   @queues.push_back(to, slot)
+  Move { ..@reassign(slot, to), was_behind }
+}
+
+// Does the bookkeeping for a resident that has just joined another core's queue.
+fn Roster.reassign(edit self, slot: u32, to: u32) -> Move<Kind> {
+  from = replace(edit @residents.at(slot).core, to)
   @loads.add(from, -1)
   @loads.add(to, 1)
   @settle(slot, from)

@@ -66,6 +66,14 @@ pub fn Timers.evict(edit self, core: Int) -> (Id<Timer>, Int)? {
   (@id_at(slot), to)
 }
 
+// Returns the core that the timer was on, or none if it has fired or been canceled.
+pub fn Timers.move_to(edit self, id: Id<Timer>, core: Int) -> Int? {
+  slot = try @places.slot_of(id)
+  from = Int(@places.at(slot).core)
+  @push(core, @pull(slot))
+  from
+}
+
 fn Timers.id_at(self, slot: u32) -> Id<Timer> { @places.id_at(slot) }
 
 fn Timers.push(edit self, core: Int, entry: Entry) {

@@ -1,0 +1,57 @@
+// Makes stages fail, and undoes the moves that a failed change had made.
+part of hotplug
+
+// Makes a stage fail once it has run this many batches, or at its end if it has fewer.
+pub data Fault { stage: Stage, after_batches: Size = 0 }
+
+// A move in the journal. Calls aren't there, since one that has run can't be taken back.
+type JournalEntry = task(Move<Task>) | timer(TimerId) | interrupt(Move<Interrupt>)
+
+// Makes the current stage fail now. The next steps roll the change back, unless there's nothing to
+// undo, in which case this returns the outcome.
+pub fn Machine.fail_stage(edit self) -> Outcome? fails Refusal {
+  Change { core, stage, failed, .. } = @cores.change else fail :no_change_under_way
+  if failed is not none { fail :already_rolling_back }
+
+  @fault = none
+  @log.push(:failed(core, stage))
+  outcome = @cores.fail_stage()
+  @log_progress(core, outcome)
+  outcome
+}
+
+fn Machine.is_fault_due(self, stage: Stage) -> Bool { @fault == Fault { stage, after_batches: 0 } }
+
+fn Machine.count_batch(edit self, stage: Stage, is_last: Bool) {
+  if edit @fault is some(fault) and fault.stage == stage {
+    fault.after_batches = if is_last { 0 } else { fault.after_batches - 1 }
+  }
+}
+
+fn Machine.record_task(edit self, move: Move<Task>) {
+  @journal.push(:task(move))
+  @log_move(:task(move.id), move)
+}
+
+fn Machine.record_interrupt(edit self, move: Move<Interrupt>) {
+  @journal.push(:interrupt(move))
+  @log_move(:interrupt(move.id), move)
+}
+
+// Undoing the newest move first restores the order of every queue.
+fn Machine.undo_moves(edit self, core: Int) -> Bool {
+  for _ in 0..@batch_size {
+    entry = @journal.pop() else break
+    match entry {
+      :task(move) => if @tasks.undo(move) is some(back) { @log_move(:task(back.id), back) }
+      :timer(timer) => if @timers.move_to(timer, core) is some(from) {
+        @log.push(:moved(:timer(timer), from, core))
+      }
+      :interrupt(move) => if @interrupts.undo(move) is some(back) {
+        @log_move(:interrupt(back.id), back)
+      }
+    }
+  }
+
+  @journal.is_empty()
+}

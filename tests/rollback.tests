@@ -1,0 +1,103 @@
+import hotplug { CoreSet, CoreState, Fault, InterruptId, Machine, Stage, TaskId, TimerId }
+import ./helpers { busy_machine, item_events, step_to }
+
+type CoreView {
+  state: CoreState,
+  tasks: List<TaskId>,
+  timers: List<TimerId>,
+  interrupts: List<InterruptId>,
+}
+
+fn view(machine: Machine) -> List<CoreView> {
+  List.filled_by(machine.core_count(), core => CoreView {
+    state: machine.state_of(core),
+    tasks: machine.tasks_on(core),
+    timers: machine.timers_on(core),
+    interrupts: machine.interrupts_on(core),
+  })
+}
+
+test "a fault at any batch of any stage puts every queue back, in its old order" {
+  stage = each(Stage.all)
+  goal = stage.goal else return
+  core = each(0..3)
+  var machine = busy_machine()
+  if goal == :restore {
+    _ = machine.remove_core(core)
+
+    // This leaves the displaced tasks at different places in their queues.
+    for _ in 0..each(0..3) {
+      for other in 0..3 { _ = machine.switch_task(other) }
+    }
+  }
+
+  before = view(machine)
+  machine.begin(goal, core, Fault { stage, after_batches: each(0..5) })
+  expect machine.finish() == :rolled_back(stage)
+  expect view(machine) == before
+
+  machine.begin(goal, core)
+  expect machine.finish() == :completed
+}
+
+test "a fault lets its stage run as many batches as it says, if there are that many" {
+  after_batches = each(0..5)
+  var machine = busy_machine()
+  calls = machine.calls_on(1)
+  _ = machine.remove_core(1, Fault { stage: :drain_calls, after_batches })
+  expect machine.calls_on(1) == calls[min(2 * after_batches, 5)..]
+}
+
+test "a fault that could never happen is refused" {
+  var machine = Machine.new(2)
+  stage: Stage = each(:return_tasks, :undo_moves)
+  expect machine.remove_core(1, Fault { stage }) fails :unreachable_fault
+  expect machine.change() is none
+}
+
+test "a rollback can't be made to fail" {
+  var machine = busy_machine()
+  expect machine.fail_stage() fails :no_change_under_way
+  machine.begin(:remove, 1)
+  step_to(edit machine, :move_timers)
+  expect machine.fail_stage() is none
+  expect machine.fail_stage() fails :already_rolling_back
+  expect machine.finish() == :rolled_back(:move_timers)
+}
+
+test "a rollback respects what happened while the core was leaving" {
+  var machine = Machine.new(2)
+  pinned = CoreSet.of([1])
+  tasks = List.filled_by(5, _ => machine.spawn_task(pinned))
+  _ = machine.arm_timer(1, deadline: 10)
+  machine.begin(:remove, 1)
+  step_to(edit machine, :power_off)
+
+  machine.end_task(tasks[0])
+  machine.end_task(tasks[1])
+  machine.set_task_cores(tasks[2], CoreSet.of([0]))
+  latecomer = machine.spawn_task(pinned)
+  expect machine.fire_timers(10).size == 1
+
+  _ = machine.fail_stage()
+  expect machine.finish() == :rolled_back(:power_off)
+  expect machine.tasks_on(0) == [tasks[2]]
+  expect machine.tasks_on(1) == [tasks[3], tasks[4], latecomer]
+  expect machine.fire_timers(10) == []
+}
+
+test "a failed restore also clears out what arrived meanwhile" {
+  var machine = Machine.new(2)
+  _ = machine.remove_core(1)
+  machine.begin(:restore, 1)
+  step_to(edit machine, :return_tasks)
+  task = machine.spawn_task(CoreSet.of([1]))
+  timer = machine.arm_timer(1, deadline: 10)
+  _ = machine.send_call(from: 0, to: 1)
+
+  _ = machine.fail_stage()
+  expect machine.finish() == :rolled_back(:return_tasks)
+  expect machine.state_of(1) == :offline and machine.calls_on(1) == []
+  expect item_events(edit machine)
+    == [:moved(:timer(timer), 1, 0), :moved(:task(task), 1, 0), :displaced(:task(task), 0)]
+}
