@@ -19,3 +19,17 @@
 6. Nothing new is placed on a core that's leaving.
 7. A step handles at most one batch. The final pause handles at most one batch of late calls and
    the task that's running.
+
+## Other rules
+- Of two cores that hold equally many, the lower number is picked. Tasks, timers and interrupts are
+  each counted separately.
+- A set of permitted cores may name only offline cores, and its task is then displaced at once. A
+  set that's empty, or names a core that doesn't exist, is refused.
+- A displaced task gets a new notice each time that it's moved, or given other permitted cores, and
+  is still displaced.
+- Restoring a core doesn't rebalance. Timers, and tasks that are on a core that they permit, stay.
+- A closed core's timers still fire, and its tasks still take turns, until they've been moved.
+- A call to or from an offline core is refused. One that a core sent before it left stays pending.
+- A rollback leaves alone a task that new permitted cores have since moved, or now keep from going
+  back. If the task that one was queued behind has left, it goes back to the front of its queue.
+- A fault that names a stage which its change doesn't have is refused.
