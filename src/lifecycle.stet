@@ -24,7 +24,6 @@ pub fn Lifecycle.new(core_count: Size) -> Lifecycle {
   claim every state in result.states { state == :online }
 
   states = List.filled(core_count, CoreState.online)
-  prove states[0] == :online
   Lifecycle { states, change: none }
 }
 
