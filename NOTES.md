@@ -30,6 +30,7 @@
 - Restoring a core doesn't rebalance. Timers, and tasks that are on a core that they permit, stay.
 - A closed core's timers still fire, and its tasks still take turns, until they've been moved.
 - A call to or from an offline core is refused. One that a core sent before it left stays pending.
-- A rollback leaves alone a task that new permitted cores have since moved, or now keep from going
-  back. If the task that one was queued behind has left, it goes back to the front of its queue.
+- A rollback leaves alone a task that new permitted cores have since moved, even away and back, or
+  now keep from going back. If the task that one was queued behind is no longer on that core, it
+  goes back to the front of its queue.
 - A fault that names a stage which its change doesn't have is refused.

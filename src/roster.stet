@@ -7,7 +7,13 @@ import ./loads { CoreCount, Loads }
 import ./queues { Queues }
 import ./waiting_list { WaitingList }
 
-type Resident { core: u32, permitted: CoreSet, is_displaced: Bool = false }
+type Resident {
+  core: u32,
+  permitted: CoreSet,
+  is_displaced: Bool = false,
+  // Whether a stage made its latest move. Its core can't tell, as it may have left and come back.
+  can_undo: Bool = false,
+}
 
 // What happened to a resident. If it stayed on its core, from and to are the same.
 pub data Move<Kind> {
@@ -69,7 +75,7 @@ pub fn Roster.set_permitted(edit self, id: Id<Kind>, take permitted: CoreSet) ->
   core = @residents.at(slot).core
   better = if permitted.has(core) { none } else { @loads.lightest_of(permitted) }
   @residents.at(slot).permitted = permitted
-  if better is some(to) { return @move(slot, u32(to)) }
+  if better is some(to) { return @move(slot, u32(to), can_undo: false) }
   @settle(slot, core)
 }
 
@@ -92,7 +98,8 @@ pub fn Roster.is_reviewed(self) -> Bool { @displaced.is_reviewed() }
 // Looks at one displaced resident, and moves it to the core that opened if it permits that one.
 pub fn Roster.review_next(edit self, opened: Int) -> Move<Kind>? {
   slot = try @displaced.review_next()
-  if @residents.at(slot).permitted.has(opened) { @move(slot, u32(opened)) } else { none }
+  if not @residents.at(slot).permitted.has(opened) { return none }
+  @move(slot, u32(opened), can_undo: true)
 }
 
 // Moves the first of a closed core's queue to the best open core.
@@ -105,7 +112,8 @@ pub fn Roster.evict_second(edit self, core: Int) -> Move<Kind>? {
 // Puts a resident back where it was. Returns none, and leaves it alone, if it has since gone, moved
 // again, or been given permitted cores that rule that out.
 pub fn Roster.undo(edit self, move: Move<Kind>) -> Move<Kind>? {
-  slot = try @slot_on(move.to, move.id)
+  slot = try @residents.slot_of(move.id)
+  if not @residents.at(slot).can_undo { return none }
   permitted = @residents.at(slot).permitted
   if not permitted.has(move.from) and @loads.lightest_of(permitted) is not none { return none }
 
@@ -116,7 +124,7 @@ pub fn Roster.undo(edit self, move: Move<Kind>) -> Move<Kind>? {
     @queues.push_front(move.from, slot)
   }
 
-  @reassign(slot, move.from)
+  @reassign(slot, move.from, can_undo: false)
 }
 
 fn Roster.slot_on(self, core: u32, id: Id<Kind>) -> u32? {
@@ -125,7 +133,7 @@ fn Roster.slot_on(self, core: u32, id: Id<Kind>) -> u32? {
 }
 
 fn Roster.evict(edit self, slot: u32) -> Move<Kind> {
-  @move(slot, @best_core(@residents.at(slot).permitted))
+  @move(slot, @best_core(@residents.at(slot).permitted), can_undo: true)
 }
 
 fn Roster.id_at(self, slot: u32) -> Id<Kind> { @residents.id_at(slot) }
@@ -135,16 +143,17 @@ fn Roster.best_core(self, permitted: CoreSet) -> u32 {
 }
 
 // Moves a resident to the back of another core's queue.
-fn Roster.move(edit self, slot: u32, to: u32) -> Move<Kind> {
+fn Roster.move(edit self, slot: u32, to: u32, can_undo: Bool) -> Move<Kind> {
   was_behind = @queues.before(slot).map(ahead => @id_at(ahead))
   @queues.remove(slot)
   @queues.push_back(to, slot)
-  Move { ..@reassign(slot, to), was_behind }
+  Move { ..@reassign(slot, to, can_undo), was_behind }
 }
 
 // Does the bookkeeping for a resident that has just joined another core's queue.
-fn Roster.reassign(edit self, slot: u32, to: u32) -> Move<Kind> {
+fn Roster.reassign(edit self, slot: u32, to: u32, can_undo: Bool) -> Move<Kind> {
   from = replace(edit @residents.at(slot).core, to)
+  @residents.at(slot).can_undo = can_undo
   @loads.add(from, -1)
   @loads.add(to, 1)
   @settle(slot, from)

@@ -101,3 +101,27 @@ test "a failed restore also clears out what arrived meanwhile" {
   expect item_events(edit machine)
     == [:moved(:timer(timer), 1, 0), :moved(:task(task), 1, 0), :displaced(:task(task), 0)]
 }
+
+test "a rollback leaves alone a task that moved away and came back" {
+  var machine = Machine.new(3, batch_size: 1)
+  tasks = List.filled_by(2, _ => machine.spawn_task(CoreSet.of([1])))
+  machine.begin(:remove, 1)
+  step_to(edit machine, :move_timers)
+  expect machine.core_of_task(tasks[1]) == 0
+
+  machine.set_task_cores(tasks[1], CoreSet.of([2]))
+  machine.set_task_cores(tasks[1], CoreSet.of([0]))
+  machine.set_task_cores(tasks[1], CoreSet.of([0, 1]))
+  _ = machine.fail_stage()
+  expect machine.finish() == :rolled_back(:move_timers)
+  expect machine.core_of_task(tasks[1]) == 0
+}
+
+test "a move by new permitted cores doesn't keep a later change from being rolled back" {
+  var machine = Machine.new(2)
+  interrupt = machine.add_interrupt(CoreSet.of([0]))
+  machine.set_interrupt_cores(interrupt, CoreSet.of([1]))
+  machine.set_interrupt_cores(interrupt, machine.all_cores)
+  expect machine.remove_core(1, Fault { stage: :power_off }) == :rolled_back(:power_off)
+  expect machine.core_of_interrupt(interrupt) == 1
+}
