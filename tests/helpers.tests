@@ -1,4 +1,4 @@
-import hotplug { CoreSet, Event, Machine, Stage }
+import hotplug { CoreSet, CoreState, Event, InterruptId, Machine, Stage, TaskId, TimerId }
 
 // Three cores, with batches of two. Each has five tasks, timers, interrupts and calls. Its first
 // and last task and interrupt permit only that core.
@@ -24,4 +24,20 @@ pub fn step_to(edit machine: Machine, stage: Stage) {
 // Takes the log, and returns just what it says about tasks, timers and interrupts.
 pub fn item_events(edit machine: Machine) -> List<Event> {
   machine.take_log().filter(event => event is :moved(_, _, _) | :displaced(_, _) | :regained(_, _))
+}
+
+pub data CoreView {
+  state: CoreState,
+  tasks: List<TaskId>,
+  timers: List<TimerId>,
+  interrupts: List<InterruptId>,
+}
+
+pub fn view(machine: Machine) -> List<CoreView> {
+  List.filled_by(machine.core_count(), core => CoreView {
+    state: machine.state_of(core),
+    tasks: machine.tasks_on(core),
+    timers: machine.timers_on(core),
+    interrupts: machine.interrupts_on(core),
+  })
 }

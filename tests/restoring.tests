@@ -60,3 +60,15 @@ test "a task that ended while it was displaced doesn't come back" {
   machine.end_task(machine.spawn_task(CoreSet.of([1])))
   expect machine.restore_core(1) == :completed and machine.tasks_on(1) == []
 }
+
+test "other permitted cores that are gone too bring a new notice" {
+  var machine = Machine.new(3)
+  for core in 1..3 { _ = machine.remove_core(core) }
+  task = machine.spawn_task(CoreSet.of([1]))
+  interrupt = machine.add_interrupt(CoreSet.of([1]))
+  _ = machine.take_log()
+
+  machine.set_task_cores(task, CoreSet.of([2]))
+  machine.set_interrupt_cores(interrupt, CoreSet.of([2]))
+  expect machine.take_log() == [:displaced(:task(task), 0), :displaced(:interrupt(interrupt), 0)]
+}

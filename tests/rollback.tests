@@ -1,21 +1,5 @@
-import hotplug { CoreSet, CoreState, Fault, InterruptId, Machine, Stage, TaskId, TimerId }
-import ./helpers { busy_machine, item_events, step_to }
-
-type CoreView {
-  state: CoreState,
-  tasks: List<TaskId>,
-  timers: List<TimerId>,
-  interrupts: List<InterruptId>,
-}
-
-fn view(machine: Machine) -> List<CoreView> {
-  List.filled_by(machine.core_count(), core => CoreView {
-    state: machine.state_of(core),
-    tasks: machine.tasks_on(core),
-    timers: machine.timers_on(core),
-    interrupts: machine.interrupts_on(core),
-  })
-}
+import hotplug { CoreSet, Fault, Machine, Stage }
+import ./helpers { busy_machine, item_events, step_to, view }
 
 test "a fault at any batch of any stage puts every queue back, in its old order" {
   stage = each(Stage.all)

@@ -1,0 +1,49 @@
+import hotplug { CoreSet, Fault, Goal, Machine }
+import ./helpers { busy_machine, view }
+
+// Makes every request that's refused while a change is under way.
+fn pester(edit machine: Machine) {
+  for core in -1..=3 {
+    expect machine.begin(:remove, core) fails _
+    expect machine.remove_core(core, Fault { stage: :move_tasks }) fails _
+    expect machine.restore_core(core, Fault { stage: :return_tasks }) fails _
+    expect machine.begin(:remove, core, Fault { stage: :power_on }) fails :unreachable_fault
+  }
+
+  if machine.change()?.failed is not none {
+    expect machine.fail_stage() fails :already_rolling_back
+  }
+
+  task = machine.tasks_on(0)[0]
+  interrupt = machine.interrupts_on(0)[0]
+  for permitted in [CoreSet.of([]), CoreSet.of([2, 3])] {
+    expect machine.spawn_task(permitted) fails _
+    expect machine.set_task_cores(task, permitted) fails _
+    expect machine.add_interrupt(permitted) fails _
+    expect machine.set_interrupt_cores(interrupt, permitted) fails _
+  }
+
+  expect machine.switch_task(3) fails :no_such_core(3)
+  expect machine.arm_timer(3, deadline: 0) fails :no_such_core(3)
+  expect machine.send_call(from: 3, to: 0) fails :no_such_core(3)
+  expect machine.run_calls(3) fails :no_such_core(3)
+}
+
+test "a change goes the same way whatever is refused between its steps" {
+  goal = each(Goal.all)
+  var machine = busy_machine()
+  if goal == :restore { _ = machine.remove_core(1) }
+  last_stage: hotplug.Stage = if goal == :remove { :power_off } else { :return_tasks }
+  fault: Fault? = each(none, Fault { stage: last_stage, after_batches: 1 })
+  machine.begin(goal, 1, fault)
+
+  var undisturbed = copy machine
+  while machine.change() is not none {
+    pester(edit machine)
+    expect machine.step() == undisturbed.step()
+    expect machine.take_log() == undisturbed.take_log() and view(machine) == view(undisturbed)
+  }
+
+  expect machine.send_call(from: 2, to: 0) == undisturbed.send_call(from: 2, to: 0)
+  expect machine.spawn_task(machine.all_cores) == undisturbed.spawn_task(machine.all_cores)
+}
