@@ -1,7 +1,7 @@
 // Uses a machine at random while its cores come and go, and follows it with a plain model. The
 // model learns of moves only from the log, judges each one, and has to agree with the machine
 // afterward.
-import hotplug { Call, CoreSet, Event, Fault, Fired, Goal, Item, Machine, Stage }
+import hotplug { Call, Change, CoreCount, CoreSet, Event, Fault, Fired, Goal, Item, Machine, Stage }
 import random { Rng }
 
 type Entry {
@@ -13,11 +13,16 @@ type Entry {
   core_after_rollback: Int? = none,
 }
 
+// A stage's move, which a rollback has to undo. item is none once the caller has moved it again.
+type Departure { item: Item?, from: Int, was_behind: Item? }
+
 type Model {
   cores: List<Size>,
-  online: List<Size>,  // As of the start of the current action.
-  entries: List<Entry> = [],
+  online: List<Size>,         // As of the start of the current action.
+  entries: List<Entry> = [],  // Each core's tasks and interrupts are in the order of its queues.
   calls: List<Call> = [],
+  departures: List<Departure> = [],
+  owed_notice: Event? = none,  // What the log has to say next.
 }
 
 fn Model.entry(self, item: Item) -> edit Entry {
@@ -41,31 +46,98 @@ fn Model.best_core(self, item: Item, permitted: [Size]) -> Int {
   candidates.min_by(core => peers.count(peer => peer.core == core)) else panic("a core is online")
 }
 
-fn Model.place(edit self, item: Item, take permitted: List<Size>) {
-  @entries.push(Entry { item, core: @best_core(item, permitted), permitted })
+fn Model.queue(self, kind: Str, core: Int) -> List<Item> {
+  @entries
+    .filter(entry => entry.core == core and kind_of(entry.item) == kind)
+    .map(each => each.item)
 }
 
-fn Model.follow(edit self, event: Event, is_undoing: Bool) {
+fn Model.position(self, item: Item) -> Int? { @entries.find_where(entry => entry.item == item) }
+
+fn Model.take_entry(edit self, item: Item) -> Entry {
+  @entries.remove(@position(item) else panic("the log names only live items"))
+}
+
+fn Model.place(edit self, item: Item, take permitted: List<Size>) {
+  @entries.push(Entry { item, core: @best_core(item, permitted), permitted })
+  @owe_notice(item)
+}
+
+// Whenever an item is placed, moved or given other cores, the log says if it is or was displaced.
+fn Model.owe_notice(edit self, item: Item) {
+  Entry { core, permitted, has_notice, .. } = @entry(item)
+  if not permitted.has(core) {
+    @owed_notice = :displaced(item, core)
+  } else if has_notice {
+    @owed_notice = :regained(item, core)
+  }
+}
+
+fn Model.move_to_back(edit self, item: Item, to: Int, stage: Stage?) {
+  Entry { core, permitted, .. } = @entry(item)
+  expect to == @best_core(item, permitted)
+  queue = @queue(kind_of(item), core)
+  was_behind = queue.get((queue.find(item) else panic("it's in its queue")) - 1)
+  if stage == :move_tasks { expect was_behind == queue[0] }
+  if stage is not none { @departures.push(Departure { item, from: core, was_behind }) }
+  entry = @take_entry(item)
+  @entries.push(Entry { ..entry, core: to })
+}
+
+fn Model.forget_departures(edit self, item: Item) {
+  for edit departure in @departures {
+    if departure.item == item { departure.item = none }
+  }
+}
+
+// Works out one batch of undoing for itself, and returns the moves that the log has to show.
+fn Model.undo_batch(edit self, batch_size: Int) -> List<Event> {
+  var moves = List<Event>()
+  for _ in 0..batch_size {
+    departure = @departures.pop() else break
+    item = departure.item else continue
+    if @position(item) is none { continue }
+    if not @candidates(@entry(item).permitted).has(departure.from) { continue }
+
+    entry = @take_entry(item)
+    ahead = @entries.find_where(
+      other => other.item == departure.was_behind and other.core == departure.from
+    )
+
+    @entries.insert((ahead else -1) + 1, Entry { ..entry, core: departure.from })
+    moves.push(:moved(item, entry.core, departure.from))
+  }
+
+  moves
+}
+
+// stage is the one that was run, or none if the action wasn't a step.
+fn Model.follow(edit self, event: Event, stage: Stage?) {
+  is_notice = event is :displaced(_, _) | :regained(_, _)
+  expect @owed_notice.take() == if is_notice { event } else { none }
   match event {
-    :began(_, _) => for edit entry in @entries { entry.core_after_rollback = entry.core }
+    :began(_, _) => {
+      @departures.clear()
+      for edit entry in @entries { entry.core_after_rollback = entry.core }
+    }
     :drained(call) => {
       expect @calls.first_where(pending => pending.to == call.to) == call
       @calls.retain(pending => pending != call)
     }
     :moved(item, from, to) => {
-      permitted = @entry(item).permitted
-      expect @entry(item).core == from and @candidates(permitted).has(to)
-      expect is_undoing or to == @best_core(item, permitted)
-      @entry(item).core = to
+      expect @candidates(@entry(item).permitted).has(to)
+      if stage != :undo_moves {
+        expect @entry(item).core == from
+        @move_to_back(item, to, stage)
+      }
+
+      @owe_notice(item)
     }
-    :displaced(item, core) => {
-      expect @entry(item).core == core and not @entry(item).permitted.any(each => @online.has(each))
+    :displaced(item, _) => {
+      expect not @entry(item).permitted.any(core => @online.has(core))
       @entry(item).has_notice = true
     }
-    :regained(item, core) => {
-      expect @entry(item).core == core and @entry(item).has_notice
-      @entry(item).has_notice = false
-    }
+    :regained(item, _) => @entry(item).has_notice = false
     :ended(_, :rolled_back(_)) => for entry in @entries {
       expect entry.core_after_rollback is none or entry.core_after_rollback == entry.core
     }
@@ -74,16 +146,18 @@ fn Model.follow(edit self, event: Event, is_undoing: Bool) {
 }
 
 fn Model.compare(self, machine: Machine) {
-  expect not @online.is_empty()
+  expect not @online.is_empty() and @owed_notice is none
   for core in @cores {
-    expected = @entries.filter(entry => entry.core == core).map(entry => entry.item)
-    found = machine.tasks_on(core).map(id => Item.task(id))
-      + machine.timers_on(core).map(id => Item.timer(id))
-      + machine.interrupts_on(core).map(id => Item.interrupt(id))
+    tasks = machine.tasks_on(core).map(id => Item.task(id))
+    timers = machine.timers_on(core).map(id => Item.timer(id))
+    interrupts = machine.interrupts_on(core).map(id => Item.interrupt(id))
     calls = machine.calls_on(core)
-    expect found.size == expected.size and expected.all(item => found.has(item))
+    expect tasks == @queue("task", core) and interrupts == @queue("interrupt", core)
+    expect timers == @queue("timer", core).sorted_by(timer => @firing_order(timer))
     expect calls == @calls.filter(call => call.to == core)
-    if machine.state_of(core) == :offline { expect found.is_empty() and calls.is_empty() }
+    if machine.state_of(core) == :offline {
+      expect (tasks + timers + interrupts).is_empty() and calls.is_empty()
+    }
   }
 
   for entry in @entries {
@@ -92,9 +166,24 @@ fn Model.compare(self, machine: Machine) {
   }
 }
 
-type Trial { machine: Machine, model: Model, rng: Rng }
+fn Model.firing_order(self, item: Item) -> (Int, Int) {
+  :timer(timer) = item else panic("it's a timer")
+  (@entry(item).deadline else panic("a timer has a deadline"), timer.number)
+}
 
-fn Trial.some_core(edit self) -> Size { @rng.below(@model.cores.size) }
+type Trial {
+  machine: Machine,
+  model: Model,
+  rng: Rng,
+  favorites: List<Size>,
+  fault: Fault? = none,  // The current change's, with the batches that its stage has left.
+}
+
+// Most actions are about a few cores, or on a large machine they would seldom meet.
+fn Trial.some_core(edit self) -> Size {
+  cores = if @rng.below(8) == 0 { @model.cores } else { @favorites }
+  cores[@rng.below(cores.size)]
+}
 
 fn Trial.some_cores(edit self) -> List<Size> {
   if @rng.below(4) == 0 { return @model.cores }
@@ -125,8 +214,15 @@ fn Trial.remove_item(edit self) {
   }
 }
 
+// It favors what a stage has just moved, and may send that away and back before the rollback.
 fn Trial.change_permitted(edit self) {
   item = @rng.choice(@model.entries)?.item else return
+  latest = @model.departures.last()?.item else item
+  chosen = if @rng.below(2) == 0 and @model.position(latest) is not none { latest } else { item }
+  for _ in 0..=@rng.below(4) { @give_other_cores(chosen) }
+}
+
+fn Trial.give_other_cores(edit self, item: Item) {
   permitted = @some_cores()
   match item {
     :task(id) => @machine.set_task_cores(id, CoreSet.of(permitted))
@@ -136,6 +232,24 @@ fn Trial.change_permitted(edit self) {
 
   @model.entry(item).permitted = permitted
   @model.entry(item).core_after_rollback = none
+  core = @model.entry(item).core
+  if permitted.has(core) or not permitted.any(other => @model.online.has(other)) {
+    @model.owe_notice(item)
+    expect @follow_log().all(event => event is not :moved(_, _, _))
+  } else {
+    @model.forget_departures(item)
+    expect @follow_log().count(event => event is :moved(_, _, _)) == 1
+  }
+}
+
+fn Trial.switch_task(edit self) {
+  core = @some_core()
+  if @model.queue("task", core).first() is some(running) {
+    entry = @model.take_entry(running)
+    @model.entries.push(entry)
+  }
+
+  expect @machine.switch_task(core).map(id => Item.task(id)) == @model.queue("task", core).first()
 }
 
 fn Trial.fire_timers(edit self, now: Int) {
@@ -146,7 +260,7 @@ fn Trial.fire_timers(edit self, now: Int) {
     }
   }
 
-  expect @machine.fire_timers(now) == due.sorted_by(fired => fired.deadline)
+  expect @machine.fire_timers(now) == due.sorted_by(fired => (fired.deadline, fired.timer.number))
   @model.entries.retain(entry => not due.any(fired => entry.item == :timer(fired.timer)))
 }
 
@@ -172,48 +286,104 @@ fn Trial.run_calls(edit self) {
 // Half of the changes are given a fault.
 fn Trial.begin_change(edit self) {
   core = @some_core()
-  if @model.online == [core] {
-    expect @machine.begin(:remove, core) fails :last_online_core(_)
+  goal: Goal = if @model.online.has(core) { :remove } else { :restore }
+  stages = Stage.all.filter(stage => stage.goal == goal)
+  planned = Fault { stage: stages[@rng.below(stages.size)], after_batches: @rng.below(3) }
+  fault = if @rng.below(2) == 0 { some(planned) } else { none }
+  if @machine.change() is not none {
+    expect @machine.begin(goal, core, fault) fails :change_under_way
+  } else if @model.online == [core] {
+    expect @machine.begin(goal, core, fault) fails :last_online_core(_)
+  } else {
+    @machine.begin(goal, core, fault)
+    @fault = fault
+  }
+}
+
+fn Trial.fail_stage(edit self) {
+  change = @machine.change() else {
+    expect @machine.fail_stage() fails :no_change_under_way
     return
   }
 
-  goal: Goal = if @model.online.has(core) { :remove } else { :restore }
-  stages = Stage.all.filter(stage => stage.goal == goal)
-  fault = Fault { stage: stages[@rng.below(stages.size)], after_batches: @rng.below(3) }
-  @machine.begin(goal, core, if @rng.below(2) == 0 { fault } else { none })
+  if change.failed is not none {
+    expect @machine.fail_stage() fails :already_rolling_back
+    return
+  }
+
+  _ = @machine.fail_stage()
+  @fault = none
+  expect @follow_log().first() == :failed(change.core, change.stage)
 }
 
-fn Trial.act(edit self, now: Int) {
-  match @rng.below(20) {
-    0..=2 => @add_item(now)
-    3 => @remove_item()
-    4 | 5 => @change_permitted()
-    6 => _ = @machine.switch_task(@some_core())
-    7 => @fire_timers(now)
-    8..=10 => @send_call()
-    11 => @run_calls()
-    else => if @machine.change() is none { @begin_change() } else { _ = @machine.step() }
+fn Trial.step(edit self, change: Change) {
+  stage = change.stage
+  undone = if stage == :undo_moves { @model.undo_batch(@machine.batch_size) } else { [] }
+  outcome = @machine.step()
+  events = @follow_log(stage)
+
+  moves = events.filter(event => event is :moved(_, _, _))
+  if stage == :undo_moves { expect moves == undone }
+  expect moves.size <= if stage == :power_off { 1 } else { @machine.batch_size }
+  expect events.count(event => event is :drained(_)) <= @machine.batch_size
+
+  // A stage fails only if it has the fault, and then it neither ends nor runs an extra batch.
+  if events.has(:failed(change.core, stage)) {
+    expect @fault.take()?.stage == stage
+  } else if edit @fault is some(fault) and fault.stage == stage {
+    expect fault.after_batches > 1 and @machine.change() == change
+    fault.after_batches -= 1
   }
+
+  if outcome is not none { expect @fault is none }
+}
+
+fn Trial.follow_log(edit self, stage: Stage? = none) -> List<Event> {
+  events = @machine.take_log()
+  for event in events { @model.follow(event, stage) }
+  events
 }
 
 fn Trial.act_and_check(edit self, now: Int) {
-  stage = @machine.change()?.stage
-  @act(now)
-  events = @machine.take_log()
-  for event in events { @model.follow(event, is_undoing: stage == :undo_moves) }
+  match @rng.below(48) {
+    0..=6 => @add_item(now)
+    7 | 8 => @remove_item()
+    9..=14 => @change_permitted()
+    15..=17 => @switch_task()
+    18 | 19 => @fire_timers(now)
+    20..=25 => @send_call()
+    26 | 27 => @run_calls()
+    28 | 29 => @begin_change()
+    30 => @fail_stage()
+    else => if @machine.change() is some(change) { @step(change) } else { @begin_change() }
+  }
 
-  most_moves = if stage == :power_off { 1 } else { @machine.batch_size }
-  expect events.count(event => event is :moved(_, _, _)) <= most_moves
-  expect events.count(event => event is :drained(_)) <= @machine.batch_size
-
+  expect @follow_log().all(event => event is not (:moved(_, _, _) | :drained(_)))
   @model.online = @model.cores.filter(core => @machine.state_of(core) == :online)
   @model.compare(@machine)
 }
 
+fn run_history(edit rng: Rng, core_count: CoreCount) {
+  cores: List<Size> = List.filled_by(core_count, core => core)
+  var favorites = copy cores
+  rng.shuffle(edit favorites)
+  favorites.truncate(5)
+
+  machine = Machine.new(core_count, batch_size: 1 + rng.below(3))
+  var trial = Trial { machine, model: Model { cores, online: cores }, rng, favorites }
+  for now in 0..700 { trial.act_and_check(now) }
+}
+
 test "the rules hold whatever happens between the steps" (seed: u64) {
   var rng = random.new(seed)
-  cores: List<Size> = List.filled_by(1 + rng.below(5), core => core)
-  machine = Machine.new(cores.size, batch_size: 1 + rng.below(3))
-  var trial = Trial { machine, model: Model { cores, online: cores }, rng }
-  for now in 0..500 { trial.act_and_check(now) }
+  core_count = 1 + rng.below(5)
+  run_history(edit rng, core_count)
+}
+
+// Past 64 cores, a set of them takes a second word.
+test "they hold on larger machines too" (seed: u64) {
+  set_time_limit(120s)
+  var rng = random.new(seed)
+  core_count = 6 + rng.below(if rng.below(4) == 0 { 130 } else { 12 })
+  run_history(edit rng, core_count)
 }
