@@ -12,15 +12,31 @@ const closed_rank = u64.max_value()
 // ranks is a tournament tree. Core c's leaf is at counts.size + c, node n holds the lower of nodes
 // 2n and 2n + 1, and node 1 is the root.
 pub type Loads { counts: List<u32>, ranks: List<u64> }
+  claim 1 <= @counts.size < 1 << 32 and @ranks.size == 2 * @counts.size
+  claim every core, count in @counts {
+    @ranks[@counts.size + core] == closed_rank
+      or @ranks[@counts.size + core] == (count << 32) + core
+  }
+  claim every node in 1..@counts.size { holds_winner(@ranks, node) }
 
 // Every core starts open and empty.
 pub fn Loads.new(core_count: CoreCount) -> Loads {
+  claim result.core_count() == core_count
+  claim every core in 0..core_count { result.accepts(core) and result.load(core) == 0 }
+
   var loads = Loads {
     counts: List.filled(core_count, u32(0)),
     ranks: List.filled(2 * core_count, closed_rank),
   }
 
-  for core in 0..core_count { loads.set_open(core, true) }
+  for core in 0..core_count {
+    invariant loads.core_count() == core_count
+    invariant every done in 0..core { loads.accepts(done) and loads.load(done) == 0 }
+    invariant every other in 0..core_count { loads.load(other) == 0 }
+
+    loads.set_open(core, true)
+  }
+
   loads
 }
 
@@ -28,37 +44,154 @@ pub fn Loads.count(self, core: Int) -> Size { @counts[core] }
 pub fn Loads.is_open(self, core: Int) -> Bool { @ranks[@counts.size + core] != closed_rank }
 
 pub fn Loads.set_open(edit self, core: Int, is_open: Bool) {
-  var node = @counts.size + core
-  var rank = if is_open { (u64(@counts[core]) << 32) | u64(core) } else { closed_rank }
-  @ranks[node] = rank
-  while node > 1 {
-    decreases node
-
-    rank = min(rank, @ranks[node ^ 1])
-    node /= 2
-    @ranks[node] = rank
+  claim @core_count() == (old self).core_count()
+  claim every other: Int {
+    @load(other) == (old self).load(other)
+      and @accepts(other) == if other == core { is_open } else { (old self).accepts(other) }
   }
+
+  count = @counts[core]
+  set_leaf(
+    edit @ranks,
+    @counts.size + core,
+    if is_open { rank_of(count, core) } else { closed_rank },
+  )
 }
 
 pub fn Loads.add(edit self, core: Int, difference: Int) {
-  @counts[core] = u32(@count(core) + difference)
-  if @is_open(core) { @set_open(core, true) }
+  claim @core_count() == (old self).core_count()
+  claim every other: Int {
+    @accepts(other) == (old self).accepts(other)
+      and @load(other) == (old self).load(other) + if other == core { difference } else { 0 }
+  }
+
+  count = u32(@count(core) + difference)
+  if @is_open(core) {
+    set_leaf(edit @ranks, @counts.size + core, rank_of(count, core))
+  }
+
+  @counts[core] = count
+}
+
+fn set_leaf(edit ranks: [u64], leaf: Int, leaf_rank: u64) {
+  proved require ranks.size % 2 == 0 and 1 <= ranks.size / 2 <= leaf < ranks.size
+  proved require every node in 1..ranks.size / 2 { holds_winner(ranks, node) }
+  claim every node in 1..ranks.size / 2 { holds_winner(ranks, node) }
+  claim every other in ranks.size / 2..ranks.size {
+    ranks[other] == if other == leaf { leaf_rank } else { (old ranks)[other] }
+  }
+
+  var node = leaf, rank = leaf_rank
+  ranks[node] = rank
+  while node > 1 {
+    decreases node
+    invariant 1 <= node < ranks.size and ranks[node] == rank
+    invariant every other in 1..ranks.size / 2 { other == node / 2 or holds_winner(ranks, other) }
+    invariant every other in ranks.size / 2..ranks.size {
+      ranks[other] == if other == leaf { leaf_rank } else { (old ranks)[other] }
+    }
+
+    prove (node ^ 1) == if node % 2 == 0 { node + 1 } else { node - 1 }
+    rank = min(rank, ranks[node ^ 1])
+    node /= 2
+    ranks[node] = rank
+  }
 }
 
 pub fn Loads.lightest(self) -> Int {
+  claim @accepts(result)
+  claim every other: Int {
+    if @accepts(other) { @is_no_worse(result, other) }
+  }
+
+  proof has_winner(@ranks, 1)
+  prove every core in 0..@counts.size { @ranks[1] <= @ranks[@counts.size + core] } by {
+    root_is_least(@ranks, @counts.size + core)
+  }
+
   core_of(@ranks[1]) else panic("the last open core is never closed")
 }
 
 // Returns none if no permitted core is open.
 pub fn Loads.lightest_of(self, permitted: CoreSet) -> Int? {
+  claim if result is some(core) { @accepts(core) and permitted.has(core) }
+  claim every other: Int {
+    if @accepts(other) and permitted.has(other) {
+      result is some(core) and @is_no_worse(core, other)
+    }
+  }
+
   lightest = @lightest()
   if permitted.has(lightest) { return lightest }
 
   var best = closed_rank
-  for core in permitted.iter() { best = min(best, @ranks[@counts.size + core]) }
+  for core in permitted.iter() {
+    invariant best == closed_rank
+      or any seen in 0..@counts.size { permitted.has(seen) and best == @ranks[@counts.size + seen] }
+    invariant every seen in 0..@counts.size {
+      if permitted.has(seen) and not _rest.has(seen) { best <= @ranks[@counts.size + seen] }
+    }
+
+    best = min(best, @ranks[@counts.size + core])
+  }
+
   core_of(best)
+}
+
+fn rank_of(count: u32, core: Int) -> u64 {
+  claim if 0 <= core < 1 << 32 { result == (count << 32) + core }
+
+  (u64(count) << 32) | u64(core)
 }
 
 fn core_of(rank: u64) -> Int? {
   if rank == closed_rank { none } else { Int(u32.wrap(rank)) }
+}
+
+// For proofs
+
+pub spec fn Loads.core_count(self) -> Int { @counts.size }
+
+pub spec fn Loads.load(self, core: Int) -> Int {
+  if 0 <= core < @counts.size { @counts[core] } else { 0 }
+}
+
+// Whether this core exists and is open.
+pub spec fn Loads.accepts(self, core: Int) -> Bool {
+  0 <= core < @counts.size and @ranks[@counts.size + core] != closed_rank
+}
+
+pub spec fn Loads.is_no_worse(self, core: Int, other: Int) -> Bool {
+  @load(core) < @load(other) or (@load(core) == @load(other) and core <= other)
+}
+
+spec fn holds_winner(ranks: [u64], node: Int) -> Bool {
+  1 <= node
+    and 2 * node + 1 < ranks.size
+    and ranks[node] == min(ranks[2 * node], ranks[2 * node + 1])
+}
+
+proof fn root_is_least(ranks: [u64], node: Int) {
+  require ranks.size % 2 == 0, 1 <= node < ranks.size
+  require every parent in 1..ranks.size / 2 { holds_winner(ranks, parent) }
+  decreases node
+  claim ranks[1] <= ranks[node]
+
+  if node > 1 {
+    prove holds_winner(ranks, node / 2)
+    root_is_least(ranks, node / 2)
+  }
+}
+
+proof fn has_winner(ranks: [u64], node: Int) {
+  require ranks.size % 2 == 0, 1 <= node < ranks.size
+  require every parent in 1..ranks.size / 2 { holds_winner(ranks, parent) }
+  decreases ranks.size - node
+  claim any leaf in ranks.size / 2..ranks.size { ranks[leaf] == ranks[node] }
+
+  if node < ranks.size / 2 {
+    prove holds_winner(ranks, node)
+    has_winner(ranks, 2 * node)
+    has_winner(ranks, 2 * node + 1)
+  }
 }
