@@ -4,20 +4,75 @@
 type Link { previous: u32, next: u32 }
 
 // The first queue_count nodes are the queues' sentinels, and each later one stands for a slot.
-pub type Queues { queue_count: u32, links: List<Link> }
+pub type Queues {
+  pub readonly queue_count: u32,
+  links: List<Link>,
+  members: ProofOnly<List<List<u32>>>,  // What each queue holds, in order.
+  homes: ProofOnly<SpecMap<u32, Int>>,  // The queue that each slot is in.
+}
+  claim @members.size == @queue_count and @queue_count <= @links.size
+  // Each queue has the slots whose home it is, once each.
+  claim every queue, slots in @members {
+    every slot in slots { @homes.get(slot) == queue }
+  }
+  claim every slot: u32 {
+    if @homes.get(slot) is some(queue) { 0 <= queue < @members.size and @members[queue].has(slot) }
+  }
+  claim every slots in @members { is_distinct(slots) }
+  // The links go round each queue in that order.
+  claim every queue, slots in @members { is_ring(@links, @queue_count, queue, slots) }
 
 pub fn Queues.new(queue_count: Size) -> Queues {
+  claim result.queue_count == queue_count
+  claim every queue: Int { result.items(queue) == [] }
+  claim every slot: u32 { result.home(slot) is none }
+
   links = List.filled_by(queue_count, node => Link { previous: u32(node), next: u32(node) })
-  Queues { queue_count: u32(queue_count), links }
+  Queues {
+    queue_count: u32(queue_count),
+    links,
+    members: proof_only(range_list(0, queue_count).map(_ => List<u32>())),
+    homes: proof_only(SpecMap<u32, Int>()),
+  }
 }
 
-pub fn Queues.first(self, queue: Int) -> u32? { @slot_of(@links[queue].next) }
-pub fn Queues.after(self, slot: u32) -> u32? { @slot_of(@links[@node_of(slot)].next) }
-pub fn Queues.before(self, slot: u32) -> u32? { @slot_of(@links[@node_of(slot)].previous) }
+pub fn Queues.first(self, queue: Int) -> u32? {
+  proved require 0 <= queue < @queue_count
+  claim result == @items(queue).get(0)
+
+  prove is_link(@links, @queue_count, queue, @items(queue), 0)
+  @slot_of(@links[queue].next)
+}
+
+pub fn Queues.after(self, slot: u32) -> u32? {
+  claim if @home(slot) is some(queue) { result == @items(queue).get(@position(slot) + 1) }
+
+  prove if @home(slot) is some(queue) {
+    is_link(@links, @queue_count, queue, @items(queue), @position(slot) + 1)
+  }
+
+  @slot_of(@links[@node_of(slot)].next)
+}
+
+pub fn Queues.before(self, slot: u32) -> u32? {
+  claim if @home(slot) is some(queue) { result == @items(queue).get(@position(slot) - 1) }
+
+  prove if @home(slot) is some(queue) {
+    is_link(@links, @queue_count, queue, @items(queue), @position(slot))
+  }
+
+  @slot_of(@links[@node_of(slot)].previous)
+}
 
 pub fn Queues.list(self, queue: Int) -> List<u32> {
+  proved require 0 <= queue < @queue_count
+  claim result == @items(queue)
+
   var slots = List<u32>(), next = @first(queue)
   while next is some(slot) {
+    invariant slots.size <= @items(queue).size and slots == @items(queue)[..slots.size]
+    invariant next == @items(queue).get(slots.size)
+
     slots.push(slot)
     next = @after(slot)
   }
@@ -25,24 +80,129 @@ pub fn Queues.list(self, queue: Int) -> List<u32> {
   slots
 }
 
-pub fn Queues.push_front(edit self, queue: Int, slot: u32) { @link(u32(queue), slot) }
-pub fn Queues.push_back(edit self, queue: Int, slot: u32) { @link(@links[queue].previous, slot) }
-pub fn Queues.insert_after(edit self, ahead: u32, slot: u32) { @link(@node_of(ahead), slot) }
+pub fn Queues.push_front(edit self, queue: Int, slot: u32) {
+  proved require 0 <= queue < @queue_count and @home(slot) is none
+  claim @has_inserted(old self, queue, 0, slot)
+
+  @link(u32(queue), slot, proof_only(Spot { queue, at: 0 }))
+}
+
+pub fn Queues.push_back(edit self, queue: Int, slot: u32) {
+  proved require 0 <= queue < @queue_count and @home(slot) is none
+  claim @has_inserted(old self, queue, (old self).items(queue).size, slot)
+
+  prove is_link(@links, @queue_count, queue, @items(queue), @items(queue).size)
+  @link(@links[queue].previous, slot, proof_only(Spot { queue, at: @items(queue).size }))
+}
+
+pub fn Queues.insert_after(edit self, ahead: u32, slot: u32) {
+  proved require @home(ahead) is not none and @home(slot) is none
+  claim if (old self).home(ahead) is some(queue) {
+    @has_inserted(old self, queue, (old self).position(ahead) + 1, slot)
+  }
+
+  spec spot = Spot { queue: @home(ahead) else 0, at: @position(ahead) + 1 }
+  @link(@node_of(ahead), slot, proof_only(spot))
+}
 
 pub fn Queues.remove(edit self, slot: u32) {
+  proved require @home(slot) is not none
+  claim if (old self).home(slot) is some(queue) {
+    @has_removed(old self, queue, (old self).position(slot), slot)
+  }
+
+  spec queue = @home(slot) else 0
+  spec at = @position(slot)
+  spec slots = @items(queue)
+  prove is_link(@links, @queue_count, queue, slots, at)
+  prove is_link(@links, @queue_count, queue, slots, at + 1)
   Link { previous, next } = @links[@node_of(slot)]
   @links[previous].next = next
   @links[next].previous = previous
+  @members = proof_only(@members.with_item_at(queue, slots.without(at)))
+  @homes = proof_only(@homes.without(slot))
 }
 
-fn Queues.link(edit self, previous: u32, slot: u32) {
+// Puts a slot after the node `previous`. spot tells the proof where that is.
+fn Queues.link(edit self, previous: u32, slot: u32, spot: ProofOnly<Spot>) {
+  spec queue = spot.queue
+  spec at = spot.at
+  proved require 0 <= queue < @queue_count and 0 <= at <= @items(queue).size
+  proved require @home(slot) is none
+    and previous == node_at(@queue_count, queue, @items(queue), at - 1)
+  claim @has_inserted(old self, queue, at, slot)
+
+  spec slots = @items(queue)
+  prove is_link(@links, @queue_count, queue, slots, at)
   node = @node_of(slot)
   link = Link { previous, next: @links[previous].next }
   if node >= @links.size { @links.grow_to(Int(node) + 1, link) }
   @links[node] = link
   @links[link.previous].next = node
   @links[link.next].previous = node
+  @members = proof_only(@members.with_item_at(queue, slots[..at] + [slot] + slots[at..]))
+  @homes = proof_only(@homes.with_entry(slot, queue))
 }
 
 fn Queues.node_of(self, slot: u32) -> u32 { @queue_count + slot }
 fn Queues.slot_of(self, node: u32) -> u32? { node.checked_sub(@queue_count) }
+
+// For proofs
+
+spec data Spot { queue: Int, at: Int }
+
+pub spec fn Queues.items(self, queue: Int) -> [u32] {
+  if 0 <= queue < @members.size { @members[queue] } else { [] }
+}
+
+pub spec fn Queues.home(self, slot: u32) -> Int? { @homes.get(slot) }
+
+// How many slots are ahead of this one in its queue.
+pub spec fn Queues.position(self, slot: u32) -> Int { @items(@home(slot) else 0).find(slot) else 0 }
+
+pub spec fn Queues.has_inserted(self, before: Queues, queue: Int, at: Int, slot: u32) -> Bool {
+  slots = before.items(queue)
+  0 <= at <= slots.size
+    and @items(queue) == slots[..at] + [slot] + slots[at..]
+    and @home(slot) == queue
+    and @keeps_others(before, queue, slot)
+}
+
+pub spec fn Queues.has_removed(self, before: Queues, queue: Int, at: Int, slot: u32) -> Bool {
+  slots = before.items(queue)
+  slots.get(at) == slot
+    and @items(queue) == slots.without(at)
+    and @home(slot) is none
+    and @keeps_others(before, queue, slot)
+}
+
+spec fn Queues.keeps_others(self, before: Queues, queue: Int, slot: u32) -> Bool {
+  @queue_count == before.queue_count
+    and (every other: Int { other == queue or @items(other) == before.items(other) })
+    and every other: u32 { other == slot or @home(other) == before.home(other) }
+}
+
+spec fn is_distinct(slots: [u32]) -> Bool {
+  every j in 0..slots.size {
+    every i in 0..j { slots[i] != slots[j] }
+  }
+}
+
+// The node at a position in a queue. Just past either end, that's the sentinel.
+spec fn node_at(queue_count: Int, queue: Int, slots: [u32], at: Int) -> Int {
+  if 0 <= at < slots.size { queue_count + slots[at] } else { queue }
+}
+
+// Whether the node at this position and the one before it point to each other.
+spec fn is_link(links: [Link], queue_count: Int, queue: Int, slots: [u32], at: Int) -> Bool {
+  previous = node_at(queue_count, queue, slots, at - 1)
+  next = node_at(queue_count, queue, slots, at)
+  0 <= previous < links.size
+    and 0 <= next < links.size
+    and links[previous].next == next
+    and links[next].previous == previous
+}
+
+spec fn is_ring(links: [Link], queue_count: Int, queue: Int, slots: [u32]) -> Bool {
+  every at in 0..=slots.size { is_link(links, queue_count, queue, slots, at) }
+}
