@@ -44,11 +44,7 @@ pub fn Loads.count(self, core: Int) -> Size { @counts[core] }
 pub fn Loads.is_open(self, core: Int) -> Bool { @ranks[@counts.size + core] != closed_rank }
 
 pub fn Loads.set_open(edit self, core: Int, is_open: Bool) {
-  claim @core_count() == (old self).core_count()
-  claim every other: Int {
-    @load(other) == (old self).load(other)
-      and @accepts(other) == if other == core { is_open } else { (old self).accepts(other) }
-  }
+  claim @has_set_open(old self, core, is_open)
 
   count = @counts[core]
   set_leaf(
@@ -159,6 +155,24 @@ pub spec fn Loads.load(self, core: Int) -> Int {
 // Whether this core exists and is open.
 pub spec fn Loads.accepts(self, core: Int) -> Bool {
   0 <= core < @counts.size and @ranks[@counts.size + core] != closed_rank
+}
+
+pub spec fn Loads.is_closed(self, core: Int) -> Bool {
+  0 <= core < @counts.size and not @accepts(core)
+}
+
+pub spec fn Loads.has_set_open(self, before: Loads, core: Int, is_open: Bool) -> Bool {
+  @core_count() == before.core_count() and every other: Int {
+    @load(other) == before.load(other)
+      and @accepts(other) == if other == core { is_open } else { before.accepts(other) }
+  }
+}
+
+// The same cores are open, and no other core holds more than it did.
+pub spec fn Loads.only_fills_open_cores(self, before: Loads) -> Bool {
+  @core_count() == before.core_count() and every core: Int {
+    @accepts(core) == before.accepts(core) and (@accepts(core) or @load(core) <= before.load(core))
+  }
 }
 
 pub spec fn Loads.is_no_worse(self, core: Int, other: Int) -> Bool {

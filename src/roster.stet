@@ -7,7 +7,7 @@ import ./loads { CoreCount, Loads }
 import ./queues { Queues }
 import ./waiting_list { WaitingList }
 
-type Resident {
+pub data Resident {
   core: u32,
   permitted: CoreSet,
   is_displaced: Bool = false,
@@ -25,14 +25,27 @@ pub data Move<Kind> {
   is_displaced: Bool,
 }
 
+// is_valid isn't a claim on the type, since the private helpers are called part way through a move.
 pub type Roster<Kind> {
   residents: Arena<Resident>,
   queues: Queues,
-  loads: Loads,
-  displaced: WaitingList,
+  pub readonly loads: Loads,
+  pub readonly displaced: WaitingList,
+  pub readonly last_opened: ProofOnly<Int> = proof_only(0),
 }
+  claim every pub method { @is_valid() }
+  // Nothing else opens or closes a core, adds to a closed one, or makes a review longer.
+  claim every pub method except [set_open] {
+    @loads.only_fills_open_cores((old self).loads)
+      and @last_opened == old @last_opened
+      and @displaced.unreviewed <= old @displaced.unreviewed
+  }
 
 pub fn Roster.new(core_count: CoreCount) -> Roster<Kind> {
+  claim result.is_valid() and result.is_settled() and result.loads.core_count() == core_count
+  claim every core in 0..core_count { result.loads.accepts(core) }
+  claim every id: Id<Kind> { result.find(id) is none }
+
   Roster {
     residents: Arena.new(),
     queues: Queues.new(core_count),
@@ -44,14 +57,29 @@ pub fn Roster.new(core_count: CoreCount) -> Roster<Kind> {
 pub fn Roster.count(self, core: Int) -> Size { @loads.count(core) }
 
 pub fn Roster.core_of(self, id: Id<Kind>) -> Int? {
+  claim result == @core(id)
+
   Int(@residents.at(try @residents.slot_of(id)).core)
 }
 
 pub fn Roster.list(self, core: Int) -> List<Id<Kind>> {
+  proved require @is_valid() and 0 <= core < @loads.core_count()
+  claim every id in result { @core(id) == core }
+  claim every id: Id<Kind> {
+    if @core(id) == core { result.has(id) }
+  }
+
+  claim result.all_distinct(id => id)
+
   @queues.list(core).map(slot => @id_at(slot))
 }
 
 pub fn Roster.add(edit self, take permitted: CoreSet) -> Move<Kind> {
+  proved require @is_valid()
+  claim (old self).find(result.id) is none and @has_placed(old self, result)
+  claim result.from == result.to and not result.was_displaced and @loads.accepts(result.to)
+  claim identical(@find(result.id)?.permitted, some(permitted))
+
   core = @best_core(permitted)
   slot = @residents.insert(Resident { core, permitted })
   @queues.push_back(core, slot)
@@ -61,6 +89,14 @@ pub fn Roster.add(edit self, take permitted: CoreSet) -> Move<Kind> {
 
 // Returns false if the resident had already gone.
 pub fn Roster.remove(edit self, id: Id<Kind>) -> Bool {
+  proved require @is_valid()
+  claim result == ((old self).find(id) is not none)
+  claim if result {
+    @find(id) is none and @keeps_others(old self, id)
+  } else {
+    identical(self, old self)
+  }
+
   slot = @residents.slot_of(id) else return false
   @queues.remove(slot)
   @loads.add(@residents.at(slot).core, -1)
@@ -71,6 +107,16 @@ pub fn Roster.remove(edit self, id: Id<Kind>) -> Bool {
 
 // Returns none if the resident has gone.
 pub fn Roster.set_permitted(edit self, id: Id<Kind>, take permitted: CoreSet) -> Move<Kind>? {
+  proved require @is_valid()
+  claim if result is some(move) {
+    move.id == id
+      and (old self).is_start_of(move)
+      and @has_placed(old self, move)
+      and identical(@find(id)?.permitted, some(permitted))
+  } else {
+    @find(id) is none and identical(self, old self)
+  }
+
   slot = try @residents.slot_of(id)
   core = @residents.at(slot).core
   better = if permitted.has(core) { none } else { @loads.lightest_of(permitted) }
@@ -81,6 +127,9 @@ pub fn Roster.set_permitted(edit self, id: Id<Kind>, take permitted: CoreSet) ->
 
 // Sends the first of a core's queue to the back, and returns the new first.
 pub fn Roster.rotate(edit self, core: Int) -> Id<Kind>? {
+  proved require @is_valid() and 0 <= core < @loads.core_count()
+  claim @keeps_all(old self)
+
   slot = try @queues.first(core)
   @queues.remove(slot)
   @queues.push_back(core, slot)
@@ -89,7 +138,22 @@ pub fn Roster.rotate(edit self, core: Int) -> Id<Kind>? {
 
 // Opening a core starts a review of the displaced residents, since any of them may permit it.
 pub fn Roster.set_open(edit self, core: Int, is_open: Bool) {
-  if is_open and not @loads.is_open(core) { @displaced.start_review() }
+  spec is_opening = is_open and not (old self).loads.accepts(core)
+
+  proved require @is_valid() and 0 <= core < @loads.core_count()
+  proved require if is_opening { @is_settled() }
+  claim @keeps_all(old self) and @loads.has_set_open((old self).loads, core, is_open)
+  claim if is_opening {
+    @last_opened == core
+  } else {
+    @last_opened == old @last_opened and @displaced.unreviewed == old @displaced.unreviewed
+  }
+
+  if is_open and not @loads.is_open(core) {
+    @displaced.start_review()
+    @last_opened = proof_only(core)
+  }
+
   @loads.set_open(core, is_open)
 }
 
@@ -97,21 +161,46 @@ pub fn Roster.is_reviewed(self) -> Bool { @displaced.is_reviewed() }
 
 // Looks at one displaced resident, and moves it to the core that opened if it permits that one.
 pub fn Roster.review_next(edit self, opened: Int) -> Move<Kind>? {
+  proved require @is_valid() and @loads.accepts(opened) and opened == @last_opened
+  claim @displaced.unreviewed == max(old @displaced.unreviewed - 1, 0)
+  claim if result is some(move) {
+    @has_moved(old self, move) and move.to == opened and move.from != opened
+  } else {
+    @keeps_all(old self)
+  }
+
   slot = try @displaced.review_next()
   if not @residents.at(slot).permitted.has(opened) { return none }
   @move(slot, u32(opened), can_undo: true)
 }
 
 // Moves the first of a closed core's queue to the best open core.
-pub fn Roster.evict_first(edit self, core: Int) -> Move<Kind>? { @evict(try @queues.first(core)) }
+pub fn Roster.evict_first(edit self, core: Int) -> Move<Kind>? {
+  proved require @is_valid() and @loads.is_closed(core)
+  claim @has_evicted(old self, core, result)
+    and (result is none) == ((old self).loads.load(core) == 0)
+
+  @evict(try @queues.first(core))
+}
 
 pub fn Roster.evict_second(edit self, core: Int) -> Move<Kind>? {
+  proved require @is_valid() and @loads.is_closed(core)
+  claim @has_evicted(old self, core, result)
+    and (result is none) == ((old self).loads.load(core) <= 1)
+
   @evict(try @queues.after(try @queues.first(core)))
 }
 
 // Puts a resident back where it was. Returns none, and leaves it alone, if it has since gone, moved
 // again, or been given permitted cores that rule that out.
 pub fn Roster.undo(edit self, move: Move<Kind>) -> Move<Kind>? {
+  proved require @is_valid() and @loads.accepts(move.from) and move.was_behind != move.id
+  claim if result is some(back) {
+    @has_moved(old self, back) and back.id == move.id and back.to == move.from
+  } else {
+    @keeps_all(old self)
+  }
+
   slot = try @residents.slot_of(move.id)
   if not @residents.at(slot).can_undo { return none }
   permitted = @residents.at(slot).permitted
@@ -133,6 +222,8 @@ fn Roster.slot_on(self, core: u32, id: Id<Kind>) -> u32? {
 }
 
 fn Roster.evict(edit self, slot: u32) -> Move<Kind> {
+  proved require @is_valid() and @residents.get(slot) is not none
+
   @move(slot, @best_core(@residents.at(slot).permitted), can_undo: true)
 }
 
@@ -144,6 +235,9 @@ fn Roster.best_core(self, permitted: CoreSet) -> u32 {
 
 // Moves a resident to the back of another core's queue.
 fn Roster.move(edit self, slot: u32, to: u32, can_undo: Bool) -> Move<Kind> {
+  proved require @is_listed_as_marked(slot) and @queues.home(slot) is not none
+  proved require to < @queues.queue_count
+
   was_behind = @queues.before(slot).map(ahead => @id_at(ahead))
   @queues.remove(slot)
   @queues.push_back(to, slot)
@@ -152,6 +246,8 @@ fn Roster.move(edit self, slot: u32, to: u32, can_undo: Bool) -> Move<Kind> {
 
 // Does the bookkeeping for a resident that has just joined another core's queue.
 fn Roster.reassign(edit self, slot: u32, to: u32, can_undo: Bool) -> Move<Kind> {
+  proved require @is_listed_as_marked(slot)
+
   from = replace(edit @residents.at(slot).core, to)
   @residents.at(slot).can_undo = can_undo
   @loads.add(from, -1)
@@ -161,6 +257,8 @@ fn Roster.reassign(edit self, slot: u32, to: u32, can_undo: Bool) -> Move<Kind> 
 
 // Ends every change to a resident's core or permitted cores.
 fn Roster.settle(edit self, slot: u32, from: u32) -> Move<Kind> {
+  proved require @is_listed_as_marked(slot)
+
   id = @id_at(slot)
   edit resident = @residents.at(slot)
   is_displaced = not resident.permitted.has(resident.core)
@@ -168,4 +266,81 @@ fn Roster.settle(edit self, slot: u32, from: u32) -> Move<Kind> {
   if is_displaced and not was_displaced { @displaced.add(slot) }
   if was_displaced and not is_displaced { @displaced.remove(slot) }
   Move { id, from, to: resident.core, was_displaced, is_displaced }
+}
+
+// For proofs
+
+pub spec fn Roster.find(self, id: Id<Kind>) -> Resident? { @residents.find(id) }
+pub spec fn Roster.core(self, id: Id<Kind>) -> Int? { Int((try @find(id)).core) }
+
+pub spec fn Roster.is_valid(self) -> Bool {
+  @queues.queue_count == @loads.core_count()
+    and (every core in 0..@loads.core_count() { @loads.load(core) == @queues.items(core).size })
+    and every slot: u32 { @is_slot_valid(slot) }
+}
+
+// A resident is in its core's queue, and in the waiting list if it's displaced. If it permits an
+// open core all the same, that's the one that opened last, and the review has yet to reach it.
+spec fn Roster.is_slot_valid(self, slot: u32) -> Bool {
+  resident =
+    @residents.get(slot) else return @queues.home(slot) is none and not @displaced.has(slot)
+  @queues.home(slot) == Int(resident.core)
+    and resident.is_displaced == not resident.permitted.has(resident.core)
+    and resident.is_displaced == @displaced.has(slot)
+    and every core in 0..@loads.core_count() {
+      if resident.is_displaced and @loads.accepts(core) and resident.permitted.has(core) {
+        core == @last_opened and @displaced.awaits_review(slot)
+      }
+    }
+}
+
+spec fn Roster.is_listed_as_marked(self, slot: u32) -> Bool {
+  @residents.get(slot)?.is_displaced == @displaced.has(slot)
+}
+
+// Whether no review has anything left to return.
+pub spec fn Roster.is_settled(self) -> Bool {
+  @displaced.unreviewed == 0 or not @loads.accepts(@last_opened)
+}
+
+pub spec fn Roster.keeps_all(self, before: Roster<Kind>) -> Bool {
+  every id: Id<Kind> { identical(@find(id), before.find(id)) }
+}
+
+pub spec fn Roster.keeps_others(self, before: Roster<Kind>, id: Id<Kind>) -> Bool {
+  every other: Id<Kind> { other == id or identical(@find(other), before.find(other)) }
+}
+
+pub spec fn Roster.is_start_of(self, move: Move<Kind>) -> Bool {
+  @find(move.id) is some(resident)
+    and resident.core == move.from
+    and resident.is_displaced == move.was_displaced
+}
+
+// The move says truly where its resident is now, and no other resident has changed.
+pub spec fn Roster.has_placed(self, before: Roster<Kind>, move: Move<Kind>) -> Bool {
+  @find(move.id) is some(resident)
+    and resident.core == move.to
+    and resident.is_displaced == move.is_displaced
+    and (move.to == move.from or @loads.accepts(move.to))
+    and @keeps_others(before, move.id)
+}
+
+pub spec fn Roster.has_moved(self, before: Roster<Kind>, move: Move<Kind>) -> Bool {
+  before.is_start_of(move)
+    and move.was_behind != move.id
+    and @has_placed(before, move)
+    and identical(@find(move.id)?.permitted, before.find(move.id)?.permitted)
+}
+
+pub spec fn Roster.has_evicted(
+  self,
+  before: Roster<Kind>,
+  core: Int,
+  evicted: Move<Kind>?,
+) -> Bool {
+  move = evicted else return @keeps_all(before)
+  @has_moved(before, move)
+    and move.from == core
+    and @loads.load(core) == before.loads.load(core) - 1
 }
