@@ -55,11 +55,7 @@ pub fn Loads.set_open(edit self, core: Int, is_open: Bool) {
 }
 
 pub fn Loads.add(edit self, core: Int, difference: Int) {
-  claim @core_count() == (old self).core_count()
-  claim every other: Int {
-    @accepts(other) == (old self).accepts(other)
-      and @load(other) == (old self).load(other) + if other == core { difference } else { 0 }
-  }
+  claim @has_added(old self, core, difference)
 
   count = u32(@count(core) + difference)
   if @is_open(core) {
@@ -165,6 +161,13 @@ pub spec fn Loads.has_set_open(self, before: Loads, core: Int, is_open: Bool) ->
   @core_count() == before.core_count() and every other: Int {
     @load(other) == before.load(other)
       and @accepts(other) == if other == core { is_open } else { before.accepts(other) }
+  }
+}
+
+pub spec fn Loads.has_added(self, before: Loads, core: Int, difference: Int) -> Bool {
+  @core_count() == before.core_count() and every other: Int {
+    @accepts(other) == before.accepts(other)
+      and @load(other) == before.load(other) + if other == core { difference } else { 0 }
   }
 }
 
