@@ -5,13 +5,13 @@
 
 pub module
 
-part src/changes, src/rollback
+part src/changes, src/rollback, src/rules
 
 import ./src/arena
 import ./src/core_set
 import ./src/events
 import ./src/lifecycle { Lifecycle }
-import ./src/loads
+import ./src/loads { Loads }
 import ./src/refusal
 import ./src/roster { Move, Roster }
 import ./src/stages
@@ -53,6 +53,30 @@ pub type Machine {
   // Permits every core, online or not.
   pub readonly all_cores: CoreSet,
 }
+  claim @tasks.is_valid() and @timers.is_valid() and @interrupts.is_valid()
+  claim @mailboxes.size == @cores.states.size
+  // Work is placed on open cores, and those are exactly the ones that are online.
+  claim is_open_where_online(@tasks.loads, @cores.states)
+  claim is_open_where_online(@timers.loads, @cores.states)
+  claim is_open_where_online(@interrupts.loads, @cores.states)
+  // An offline core owns nothing.
+  claim is_empty_where_offline(@tasks.loads, @cores.states)
+  claim is_empty_where_offline(@timers.loads, @cores.states)
+  claim is_empty_where_offline(@interrupts.loads, @cores.states)
+  claim every core, state in @cores.states { state != :offline or @mailboxes[core].size == 0 }
+  // What a stage has cleared off a leaving core stays off, so little is left for the final pause.
+  claim if @cores.change is some(change) {
+    (not has_passed(change, :drain_calls) or @mailboxes[change.core].size <= @batch_size)
+      and (not has_passed(change, :move_tasks) or @tasks.loads.load(change.core) <= 1)
+      and (not has_passed(change, :move_timers) or @timers.loads.load(change.core) == 0)
+      and (not has_passed(change, :redirect_interrupts) or @interrupts.loads.load(change.core) == 0)
+  }
+  // No change ends before it has returned what was displaced.
+  claim is_review_on_track(@tasks, @cores.change, :return_tasks)
+  claim is_review_on_track(@interrupts, @cores.change, :return_interrupts)
+  claim if @cores.change is some(change) and may_undo(change) {
+    every entry in @journal { can_go_back(entry, change, @cores.states) }
+  }
 
 // Every core starts online.
 pub fn Machine.new(core_count: CoreCount, batch_size: BatchSize = 32) -> Machine {

@@ -33,8 +33,14 @@ pub fn Machine.step(edit self) -> Outcome? fails Refusal {
   if @is_fault_due(stage) { return @fail_stage() }
   if not is_done { return none }
 
+  prove @tasks.loads.load(core) == 0 or stage != :power_off
   outcome = @cores.finish_stage()
-  @set_open(core, @cores.states[core] == :online)
+  prove stage == :power_off or @cores.states[core] != :offline
+  prove is_empty_where_offline(@tasks.loads, @cores.states)
+  is_open = @cores.states[core] == :online
+  @tasks.set_open(core, is_open)
+  @timers.set_open(core, is_open)
+  @interrupts.set_open(core, is_open)
   @log_progress(core, outcome)
   outcome
 }
@@ -53,6 +59,10 @@ pub fn Machine.change(self) -> Change? { @cores.change }
 
 // Returns whether the stage has done all its work.
 fn Machine.run_batch(edit self, core: Int, stage: Stage) -> Bool {
+  proved require @is_at(core, stage)
+  claim @keeps_change(old self) and result == (@work_left(core, stage) == 0)
+  claim if stage == :power_off { @mailboxes[core].size == 0 and @tasks.loads.load(core) == 0 }
+
   match stage {
     :stop_placements | :power_on | :allow_placements => true  // These only change the core's state.
     :drain_calls => @drain_calls(core)
@@ -70,7 +80,16 @@ fn Machine.run_batch(edit self, core: Int, stage: Stage) -> Bool {
 }
 
 fn Machine.drain_calls(edit self, core: Int) -> Bool {
-  for _ in 0..@batch_size {
+  proved require 0 <= core < @mailboxes.size
+  claim @keeps_change(old self)
+  claim identical(self, Machine { ..old self, log: @log, mailboxes: @mailboxes })
+  claim @mailboxes[core].size == max((old @mailboxes)[core].size - @batch_size, 0)
+  claim result == (@mailboxes[core].size == 0)
+
+  for done in 0..@batch_size {
+    invariant @mailboxes.size == old @mailboxes.size
+    invariant @mailboxes[core].size == (old @mailboxes)[core].size - done
+
     call = @mailboxes[core].pop_front() else break
     @log.push(:drained(call))
   }
@@ -80,6 +99,9 @@ fn Machine.drain_calls(edit self, core: Int) -> Bool {
 
 // The running task stays until the final pause.
 fn Machine.move_tasks(edit self, core: Int) -> Bool {
+  proved require @is_at(core, :move_tasks)
+  claim @keeps_change(old self) and result == (@tasks.loads.load(core) <= 1)
+
   for _ in 0..@batch_size {
     move = @tasks.evict_second(core) else break
     @record_task(move)
@@ -89,6 +111,9 @@ fn Machine.move_tasks(edit self, core: Int) -> Bool {
 }
 
 fn Machine.move_timers(edit self, core: Int) -> Bool {
+  proved require @is_at(core, :move_timers)
+  claim @keeps_change(old self) and result == (@timers.loads.load(core) == 0)
+
   for _ in 0..@batch_size {
     (timer, to) = @timers.evict(core) else break
     @journal.push(:timer(timer))
@@ -99,6 +124,9 @@ fn Machine.move_timers(edit self, core: Int) -> Bool {
 }
 
 fn Machine.redirect_interrupts(edit self, core: Int) -> Bool {
+  proved require @is_at(core, :redirect_interrupts)
+  claim @keeps_change(old self) and result == (@interrupts.loads.load(core) == 0)
+
   for _ in 0..@batch_size {
     move = @interrupts.evict_first(core) else break
     @record_interrupt(move)
@@ -110,16 +138,18 @@ fn Machine.redirect_interrupts(edit self, core: Int) -> Bool {
 // A real kernel stops every core for this, so the earlier stages leave it only the calls that came
 // after the drain, and the running task.
 fn Machine.final_pause(edit self, core: Int) {
-  @log.push(:paused(core, @mailboxes[core].size, @tasks.count(core)))
-  is_drained = @drain_calls(core)
-  if @tasks.evict_first(core) is some(move) { @record_task(move) }
+  proved require @is_at(core, :power_off)
+  claim @keeps_change(old self) and @mailboxes[core].size == 0 and @tasks.loads.load(core) == 0
 
-  if not is_drained or @tasks.count(core) + @timers.count(core) + @interrupts.count(core) > 0 {
-    panic("a core is empty by the time it's powered off")
-  }
+  @log.push(:paused(core, @mailboxes[core].size, @tasks.count(core)))
+  _ = @drain_calls(core)
+  if @tasks.evict_first(core) is some(move) { @record_task(move) }
 }
 
 fn Machine.return_interrupts(edit self, core: Int) -> Bool {
+  proved require @is_at(core, :return_interrupts)
+  claim @keeps_change(old self) and result == (@interrupts.displaced.unreviewed == 0)
+
   for _ in 0..@batch_size {
     if @interrupts.review_next(core) is some(move) { @record_interrupt(move) }
     if @interrupts.is_reviewed() { return true }
@@ -129,18 +159,15 @@ fn Machine.return_interrupts(edit self, core: Int) -> Bool {
 }
 
 fn Machine.return_tasks(edit self, core: Int) -> Bool {
+  proved require @is_at(core, :return_tasks)
+  claim @keeps_change(old self) and result == (@tasks.displaced.unreviewed == 0)
+
   for _ in 0..@batch_size {
     if @tasks.review_next(core) is some(move) { @record_task(move) }
     if @tasks.is_reviewed() { return true }
   }
 
   false
-}
-
-fn Machine.set_open(edit self, core: Int, is_open: Bool) {
-  @tasks.set_open(core, is_open)
-  @timers.set_open(core, is_open)
-  @interrupts.set_open(core, is_open)
 }
 
 // Logs the stage that has just been entered, or else the end of the change.

@@ -29,17 +29,28 @@ fn Machine.count_batch(edit self, stage: Stage, is_last: Bool) {
 }
 
 fn Machine.record_task(edit self, move: Move<Task>) {
+  proved require if @cores.change is some(change) and may_undo(change) {
+    can_move_back(move, change, @cores.states)
+  }
+
   @journal.push(:task(move))
   @log_move(:task(move.id), move)
 }
 
 fn Machine.record_interrupt(edit self, move: Move<Interrupt>) {
+  proved require if @cores.change is some(change) and may_undo(change) {
+    can_move_back(move, change, @cores.states)
+  }
+
   @journal.push(:interrupt(move))
   @log_move(:interrupt(move.id), move)
 }
 
 // Undoing the newest move first restores the order of every queue.
 fn Machine.undo_moves(edit self, core: Int) -> Bool {
+  proved require @is_at(core, :undo_moves)
+  claim @keeps_change(old self)
+
   for _ in 0..@batch_size {
     entry = @journal.pop() else break
     match entry {

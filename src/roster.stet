@@ -164,7 +164,10 @@ pub fn Roster.review_next(edit self, opened: Int) -> Move<Kind>? {
   proved require @is_valid() and @loads.accepts(opened) and opened == @last_opened
   claim @displaced.unreviewed == max(old @displaced.unreviewed - 1, 0)
   claim if result is some(move) {
-    @has_moved(old self, move) and move.to == opened and move.from != opened
+    @has_moved(old self, move)
+      and move.to == opened
+      and move.from != opened
+      and (old self).loads.load(move.from) > 0
   } else {
     @keeps_all(old self)
   }

@@ -1,0 +1,98 @@
+// The words that Machine's claims are written in, and what follows from those claims for every
+// machine. Nothing here is compiled.
+part of hotplug
+
+// An offline core owns no task, timer, interrupt or pending call.
+pub proof fn offline_core_owns_nothing(machine: Machine, core: Int) {
+  require machine.cores.states.get(core) == :offline
+  claim every task: TaskId { machine.core_of_task(task) != core }
+  claim every timer: TimerId { machine.core_of_timer(timer) != core }
+  claim every interrupt: InterruptId { machine.core_of_interrupt(interrupt) != core }
+  claim machine.mailboxes[core].size == 0
+}
+
+// Nothing is displaced while a core that it permits is online, unless that core has only just
+// opened and its change has yet to end. So by then, all that it's owed has returned.
+pub proof fn displaced_only_while_cores_are_gone(machine: Machine, core: Int) {
+  require machine.cores.states.get(core) == :online
+  require machine.cores.change?.core != core
+  claim every task: TaskId {
+    if machine.tasks.find(task) is some(found) and found.permitted.has(core) {
+      found.permitted.has(found.core)
+    }
+  }
+
+  claim every interrupt: InterruptId {
+    if machine.interrupts.find(interrupt) is some(found) and found.permitted.has(core) {
+      found.permitted.has(found.core)
+    }
+  }
+}
+
+spec fn is_open_where_online(loads: Loads, states: [CoreState]) -> Bool {
+  loads.core_count() == states.size
+    and every core, state in states { loads.accepts(core) == (state == :online) }
+}
+
+spec fn is_empty_where_offline(loads: Loads, states: [CoreState]) -> Bool {
+  every core, state in states { state != :offline or loads.load(core) == 0 }
+}
+
+// Whether a leaving core is past this stage. Those stages come in the order that they're declared.
+spec fn has_passed(change: Change, stage: Stage) -> Bool {
+  change.stage.goal == :remove and Int(change.stage) > Int(stage)
+}
+
+// A roster's review runs from when the core opens until its stage `last` has ended, or a rollback
+// has closed the core again. At other times there's nothing to return.
+spec fn is_review_on_track<Kind>(roster: Roster<Kind>, change: Change?, last: Stage) -> Bool {
+  Change { core, stage, failed, .. } = change else return roster.is_settled()
+  has_opened = stage is :undo_moves | :return_interrupts | :return_tasks
+    or (stage == :stop_placements and failed is not none)
+  if not has_opened { return roster.is_settled() }
+  roster.last_opened == core and (stage != :return_tasks or stage == last or roster.is_settled())
+}
+
+// Whether the change's moves may yet be undone.
+spec fn may_undo(change: Change) -> Bool {
+  change.failed is none or change.stage is :allow_placements | :stop_placements | :undo_moves
+}
+
+// Whether the core that a rollback would send this back to will be open by then.
+spec fn can_go_back(entry: JournalEntry, change: Change, states: [CoreState]) -> Bool {
+  match entry {
+    :task(move) => can_move_back(move, change, states)
+    :timer(_) => change.goal == :remove
+    :interrupt(move) => can_move_back(move, change, states)
+  }
+}
+
+spec fn can_move_back<Kind>(move: Move<Kind>, change: Change, states: [CoreState]) -> Bool {
+  move.was_behind != move.id and match change.goal {
+    :remove => move.from == change.core
+    :restore => move.from != change.core and states.get(move.from) == :online
+  }
+}
+
+// How many items a stage that works in batches has yet to handle.
+spec fn Machine.work_left(self, core: Int, stage: Stage) -> Int {
+  match stage {
+    :drain_calls => @mailboxes.get(core)?.size else 0
+    :move_tasks => max(@tasks.loads.load(core) - 1, 0)
+    :move_timers => @timers.loads.load(core)
+    :redirect_interrupts => @interrupts.loads.load(core)
+    :return_interrupts => @interrupts.displaced.unreviewed
+    :return_tasks => @tasks.displaced.unreviewed
+    :undo_moves => @journal.size
+    :stop_placements | :power_off | :power_on | :allow_placements => 0
+  }
+}
+
+spec fn Machine.is_at(self, core: Int, stage: Stage) -> Bool {
+  @cores.change is some(change) and change.core == core and change.stage == stage
+}
+
+// Whether a batch has left the change and its fault as they were.
+spec fn Machine.keeps_change(self, before: Machine) -> Bool {
+  identical(@cores, before.cores) and @fault == before.fault and @batch_size == before.batch_size
+}
