@@ -77,6 +77,17 @@ pub type Machine {
   claim if @cores.change is some(change) and may_undo(change) {
     every entry in @journal { can_go_back(entry, change, @cores.states) }
   }
+  // A fault is still ahead of its change, and a rollback has none.
+  claim if @fault is some(fault) {
+    @cores.change is some(change)
+      and change.failed is none
+      and fault.stage.goal == change.goal
+      and Int(change.stage) <= Int(fault.stage)
+  }
+  // A request that's refused changes nothing.
+  claim every pub method {
+    if fails { identical(self, old self) }
+  }
 
 // Every core starts online.
 pub fn Machine.new(core_count: CoreCount, batch_size: BatchSize = 32) -> Machine {
@@ -101,6 +112,8 @@ pub fn Machine.take_log(edit self) -> List<Event> { replace(edit @log, []) }
 // Queues a new task on the permitted online core that has the fewest. If none of them is online, it
 // goes to another core, with a notice, until one is.
 pub fn Machine.spawn_task(edit self, take permitted: CoreSet) -> TaskId fails Refusal {
+  claim succeeds == @can_permit(permitted)
+
   @check_cores(permitted)
   move = @tasks.add(permitted)
   @log_move(:task(move.id), move)
@@ -108,12 +121,16 @@ pub fn Machine.spawn_task(edit self, take permitted: CoreSet) -> TaskId fails Re
 }
 
 pub fn Machine.end_task(edit self, task: TaskId) fails Refusal {
+  claim succeeds == ((old self).core_of_task(task) is not none)
+
   if not @tasks.remove(task) { fail :no_such_task }
 }
 
 // Replaces a task's permitted cores. It moves only if they leave out its own core and include one
 // that's online.
 pub fn Machine.set_task_cores(edit self, task: TaskId, take permitted: CoreSet) fails Refusal {
+  claim succeeds == (@can_permit(permitted) and (old self).core_of_task(task) is not none)
+
   @check_cores(permitted)
   move = @tasks.set_permitted(task, permitted) else fail :no_such_task
   @log_move(:task(task), move)
@@ -121,6 +138,8 @@ pub fn Machine.set_task_cores(edit self, task: TaskId, take permitted: CoreSet) 
 
 // Sends the running task to the back of its queue, and returns the one that runs next.
 pub fn Machine.switch_task(edit self, core: Int) -> TaskId? fails Refusal {
+  claim succeeds == @has_core(core)
+
   @check_core(core)
   @tasks.rotate(core)
 }
@@ -130,6 +149,8 @@ pub fn Machine.core_of_task(self, task: TaskId) -> Int? { @tasks.core_of(task) }
 
 // Returns a core's run queue, which starts with the task that's running.
 pub fn Machine.tasks_on(self, core: Int) -> List<TaskId> fails Refusal {
+  claim succeeds == @has_core(core)
+
   @check_core(core)
   @tasks.list(core)
 }
@@ -139,11 +160,15 @@ pub fn Machine.tasks_on(self, core: Int) -> List<TaskId> fails Refusal {
 // Arms a timer on this core, or if it isn't online, on the online core that has the fewest. The
 // machine has no clock, so a deadline is in whatever unit you pass to fire_timers.
 pub fn Machine.arm_timer(edit self, core: Int, deadline: Int) -> TimerId fails Refusal {
+  claim succeeds == @has_core(core)
+
   @check_core(core)
   @timers.arm(core, deadline)
 }
 
 pub fn Machine.cancel_timer(edit self, timer: TimerId) fails Refusal {
+  claim succeeds == ((old self).core_of_timer(timer) is not none)
+
   if not @timers.cancel(timer) { fail :no_such_timer }
 }
 
@@ -155,6 +180,8 @@ pub fn Machine.core_of_timer(self, timer: TimerId) -> Int? { @timers.core_of(tim
 
 // Returns a core's timers in the order that they'll fire.
 pub fn Machine.timers_on(self, core: Int) -> List<TimerId> fails Refusal {
+  claim succeeds == @has_core(core)
+
   @check_core(core)
   @timers.list(core)
 }
@@ -163,6 +190,8 @@ pub fn Machine.timers_on(self, core: Int) -> List<TimerId> fails Refusal {
 
 // Routes a new interrupt line to a core. Interrupts are placed by the same rules as tasks.
 pub fn Machine.add_interrupt(edit self, take permitted: CoreSet) -> InterruptId fails Refusal {
+  claim succeeds == @can_permit(permitted)
+
   @check_cores(permitted)
   move = @interrupts.add(permitted)
   @log_move(:interrupt(move.id), move)
@@ -170,11 +199,15 @@ pub fn Machine.add_interrupt(edit self, take permitted: CoreSet) -> InterruptId 
 }
 
 pub fn Machine.remove_interrupt(edit self, interrupt: InterruptId) fails Refusal {
+  claim succeeds == ((old self).core_of_interrupt(interrupt) is not none)
+
   if not @interrupts.remove(interrupt) { fail :no_such_interrupt }
 }
 
 pub fn Machine.set_interrupt_cores(edit self, interrupt: InterruptId, take permitted: CoreSet)
     fails Refusal {
+  claim succeeds == (@can_permit(permitted) and (old self).core_of_interrupt(interrupt) is not none)
+
   @check_cores(permitted)
   move = @interrupts.set_permitted(interrupt, permitted) else fail :no_such_interrupt
   @log_move(:interrupt(interrupt), move)
@@ -186,6 +219,8 @@ pub fn Machine.core_of_interrupt(self, interrupt: InterruptId) -> Int? {
 }
 
 pub fn Machine.interrupts_on(self, core: Int) -> List<InterruptId> fails Refusal {
+  claim succeeds == @has_core(core)
+
   @check_core(core)
   @interrupts.list(core)
 }
@@ -196,6 +231,9 @@ pub fn Machine.interrupts_on(self, core: Int) -> List<InterruptId> fails Refusal
 // takes calls only while it has less than a batch, which keeps the final pause short. If it fails
 // with mailbox_full, try again after a step.
 pub fn Machine.send_call(edit self, from: Int, to: Int) -> Call fails Refusal {
+  claim succeeds
+    == (@cores.states.get(from) is some(:online | :closed) and (old self).takes_calls(to))
+
   if @state_of(from) == :offline { fail :core_offline(from) }
   match @state_of(to) {
     :offline => fail :core_offline(to)
@@ -212,12 +250,16 @@ pub fn Machine.send_call(edit self, from: Int, to: Int) -> Call fails Refusal {
 // Removes and returns a core's pending calls, oldest first. Those that it runs on its way offline
 // are in the log instead, as `drained` events.
 pub fn Machine.run_calls(edit self, core: Int) -> List<Call> fails Refusal {
+  claim succeeds == @has_core(core)
+
   calls = @calls_on(core)
   @mailboxes[core].clear()
   calls
 }
 
 pub fn Machine.calls_on(self, core: Int) -> List<Call> fails Refusal {
+  claim succeeds == @has_core(core)
+
   @check_core(core)
   @mailboxes[core].map(call => call)
 }
@@ -227,7 +269,12 @@ pub fn Machine.calls_on(self, core: Int) -> List<Call> fails Refusal {
 fn Machine.check_core(self, core: Int) fails Refusal { _ = @cores.state_of(core) }
 
 fn Machine.check_cores(self, permitted: CoreSet) fails Refusal {
-  @check_core(permitted.last() else fail :no_permitted_core)
+  claim succeeds == @can_permit(permitted)
+
+  if permitted.first_from(0) is none { fail :no_permitted_core }
+  if permitted.first_from(@core_count()) is some(core) {
+    fail :no_such_core(permitted.last() else core)
+  }
 }
 
 fn Machine.log_move<Kind>(edit self, item: Item, move: Move<Kind>) {

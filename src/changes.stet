@@ -3,18 +3,31 @@ part of hotplug
 
 // Removes a core, running every step at once.
 pub fn Machine.remove_core(edit self, core: Int, fault: Fault? = none) -> Outcome fails Refusal {
+  claim succeeds == (old self).can_begin(:remove, core, fault)
+  claim if succeeds {
+    @has_ended(old @cores.states, core, :remove, fault?.stage, result)
+  }
+
   @begin(:remove, core, fault)
   @finish()
 }
 
 // Brings a core back, running every step at once.
 pub fn Machine.restore_core(edit self, core: Int, fault: Fault? = none) -> Outcome fails Refusal {
+  claim succeeds == (old self).can_begin(:restore, core, fault)
+  claim if succeeds {
+    @has_ended(old @cores.states, core, :restore, fault?.stage, result)
+  }
+
   @begin(:restore, core, fault)
   @finish()
 }
 
 // Starts a change, for step to carry out. Only one can be under way at a time.
 pub fn Machine.begin(edit self, goal: Goal, core: Int, fault: Fault? = none) fails Refusal {
+  claim succeeds == (old self).can_begin(goal, core, fault)
+  claim if succeeds { @goes_on(old @cores.states, core, goal, fault?.stage) }
+
   if fault is some(planned) and planned.stage.goal != goal { fail :unreachable_fault }
   @cores.begin(core, goal)
   @fault = fault
@@ -26,6 +39,9 @@ pub fn Machine.begin(edit self, goal: Goal, core: Int, fault: Fault? = none) fai
 // Does one batch of the current stage, and returns the outcome if that ends the change. The machine
 // can be used as usual between steps.
 pub fn Machine.step(edit self) -> Outcome? fails Refusal {
+  claim succeeds == (old @cores.change is not none)
+  claim if succeeds { @follows(old self, (old self).failing_stage(), result) }
+
   Change { core, stage, .. } = @cores.change else fail :no_change_under_way
   if @is_fault_due(stage) { return @fail_stage() }
   is_done = @run_batch(core, stage)
@@ -47,7 +63,12 @@ pub fn Machine.step(edit self) -> Outcome? fails Refusal {
 
 // Runs the remaining steps of the current change.
 pub fn Machine.finish(edit self) -> Outcome fails Refusal {
+  claim succeeds == (old @cores.change is not none)
+  claim if succeeds { @follows(old self, (old self).failing_stage(), result) }
+
   loop {
+    invariant identical(self, old self) or @follows(old self, (old self).failing_stage(), none)
+
     if @step() is some(outcome) { return outcome }
   }
 }

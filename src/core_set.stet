@@ -16,6 +16,7 @@ pub fn CoreSet.range(start: Size, end: Size) -> CoreSet {
 }
 
 pub fn CoreSet.has(self, core: Int) -> Bool { @bits.has(core) }
+pub fn CoreSet.first_from(self, start: Int) -> Size? { @bits.first_from(start) }
 pub fn CoreSet.last(self) -> Size? { @bits.last() }
 
 // Yields the cores in rising order.

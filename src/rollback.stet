@@ -10,6 +10,9 @@ type JournalEntry = task(Move<Task>) | timer(TimerId) | interrupt(Move<Interrupt
 // Makes the current stage fail now. The next steps roll the change back, unless there's nothing to
 // undo, in which case this returns the outcome.
 pub fn Machine.fail_stage(edit self) -> Outcome? fails Refusal {
+  claim succeeds == (old @cores.change is some(change) and change.failed is none)
+  claim if succeeds { @follows(old self, (old @cores.change)?.stage, result) }
+
   Change { core, stage, failed, .. } = @cores.change else fail :no_change_under_way
   if failed is not none { fail :already_rolling_back }
 

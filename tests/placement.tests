@@ -55,3 +55,8 @@ test "a caller can keep its own data by id" {
   names[machine.spawn_task(machine.all_cores)] = "init"
   expect names.get(machine.tasks_on(0)[0]) == "init"
 }
+
+test "a set that names several missing cores is refused with the highest" {
+  var machine = Machine.new(2)
+  expect machine.spawn_task(CoreSet.of([0, 2, 70])) fails :no_such_core(70)
+}
