@@ -84,6 +84,18 @@ pub type Machine {
       and fault.stage.goal == change.goal
       and Int(change.stage) <= Int(fault.stage)
   }
+  // Nothing is lost or made up, except by the calls that are meant to.
+  claim every method except [spawn_task, end_task, set_task_cores] {
+    @tasks.has_same_residents((old self).tasks)
+  }
+  claim every method except [arm_timer, cancel_timer, fire_timers] {
+    @timers.has_same_deadlines((old self).timers)
+  }
+  claim every method except [add_interrupt, remove_interrupt, set_interrupt_cores] {
+    @interrupts.has_same_residents((old self).interrupts)
+  }
+  // Work goes only to online cores, and to permitted ones if it can. The exceptions run many steps.
+  claim every method except [finish, remove_core, restore_core] { @has_placed_well(old self) }
   // A request that's refused changes nothing.
   claim every pub method {
     if fails { identical(self, old self) }
@@ -113,6 +125,10 @@ pub fn Machine.take_log(edit self) -> List<Event> { replace(edit @log, []) }
 // goes to another core, with a notice, until one is.
 pub fn Machine.spawn_task(edit self, take permitted: CoreSet) -> TaskId fails Refusal {
   claim succeeds == @can_permit(permitted)
+  claim if succeeds {
+    (old self).core_of_task(result) is none
+      and @tasks.has_only_set((old self).tasks, result, permitted)
+  }
 
   @check_cores(permitted)
   move = @tasks.add(permitted)
@@ -122,6 +138,7 @@ pub fn Machine.spawn_task(edit self, take permitted: CoreSet) -> TaskId fails Re
 
 pub fn Machine.end_task(edit self, task: TaskId) fails Refusal {
   claim succeeds == ((old self).core_of_task(task) is not none)
+  claim if succeeds { @tasks.has_only_set((old self).tasks, task, none) }
 
   if not @tasks.remove(task) { fail :no_such_task }
 }
@@ -130,6 +147,7 @@ pub fn Machine.end_task(edit self, task: TaskId) fails Refusal {
 // that's online.
 pub fn Machine.set_task_cores(edit self, task: TaskId, take permitted: CoreSet) fails Refusal {
   claim succeeds == (@can_permit(permitted) and (old self).core_of_task(task) is not none)
+  claim if succeeds { @tasks.has_only_set((old self).tasks, task, permitted) }
 
   @check_cores(permitted)
   move = @tasks.set_permitted(task, permitted) else fail :no_such_task
@@ -145,11 +163,20 @@ pub fn Machine.switch_task(edit self, core: Int) -> TaskId? fails Refusal {
 }
 
 // Returns none if the task has ended.
-pub fn Machine.core_of_task(self, task: TaskId) -> Int? { @tasks.core_of(task) }
+pub fn Machine.core_of_task(self, task: TaskId) -> Int? {
+  claim (result is none) == (@tasks.find(task) is none)
+  claim if result is some(core) { @cores.states.get(core) is some(:online | :closed) }
+
+  @tasks.core_of(task)
+}
 
 // Returns a core's run queue, which starts with the task that's running.
 pub fn Machine.tasks_on(self, core: Int) -> List<TaskId> fails Refusal {
   claim succeeds == @has_core(core)
+  claim if succeeds {
+    result.all_distinct(task => task)
+      and every task: TaskId { result.has(task) == (@core_of_task(task) == core) }
+  }
 
   @check_core(core)
   @tasks.list(core)
@@ -161,6 +188,11 @@ pub fn Machine.tasks_on(self, core: Int) -> List<TaskId> fails Refusal {
 // machine has no clock, so a deadline is in whatever unit you pass to fire_timers.
 pub fn Machine.arm_timer(edit self, core: Int, deadline: Int) -> TimerId fails Refusal {
   claim succeeds == @has_core(core)
+  claim if succeeds {
+    (old self).core_of_timer(result) is none
+      and @timers.find(result)?.deadline == deadline
+      and @timers.keeps_others((old self).timers, result)
+  }
 
   @check_core(core)
   @timers.arm(core, deadline)
@@ -168,19 +200,37 @@ pub fn Machine.arm_timer(edit self, core: Int, deadline: Int) -> TimerId fails R
 
 pub fn Machine.cancel_timer(edit self, timer: TimerId) fails Refusal {
   claim succeeds == ((old self).core_of_timer(timer) is not none)
+  claim @core_of_timer(timer) is none and @timers.keeps_others((old self).timers, timer)
 
   if not @timers.cancel(timer) { fail :no_such_timer }
 }
 
 // Removes and returns every timer that's due, by deadline and then in the order they were armed.
-pub fn Machine.fire_timers(edit self, now: Int) -> List<Fired> { @timers.fire(now) }
+pub fn Machine.fire_timers(edit self, now: Int) -> List<Fired> {
+  claim @timers.has_fired((old self).timers, result)
+  claim every fired in result { fired.deadline <= now }
+  claim every timer: TimerId {
+    if @timers.find(timer) is some(armed) { armed.deadline > now }
+  }
+
+  @timers.fire(now)
+}
 
 // Returns none if the timer has fired or been canceled.
-pub fn Machine.core_of_timer(self, timer: TimerId) -> Int? { @timers.core_of(timer) }
+pub fn Machine.core_of_timer(self, timer: TimerId) -> Int? {
+  claim (result is none) == (@timers.find(timer) is none)
+  claim if result is some(core) { @cores.states.get(core) is some(:online | :closed) }
+
+  @timers.core_of(timer)
+}
 
 // Returns a core's timers in the order that they'll fire.
 pub fn Machine.timers_on(self, core: Int) -> List<TimerId> fails Refusal {
   claim succeeds == @has_core(core)
+  claim if succeeds {
+    result.all_distinct(timer => timer)
+      and every timer: TimerId { result.has(timer) == (@core_of_timer(timer) == core) }
+  }
 
   @check_core(core)
   @timers.list(core)
@@ -191,6 +241,10 @@ pub fn Machine.timers_on(self, core: Int) -> List<TimerId> fails Refusal {
 // Routes a new interrupt line to a core. Interrupts are placed by the same rules as tasks.
 pub fn Machine.add_interrupt(edit self, take permitted: CoreSet) -> InterruptId fails Refusal {
   claim succeeds == @can_permit(permitted)
+  claim if succeeds {
+    (old self).core_of_interrupt(result) is none
+      and @interrupts.has_only_set((old self).interrupts, result, permitted)
+  }
 
   @check_cores(permitted)
   move = @interrupts.add(permitted)
@@ -200,6 +254,9 @@ pub fn Machine.add_interrupt(edit self, take permitted: CoreSet) -> InterruptId 
 
 pub fn Machine.remove_interrupt(edit self, interrupt: InterruptId) fails Refusal {
   claim succeeds == ((old self).core_of_interrupt(interrupt) is not none)
+  claim if succeeds {
+    @interrupts.has_only_set((old self).interrupts, interrupt, none)
+  }
 
   if not @interrupts.remove(interrupt) { fail :no_such_interrupt }
 }
@@ -207,6 +264,9 @@ pub fn Machine.remove_interrupt(edit self, interrupt: InterruptId) fails Refusal
 pub fn Machine.set_interrupt_cores(edit self, interrupt: InterruptId, take permitted: CoreSet)
     fails Refusal {
   claim succeeds == (@can_permit(permitted) and (old self).core_of_interrupt(interrupt) is not none)
+  claim if succeeds {
+    @interrupts.has_only_set((old self).interrupts, interrupt, permitted)
+  }
 
   @check_cores(permitted)
   move = @interrupts.set_permitted(interrupt, permitted) else fail :no_such_interrupt
@@ -215,11 +275,19 @@ pub fn Machine.set_interrupt_cores(edit self, interrupt: InterruptId, take permi
 
 // Returns none if the interrupt has been removed.
 pub fn Machine.core_of_interrupt(self, interrupt: InterruptId) -> Int? {
+  claim (result is none) == (@interrupts.find(interrupt) is none)
+  claim if result is some(core) { @cores.states.get(core) is some(:online | :closed) }
+
   @interrupts.core_of(interrupt)
 }
 
 pub fn Machine.interrupts_on(self, core: Int) -> List<InterruptId> fails Refusal {
   claim succeeds == @has_core(core)
+  claim if succeeds {
+    result.all_distinct(interrupt => interrupt) and every interrupt: InterruptId {
+      result.has(interrupt) == (@core_of_interrupt(interrupt) == core)
+    }
+  }
 
   @check_core(core)
   @interrupts.list(core)

@@ -77,7 +77,7 @@ pub fn Roster.list(self, core: Int) -> List<Id<Kind>> {
 pub fn Roster.add(edit self, take permitted: CoreSet) -> Move<Kind> {
   proved require @is_valid()
   claim (old self).find(result.id) is none and @has_placed(old self, result)
-  claim result.from == result.to and not result.was_displaced and @loads.accepts(result.to)
+  claim result.from == result.to and not result.was_displaced and @has_placed_well(old self)
   claim identical(@find(result.id)?.permitted, some(permitted))
 
   core = @best_core(permitted)
@@ -314,6 +314,35 @@ pub spec fn Roster.keeps_others(self, before: Roster<Kind>, id: Id<Kind>) -> Boo
   every other: Id<Kind> { other == id or identical(@find(other), before.find(other)) }
 }
 
+// None has come or gone, or been given other permitted cores.
+pub spec fn Roster.has_same_residents(self, before: Roster<Kind>) -> Bool {
+  every id: Id<Kind> { identical(@find(id)?.permitted, before.find(id)?.permitted) }
+}
+
+// Its core is open, and is one that it permits unless none of those is.
+pub spec fn Roster.may_place(self, resident: Resident) -> Bool {
+  @loads.accepts(resident.core)
+    and (resident.permitted.has(resident.core)
+      or every core: Int { not (@loads.accepts(core) and resident.permitted.has(core)) })
+}
+
+// Whether that was true of every resident that has been placed or moved since.
+pub spec fn Roster.has_placed_well(self, before: Roster<Kind>) -> Bool {
+  every id: Id<Kind> {
+    if @find(id) is some(resident) and before.core(id) != @core(id) { before.may_place(resident) }
+  }
+}
+
+// This resident now permits these cores, or is gone if there are none. No other has changed.
+pub spec fn Roster.has_only_set(
+  self,
+  before: Roster<Kind>,
+  id: Id<Kind>,
+  permitted: CoreSet?,
+) -> Bool {
+  identical(@find(id)?.permitted, permitted) and @keeps_others(before, id)
+}
+
 pub spec fn Roster.is_start_of(self, move: Move<Kind>) -> Bool {
   @find(move.id) is some(resident)
     and resident.core == move.from
@@ -325,7 +354,7 @@ pub spec fn Roster.has_placed(self, before: Roster<Kind>, move: Move<Kind>) -> B
   @find(move.id) is some(resident)
     and resident.core == move.to
     and resident.is_displaced == move.is_displaced
-    and (move.to == move.from or @loads.accepts(move.to))
+    and (move.to == move.from or @may_place(resident))
     and @keeps_others(before, move.id)
 }
 

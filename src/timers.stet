@@ -274,6 +274,20 @@ pub spec fn Timers.keeps_others(self, before: Timers, id: Id<Timer>) -> Bool {
   every other: Id<Timer> { other == id or @find(other) == before.find(other) }
 }
 
+// None has come or gone or has another deadline.
+pub spec fn Timers.has_same_deadlines(self, before: Timers) -> Bool {
+  every id: Id<Timer> { @find(id)?.deadline == before.find(id)?.deadline }
+}
+
+// Every timer that has been armed or moved since is on a core that was open.
+pub spec fn Timers.has_placed_well(self, before: Timers) -> Bool {
+  every id: Id<Timer> {
+    if @find(id) is some(armed) and before.find(id)?.core != armed.core {
+      before.loads.accepts(armed.core)
+    }
+  }
+}
+
 spec fn Timers.keeps_slots_but(self, before: Timers, slot: u32) -> Bool {
   every other: u32 {
     @places.number_at(other) == before.places.number_at(other)
@@ -284,6 +298,7 @@ spec fn Timers.keeps_slots_but(self, before: Timers, slot: u32) -> Bool {
 pub spec fn Timers.has_moved(self, before: Timers, id: Id<Timer>, from: Int, to: Int) -> Bool {
   before.find(id) is some(armed)
     and armed.core == from
+    and @loads.accepts(to)
     and @find(id) == Armed { core: to, deadline: armed.deadline }
     and @keeps_others(before, id)
 }
