@@ -9,11 +9,12 @@ part src/changes, src/rollback, src/rules
 
 import ./src/arena
 import ./src/core_set
+import ./src/event_log { EventLog }
 import ./src/events
 import ./src/lifecycle { Lifecycle }
 import ./src/loads { Loads }
 import ./src/refusal
-import ./src/roster { Move, Roster }
+import ./src/roster { Move, Resident, Roster }
 import ./src/stages
 import ./src/timers { Timers }
 
@@ -46,7 +47,7 @@ pub type Machine {
   interrupts: Roster<Interrupt>,
   mailboxes: List<Deque<Call>>,
   calls_sent: Int = 0,
-  log: List<Event> = [],
+  log: EventLog = EventLog.new(),
   journal: List<JournalEntry> = [],  // What the latest change has moved, oldest first.
   fault: Fault? = none,
   pub readonly batch_size: BatchSize,
@@ -84,6 +85,18 @@ pub type Machine {
       and fault.stage.goal == change.goal
       and Int(change.stage) <= Int(fault.stage)
   }
+  // The log has shown every move, and each displaced item has a notice that names its present core.
+  claim every task: TaskId { is_reported(@log, :task(task), @tasks.find(task)) }
+  claim every interrupt: InterruptId {
+    is_reported(@log, :interrupt(interrupt), @interrupts.find(interrupt))
+  }
+  claim every timer: TimerId {
+    if @timers.find(timer) is some(armed) { @log.sighting(:timer(timer))?.core == armed.core }
+  }
+  claim every method except [spawn_task, arm_timer, add_interrupt] {
+    EventLog.introduce never called
+  }
+  claim every method except [take_log] { (old @log.events).is_prefix_of(@log.events) }
   // Nothing is lost or made up, except by the calls that are meant to.
   claim every method except [spawn_task, end_task, set_task_cores] {
     @tasks.has_same_residents((old self).tasks)
@@ -117,7 +130,11 @@ pub fn Machine.new(core_count: CoreCount, batch_size: BatchSize = 32) -> Machine
 pub fn Machine.core_count(self) -> Size { @cores.states.size }
 
 // Returns the events since the last call, oldest first. The log grows until it's taken.
-pub fn Machine.take_log(edit self) -> List<Event> { replace(edit @log, []) }
+pub fn Machine.take_log(edit self) -> List<Event> {
+  claim result == old @log.events and @log.events == []
+
+  @log.take_all()
+}
 
 // Tasks
 
@@ -132,7 +149,8 @@ pub fn Machine.spawn_task(edit self, take permitted: CoreSet) -> TaskId fails Re
 
   @check_cores(permitted)
   move = @tasks.add(permitted)
-  @log_move(:task(move.id), move)
+  @log.introduce(:task(move.id), proof_only(move.to))
+  @log.report(:task(move.id), move)
   move.id
 }
 
@@ -147,11 +165,16 @@ pub fn Machine.end_task(edit self, task: TaskId) fails Refusal {
 // that's online.
 pub fn Machine.set_task_cores(edit self, task: TaskId, take permitted: CoreSet) fails Refusal {
   claim succeeds == (@can_permit(permitted) and (old self).core_of_task(task) is not none)
+  claim if succeeds and @tasks.find(task) is some(found) and not permitted.has(found.core) {
+    @log.events.size > old @log.events.size
+      and @log.events.last() == :displaced(:task(task), found.core)
+  }
+
   claim if succeeds { @tasks.has_only_set((old self).tasks, task, permitted) }
 
   @check_cores(permitted)
   move = @tasks.set_permitted(task, permitted) else fail :no_such_task
-  @log_move(:task(task), move)
+  @log.report(:task(task), move)
 }
 
 // Sends the running task to the back of its queue, and returns the one that runs next.
@@ -195,7 +218,9 @@ pub fn Machine.arm_timer(edit self, core: Int, deadline: Int) -> TimerId fails R
   }
 
   @check_core(core)
-  @timers.arm(core, deadline)
+  timer = @timers.arm(core, deadline)
+  @log.introduce(:timer(timer), proof_only(@timers.find(timer)?.core else 0))
+  timer
 }
 
 pub fn Machine.cancel_timer(edit self, timer: TimerId) fails Refusal {
@@ -248,7 +273,8 @@ pub fn Machine.add_interrupt(edit self, take permitted: CoreSet) -> InterruptId 
 
   @check_cores(permitted)
   move = @interrupts.add(permitted)
-  @log_move(:interrupt(move.id), move)
+  @log.introduce(:interrupt(move.id), proof_only(move.to))
+  @log.report(:interrupt(move.id), move)
   move.id
 }
 
@@ -264,13 +290,20 @@ pub fn Machine.remove_interrupt(edit self, interrupt: InterruptId) fails Refusal
 pub fn Machine.set_interrupt_cores(edit self, interrupt: InterruptId, take permitted: CoreSet)
     fails Refusal {
   claim succeeds == (@can_permit(permitted) and (old self).core_of_interrupt(interrupt) is not none)
+  claim if succeeds
+      and @interrupts.find(interrupt) is some(found)
+      and not permitted.has(found.core) {
+    @log.events.size > old @log.events.size
+      and @log.events.last() == :displaced(:interrupt(interrupt), found.core)
+  }
+
   claim if succeeds {
     @interrupts.has_only_set((old self).interrupts, interrupt, permitted)
   }
 
   @check_cores(permitted)
   move = @interrupts.set_permitted(interrupt, permitted) else fail :no_such_interrupt
-  @log_move(:interrupt(interrupt), move)
+  @log.report(:interrupt(interrupt), move)
 }
 
 // Returns none if the interrupt has been removed.
@@ -342,14 +375,5 @@ fn Machine.check_cores(self, permitted: CoreSet) fails Refusal {
   if permitted.first_from(0) is none { fail :no_permitted_core }
   if permitted.first_from(@core_count()) is some(core) {
     fail :no_such_core(permitted.last() else core)
-  }
-}
-
-fn Machine.log_move<Kind>(edit self, item: Item, move: Move<Kind>) {
-  if move.from != move.to { @log.push(:moved(item, move.from, move.to)) }
-  if move.is_displaced {
-    @log.push(:displaced(item, move.to))
-  } else if move.was_displaced {
-    @log.push(:regained(item, move.to))
   }
 }

@@ -125,7 +125,8 @@ fn Machine.move_tasks(edit self, core: Int) -> Bool {
 
   for _ in 0..@batch_size {
     move = @tasks.evict_second(core) else break
-    @record_task(move)
+    @journal.push(:task(move))
+    @log.report(:task(move.id), move)
   }
 
   @tasks.count(core) <= 1
@@ -150,7 +151,8 @@ fn Machine.redirect_interrupts(edit self, core: Int) -> Bool {
 
   for _ in 0..@batch_size {
     move = @interrupts.evict_first(core) else break
-    @record_interrupt(move)
+    @journal.push(:interrupt(move))
+    @log.report(:interrupt(move.id), move)
   }
 
   @interrupts.count(core) == 0
@@ -164,7 +166,10 @@ fn Machine.final_pause(edit self, core: Int) {
 
   @log.push(:paused(core, @mailboxes[core].size, @tasks.count(core)))
   _ = @drain_calls(core)
-  if @tasks.evict_first(core) is some(move) { @record_task(move) }
+  if @tasks.evict_first(core) is some(move) {
+    @journal.push(:task(move))
+    @log.report(:task(move.id), move)
+  }
 }
 
 fn Machine.return_interrupts(edit self, core: Int) -> Bool {
@@ -172,7 +177,11 @@ fn Machine.return_interrupts(edit self, core: Int) -> Bool {
   claim @keeps_change(old self) and result == (@interrupts.displaced.unreviewed == 0)
 
   for _ in 0..@batch_size {
-    if @interrupts.review_next(core) is some(move) { @record_interrupt(move) }
+    if @interrupts.review_next(core) is some(move) {
+      @journal.push(:interrupt(move))
+      @log.report(:interrupt(move.id), move)
+    }
+
     if @interrupts.is_reviewed() { return true }
   }
 
@@ -184,7 +193,11 @@ fn Machine.return_tasks(edit self, core: Int) -> Bool {
   claim @keeps_change(old self) and result == (@tasks.displaced.unreviewed == 0)
 
   for _ in 0..@batch_size {
-    if @tasks.review_next(core) is some(move) { @record_task(move) }
+    if @tasks.review_next(core) is some(move) {
+      @journal.push(:task(move))
+      @log.report(:task(move.id), move)
+    }
+
     if @tasks.is_reviewed() { return true }
   }
 

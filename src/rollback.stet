@@ -31,38 +31,20 @@ fn Machine.count_batch(edit self, stage: Stage, is_last: Bool) {
   }
 }
 
-fn Machine.record_task(edit self, move: Move<Task>) {
-  proved require if @cores.change is some(change) and may_undo(change) {
-    can_move_back(move, change, @cores.states)
-  }
-
-  @journal.push(:task(move))
-  @log_move(:task(move.id), move)
-}
-
-fn Machine.record_interrupt(edit self, move: Move<Interrupt>) {
-  proved require if @cores.change is some(change) and may_undo(change) {
-    can_move_back(move, change, @cores.states)
-  }
-
-  @journal.push(:interrupt(move))
-  @log_move(:interrupt(move.id), move)
-}
-
 // Undoing the newest move first restores the order of every queue.
 fn Machine.undo_moves(edit self, core: Int) -> Bool {
   proved require @is_at(core, :undo_moves)
-  claim @keeps_change(old self)
+  claim @keeps_change(old self) and result == (@journal.size == 0)
 
   for _ in 0..@batch_size {
     entry = @journal.pop() else break
     match entry {
-      :task(move) => if @tasks.undo(move) is some(back) { @log_move(:task(back.id), back) }
+      :task(move) => if @tasks.undo(move) is some(back) { @log.report(:task(back.id), back) }
       :timer(timer) => if @timers.move_to(timer, core) is some(from) {
         @log.push(:moved(:timer(timer), from, core))
       }
       :interrupt(move) => if @interrupts.undo(move) is some(back) {
-        @log_move(:interrupt(back.id), back)
+        @log.report(:interrupt(back.id), back)
       }
     }
   }
