@@ -107,6 +107,10 @@ pub type Machine {
   claim every method except [add_interrupt, remove_interrupt, set_interrupt_cores] {
     @interrupts.has_same_residents((old self).interrupts)
   }
+  claim every core, mailbox in @mailboxes {
+    every call in mailbox.items() { call.to == core }
+  }
+  claim every method except [send_call, run_calls, take_log] { @has_same_calls(old self) }
   // Work goes only to online cores, and to permitted ones if it can. The exceptions run many steps.
   claim every method except [finish, remove_core, restore_core] { @has_placed_well(old self) }
   // A request that's refused changes nothing.
@@ -132,6 +136,7 @@ pub fn Machine.core_count(self) -> Size { @cores.states.size }
 // Returns the events since the last call, oldest first. The log grows until it's taken.
 pub fn Machine.take_log(edit self) -> List<Event> {
   claim result == old @log.events and @log.events == []
+  claim identical(self, Machine { ..old self, log: @log })
 
   @log.take_all()
 }
@@ -334,6 +339,11 @@ pub fn Machine.interrupts_on(self, core: Int) -> List<InterruptId> fails Refusal
 pub fn Machine.send_call(edit self, from: Int, to: Int) -> Call fails Refusal {
   claim succeeds
     == (@cores.states.get(from) is some(:online | :closed) and (old self).takes_calls(to))
+  claim if succeeds {
+    result == Call { number: @calls_sent, from, to }
+      and @calls_sent == old @calls_sent + 1
+      and @has_only_set_calls(old self, to, (old self).pending(to) + [result])
+  }
 
   if @state_of(from) == :offline { fail :core_offline(from) }
   match @state_of(to) {
@@ -352,6 +362,9 @@ pub fn Machine.send_call(edit self, from: Int, to: Int) -> Call fails Refusal {
 // are in the log instead, as `drained` events.
 pub fn Machine.run_calls(edit self, core: Int) -> List<Call> fails Refusal {
   claim succeeds == @has_core(core)
+  claim if succeeds {
+    result == (old self).pending(core) and @has_only_set_calls(old self, core, [])
+  }
 
   calls = @calls_on(core)
   @mailboxes[core].clear()
@@ -360,6 +373,7 @@ pub fn Machine.run_calls(edit self, core: Int) -> List<Call> fails Refusal {
 
 pub fn Machine.calls_on(self, core: Int) -> List<Call> fails Refusal {
   claim succeeds == @has_core(core)
+  claim if succeeds { result == @pending(core) }
 
   @check_core(core)
   @mailboxes[core].map(call => call)
