@@ -113,6 +113,10 @@ pub type Machine {
   claim every method except [send_call, run_calls, take_log] { @has_same_calls(old self) }
   // Work goes only to online cores, and to permitted ones if it can. The exceptions run many steps.
   claim every method except [finish, remove_core, restore_core] { @has_placed_well(old self) }
+  // Each step brings a change nearer its end, and nothing that's done between steps sets it back.
+  claim every pub method except [begin, step, fail_stage, finish, remove_core, restore_core] {
+    @keeps_change(old self) and @backlog() <= (old self).backlog()
+  }
   // A request that's refused changes nothing.
   claim every pub method {
     if fails { identical(self, old self) }

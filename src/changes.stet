@@ -4,6 +4,7 @@ part of hotplug
 // Removes a core, running every step at once.
 pub fn Machine.remove_core(edit self, core: Int, fault: Fault? = none) -> Outcome fails Refusal {
   claim succeeds == (old self).can_begin(:remove, core, fault)
+  claim terminates
   claim if succeeds {
     @has_ended(old @cores.states, core, :remove, fault?.stage, result)
   }
@@ -15,6 +16,7 @@ pub fn Machine.remove_core(edit self, core: Int, fault: Fault? = none) -> Outcom
 // Brings a core back, running every step at once.
 pub fn Machine.restore_core(edit self, core: Int, fault: Fault? = none) -> Outcome fails Refusal {
   claim succeeds == (old self).can_begin(:restore, core, fault)
+  claim terminates
   claim if succeeds {
     @has_ended(old @cores.states, core, :restore, fault?.stage, result)
   }
@@ -26,6 +28,7 @@ pub fn Machine.restore_core(edit self, core: Int, fault: Fault? = none) -> Outco
 // Starts a change, for step to carry out. Only one can be under way at a time.
 pub fn Machine.begin(edit self, goal: Goal, core: Int, fault: Fault? = none) fails Refusal {
   claim succeeds == (old self).can_begin(goal, core, fault)
+  claim @log.shows_at_most(old @log, moves: 0, drains: 0)
   claim if succeeds { @goes_on(old @cores.states, core, goal, fault?.stage) }
 
   if fault is some(planned) and planned.stage.goal != goal { fail :unreachable_fault }
@@ -40,6 +43,9 @@ pub fn Machine.begin(edit self, goal: Goal, core: Int, fault: Fault? = none) fai
 // can be used as usual between steps.
 pub fn Machine.step(edit self) -> Outcome? fails Refusal {
   claim succeeds == (old @cores.change is not none)
+  claim if old @cores.change is some(change) { @keeps_to_batch(old self, change.stage) }
+  claim if succeeds { @is_nearer_its_end(old self) }
+  claim terminates
   claim if succeeds { @follows(old self, (old self).failing_stage(), result) }
 
   Change { core, stage, .. } = @cores.change else fail :no_change_under_way
@@ -64,9 +70,11 @@ pub fn Machine.step(edit self) -> Outcome? fails Refusal {
 // Runs the remaining steps of the current change.
 pub fn Machine.finish(edit self) -> Outcome fails Refusal {
   claim succeeds == (old @cores.change is not none)
+  claim terminates
   claim if succeeds { @follows(old self, (old self).failing_stage(), result) }
 
   loop {
+    decreases (@stage_rank(), @backlog())
     invariant identical(self, old self) or @follows(old self, (old self).failing_stage(), none)
 
     if @step() is some(outcome) { return outcome }
@@ -81,7 +89,7 @@ pub fn Machine.change(self) -> Change? { @cores.change }
 // Returns whether the stage has done all its work.
 fn Machine.run_batch(edit self, core: Int, stage: Stage) -> Bool {
   proved require @is_at(core, stage)
-  claim @keeps_change(old self) and result == (@work_left(core, stage) == 0)
+  claim @has_run_batch(old self, core, stage, result)
   claim if stage == :power_off { @mailboxes[core].size == 0 and @tasks.loads.load(core) == 0 }
 
   match stage {
@@ -102,12 +110,11 @@ fn Machine.run_batch(edit self, core: Int, stage: Stage) -> Bool {
 
 fn Machine.drain_calls(edit self, core: Int) -> Bool {
   proved require 0 <= core < @mailboxes.size
-  claim @keeps_change(old self)
+  claim @has_run_batch(old self, core, :drain_calls, result)
   claim identical(self, Machine { ..old self, log: @log, mailboxes: @mailboxes })
-  claim @mailboxes[core].size == max((old @mailboxes)[core].size - @batch_size, 0)
-  claim result == (@mailboxes[core].size == 0)
 
   for done in 0..@batch_size {
+    invariant @log.shows_at_most(old @log, moves: 0, drains: done)
     invariant @mailboxes.size == old @mailboxes.size
     invariant @mailboxes[core].size == (old @mailboxes)[core].size - done
 
@@ -121,9 +128,12 @@ fn Machine.drain_calls(edit self, core: Int) -> Bool {
 // The running task stays until the final pause.
 fn Machine.move_tasks(edit self, core: Int) -> Bool {
   proved require @is_at(core, :move_tasks)
-  claim @keeps_change(old self) and result == (@tasks.loads.load(core) <= 1)
+  claim @has_run_batch(old self, core, :move_tasks, result)
 
-  for _ in 0..@batch_size {
+  for done in 0..@batch_size {
+    invariant @log.shows_at_most(old @log, moves: done, drains: 0)
+    invariant @work_left(core, :move_tasks) == (old self).work_left(core, :move_tasks) - done
+
     move = @tasks.evict_second(core) else break
     @journal.push(:task(move))
     @log.report(:task(move.id), move)
@@ -134,9 +144,12 @@ fn Machine.move_tasks(edit self, core: Int) -> Bool {
 
 fn Machine.move_timers(edit self, core: Int) -> Bool {
   proved require @is_at(core, :move_timers)
-  claim @keeps_change(old self) and result == (@timers.loads.load(core) == 0)
+  claim @has_run_batch(old self, core, :move_timers, result)
 
-  for _ in 0..@batch_size {
+  for done in 0..@batch_size {
+    invariant @log.shows_at_most(old @log, moves: done, drains: 0)
+    invariant @work_left(core, :move_timers) == (old self).work_left(core, :move_timers) - done
+
     (timer, to) = @timers.evict(core) else break
     @journal.push(:timer(timer))
     @log.push(:moved(:timer(timer), core, to))
@@ -147,9 +160,13 @@ fn Machine.move_timers(edit self, core: Int) -> Bool {
 
 fn Machine.redirect_interrupts(edit self, core: Int) -> Bool {
   proved require @is_at(core, :redirect_interrupts)
-  claim @keeps_change(old self) and result == (@interrupts.loads.load(core) == 0)
+  claim @has_run_batch(old self, core, :redirect_interrupts, result)
 
-  for _ in 0..@batch_size {
+  for done in 0..@batch_size {
+    invariant @log.shows_at_most(old @log, moves: done, drains: 0)
+    invariant @work_left(core, :redirect_interrupts)
+      == (old self).work_left(core, :redirect_interrupts) - done
+
     move = @interrupts.evict_first(core) else break
     @journal.push(:interrupt(move))
     @log.report(:interrupt(move.id), move)
@@ -162,7 +179,8 @@ fn Machine.redirect_interrupts(edit self, core: Int) -> Bool {
 // after the drain, and the running task.
 fn Machine.final_pause(edit self, core: Int) {
   proved require @is_at(core, :power_off)
-  claim @keeps_change(old self) and @mailboxes[core].size == 0 and @tasks.loads.load(core) == 0
+  claim @has_run_batch(old self, core, :power_off, is_done: true)
+  claim @mailboxes[core].size == 0 and @tasks.loads.load(core) == 0
 
   @log.push(:paused(core, @mailboxes[core].size, @tasks.count(core)))
   _ = @drain_calls(core)
@@ -174,9 +192,13 @@ fn Machine.final_pause(edit self, core: Int) {
 
 fn Machine.return_interrupts(edit self, core: Int) -> Bool {
   proved require @is_at(core, :return_interrupts)
-  claim @keeps_change(old self) and result == (@interrupts.displaced.unreviewed == 0)
+  claim @has_run_batch(old self, core, :return_interrupts, result)
 
-  for _ in 0..@batch_size {
+  for done in 0..@batch_size {
+    invariant @log.shows_at_most(old @log, moves: done, drains: 0)
+    invariant @work_left(core, :return_interrupts)
+      == max((old self).work_left(core, :return_interrupts) - done, 0)
+
     if @interrupts.review_next(core) is some(move) {
       @journal.push(:interrupt(move))
       @log.report(:interrupt(move.id), move)
@@ -190,9 +212,13 @@ fn Machine.return_interrupts(edit self, core: Int) -> Bool {
 
 fn Machine.return_tasks(edit self, core: Int) -> Bool {
   proved require @is_at(core, :return_tasks)
-  claim @keeps_change(old self) and result == (@tasks.displaced.unreviewed == 0)
+  claim @has_run_batch(old self, core, :return_tasks, result)
 
-  for _ in 0..@batch_size {
+  for done in 0..@batch_size {
+    invariant @log.shows_at_most(old @log, moves: done, drains: 0)
+    invariant @work_left(core, :return_tasks)
+      == max((old self).work_left(core, :return_tasks) - done, 0)
+
     if @tasks.review_next(core) is some(move) {
       @journal.push(:task(move))
       @log.report(:task(move.id), move)

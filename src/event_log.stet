@@ -28,6 +28,7 @@ pub fn EventLog.introduce(edit self, item: Item, core: ProofOnly<Int>) {
 
 pub fn EventLog.push(edit self, event: Event) {
   proved require @can_follow(event)
+  claim @shows_at_most(old self, Int(event is :moved(_, _, _)), Int(event is :drained(_)))
   claim every core: Int {
     @drained_on(core) == (old self).drained_on(core) + drained_by(event, core)
   }
@@ -41,6 +42,7 @@ pub fn EventLog.push(edit self, event: Event) {
 // Logs what happened to a task or an interrupt. One that's still displaced gets a new notice.
 pub fn EventLog.report<Kind>(edit self, item: Item, move: Move<Kind>) {
   proved require @sighting(item) == sighting_on(move.from, move.was_displaced)
+  claim @shows_at_most(old self, moves: 1, drains: 0)
   claim every core: Int { @drained_on(core) == (old self).drained_on(core) }
   claim @has_only_seen(old self, item, sighting_on(move.to, move.is_displaced))
   claim (old @events).is_prefix_of(@events)
@@ -59,6 +61,14 @@ pub fn EventLog.report<Kind>(edit self, item: Item, move: Move<Kind>) {
 // For proofs
 
 pub spec fn EventLog.sighting(self, item: Item) -> Sighting? { @sightings.get(item) }
+
+pub spec fn EventLog.move_count(self) -> Int { @events.count(event => event is :moved(_, _, _)) }
+pub spec fn EventLog.drain_count(self) -> Int { @events.count(event => event is :drained(_)) }
+
+// Whether the events since then show at most this many moves and drained calls.
+pub spec fn EventLog.shows_at_most(self, before: EventLog, moves: Int, drains: Int) -> Bool {
+  @move_count() <= before.move_count() + moves and @drain_count() <= before.drain_count() + drains
+}
 
 // The calls that the events show this core to have run, oldest first.
 pub spec fn EventLog.drained_on(self, core: Int) -> [Call] {

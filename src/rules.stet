@@ -180,6 +180,54 @@ spec fn Machine.work_left(self, core: Int, stage: Stage) -> Int {
   }
 }
 
+// A stage moves at most a batch of items, or drains at most a batch of calls. The final pause may
+// drain a batch and move one task.
+spec fn Machine.keeps_to_batch(self, before: Machine, stage: Stage) -> Bool {
+  match stage {
+    :drain_calls => @log.shows_at_most(before.log, moves: 0, drains: @batch_size)
+    :power_off => @log.shows_at_most(before.log, moves: 1, drains: @batch_size)
+    else => @log.shows_at_most(before.log, moves: @batch_size, drains: 0)
+  }
+}
+
+// The stage has handled a whole batch, or all that it had left.
+spec fn Machine.has_run_batch(
+  self,
+  before: Machine,
+  core: Int,
+  stage: Stage,
+  is_done: Bool,
+) -> Bool {
+  @keeps_change(before)
+    and @keeps_to_batch(before, stage)
+    and @work_left(core, stage) == max(before.work_left(core, stage) - @batch_size, 0)
+    and is_done == (@work_left(core, stage) == 0)
+}
+
+// This falls with each stage, whether or not one fails, and is 0 once the change has ended.
+spec fn Machine.stage_rank(self) -> Int {
+  Change { stage, failed, .. } = @cores.change else return 0
+  if failed is none { return 30 - Int(stage) }
+  match stage {
+    :stop_placements | :allow_placements => 12
+    :undo_moves => 11
+    else => 10 - Int(stage)
+  }
+}
+
+// Anything up to a batch counts the same, since one step ends the stage, and callers may top up a
+// closed core's calls that far.
+spec fn Machine.backlog(self) -> Int {
+  Change { core, stage, .. } = @cores.change else return 0
+  max(@work_left(core, stage), @batch_size)
+}
+
+// Neither number is ever negative, so this can't go on for ever.
+spec fn Machine.is_nearer_its_end(self, before: Machine) -> Bool {
+  0 <= @stage_rank() < before.stage_rank()
+    or (@stage_rank() == before.stage_rank() and 0 <= @backlog() < before.backlog())
+}
+
 spec fn Machine.is_at(self, core: Int, stage: Stage) -> Bool {
   @cores.change is some(change) and change.core == core and change.stage == stage
 }
