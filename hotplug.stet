@@ -5,11 +5,11 @@
 
 pub module
 
-part src/changes, src/rollback, src/rules
+part src/changes, src/rollback, src/rules, src/rollback_rules
 
 import ./src/arena
 import ./src/core_set
-import ./src/event_log { EventLog }
+import ./src/event_log { EventLog, Sighting }
 import ./src/events
 import ./src/lifecycle { Lifecycle }
 import ./src/loads { Loads }
@@ -49,6 +49,7 @@ pub type Machine {
   calls_sent: Int = 0,
   log: EventLog = EventLog.new(),
   journal: List<JournalEntry> = [],  // What the latest change has moved, oldest first.
+  origins: ProofOnly<SpecMap<Item, Sighting>> = proof_only(SpecMap<Item, Sighting>()),
   fault: Fault? = none,
   pub readonly batch_size: BatchSize,
   // Permits every core, online or not.
@@ -75,8 +76,23 @@ pub type Machine {
   // No change ends before it has returned what was displaced.
   claim is_review_on_track(@tasks, @cores.change, :return_tasks)
   claim is_review_on_track(@interrupts, @cores.change, :return_interrupts)
+  // The journal has all that a rollback needs.
+  claim if @cores.change is some(change) {
+    every item: Item { @can_return_to_origin(item, change) }
+  }
   claim if @cores.change is some(change) and may_undo(change) {
-    every entry in @journal { can_go_back(entry, change, @cores.states) }
+    every entry in @journal { @leads_back(entry, change) and not is_starting(change) }
+  }
+  claim every method except [
+    begin,
+    remove_core,
+    restore_core,
+    set_task_cores,
+    set_interrupt_cores,
+  ] {
+    every item: Item {
+      (old self).core_of(item) is none or @origin(item) == (old self).origin(item)
+    }
   }
   // A fault is still ahead of its change, and a rollback has none.
   claim if @fault is some(fault) {
@@ -124,6 +140,10 @@ pub type Machine {
 
 // Every core starts online.
 pub fn Machine.new(core_count: CoreCount, batch_size: BatchSize = 32) -> Machine {
+  claim result.cores.states.size == core_count and result.batch_size == batch_size
+  claim result.cores.change is none and every state in result.cores.states { state == :online }
+  claim every item: Item { result.core_of(item) is none }
+
   Machine {
     cores: Lifecycle.new(core_count),
     tasks: Roster.new(core_count),
@@ -158,6 +178,7 @@ pub fn Machine.spawn_task(edit self, take permitted: CoreSet) -> TaskId fails Re
 
   @check_cores(permitted)
   move = @tasks.add(permitted)
+  @origins = proof_only(@origins.without(:task(move.id)))
   @log.introduce(:task(move.id), proof_only(move.to))
   @log.report(:task(move.id), move)
   move.id
@@ -174,6 +195,7 @@ pub fn Machine.end_task(edit self, task: TaskId) fails Refusal {
 // that's online.
 pub fn Machine.set_task_cores(edit self, task: TaskId, take permitted: CoreSet) fails Refusal {
   claim succeeds == (@can_permit(permitted) and (old self).core_of_task(task) is not none)
+  claim if succeeds { identical(@origins, (old @origins).without(:task(task))) }
   claim if succeeds and @tasks.find(task) is some(found) and not permitted.has(found.core) {
     @log.events.size > old @log.events.size
       and @log.events.last() == :displaced(:task(task), found.core)
@@ -183,6 +205,7 @@ pub fn Machine.set_task_cores(edit self, task: TaskId, take permitted: CoreSet) 
 
   @check_cores(permitted)
   move = @tasks.set_permitted(task, permitted) else fail :no_such_task
+  @origins = proof_only(@origins.without(:task(task)))
   @log.report(:task(task), move)
 }
 
@@ -228,6 +251,7 @@ pub fn Machine.arm_timer(edit self, core: Int, deadline: Int) -> TimerId fails R
 
   @check_core(core)
   timer = @timers.arm(core, deadline)
+  @origins = proof_only(@origins.without(:timer(timer)))
   @log.introduce(:timer(timer), proof_only(@timers.find(timer)?.core else 0))
   timer
 }
@@ -282,6 +306,7 @@ pub fn Machine.add_interrupt(edit self, take permitted: CoreSet) -> InterruptId 
 
   @check_cores(permitted)
   move = @interrupts.add(permitted)
+  @origins = proof_only(@origins.without(:interrupt(move.id)))
   @log.introduce(:interrupt(move.id), proof_only(move.to))
   @log.report(:interrupt(move.id), move)
   move.id
@@ -299,6 +324,10 @@ pub fn Machine.remove_interrupt(edit self, interrupt: InterruptId) fails Refusal
 pub fn Machine.set_interrupt_cores(edit self, interrupt: InterruptId, take permitted: CoreSet)
     fails Refusal {
   claim succeeds == (@can_permit(permitted) and (old self).core_of_interrupt(interrupt) is not none)
+  claim if succeeds {
+    identical(@origins, (old @origins).without(:interrupt(interrupt)))
+  }
+
   claim if succeeds
       and @interrupts.find(interrupt) is some(found)
       and not permitted.has(found.core) {
@@ -312,6 +341,7 @@ pub fn Machine.set_interrupt_cores(edit self, interrupt: InterruptId, take permi
 
   @check_cores(permitted)
   move = @interrupts.set_permitted(interrupt, permitted) else fail :no_such_interrupt
+  @origins = proof_only(@origins.without(:interrupt(interrupt)))
   @log.report(:interrupt(interrupt), move)
 }
 

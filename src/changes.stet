@@ -4,6 +4,7 @@ part of hotplug
 // Removes a core, running every step at once.
 pub fn Machine.remove_core(edit self, core: Int, fault: Fault? = none) -> Outcome fails Refusal {
   claim succeeds == (old self).can_begin(:remove, core, fault)
+  claim if succeeds and result is :rolled_back(_) { @has_same_places(old self) }
   claim terminates
   claim if succeeds {
     @has_ended(old @cores.states, core, :remove, fault?.stage, result)
@@ -16,6 +17,7 @@ pub fn Machine.remove_core(edit self, core: Int, fault: Fault? = none) -> Outcom
 // Brings a core back, running every step at once.
 pub fn Machine.restore_core(edit self, core: Int, fault: Fault? = none) -> Outcome fails Refusal {
   claim succeeds == (old self).can_begin(:restore, core, fault)
+  claim if succeeds and result is :rolled_back(_) { @has_same_places(old self) }
   claim terminates
   claim if succeeds {
     @has_ended(old @cores.states, core, :restore, fault?.stage, result)
@@ -28,6 +30,13 @@ pub fn Machine.restore_core(edit self, core: Int, fault: Fault? = none) -> Outco
 // Starts a change, for step to carry out. Only one can be under way at a time.
 pub fn Machine.begin(edit self, goal: Goal, core: Int, fault: Fault? = none) fails Refusal {
   claim succeeds == (old self).can_begin(goal, core, fault)
+  claim if succeeds {
+    every item: Item {
+      @core_of(item) == (old self).core_of(item)
+        and (@core_of(item) is none or @origin(item) == @core_of(item))
+    }
+  }
+
   claim @log.shows_at_most(old @log, moves: 0, drains: 0)
   claim if succeeds { @goes_on(old @cores.states, core, goal, fault?.stage) }
 
@@ -35,6 +44,17 @@ pub fn Machine.begin(edit self, goal: Goal, core: Int, fault: Fault? = none) fai
   @cores.begin(core, goal)
   @fault = fault
   @journal.clear()
+  @origins = proof_only(@log.sightings)
+  prove every item: Item { @core_of(item) is none or @origin(item) == @core_of(item) } by {
+    is_placed_at_rest(old self, item)
+  }
+
+  prove every item: Item {
+    @cores.change is some(change) and @can_return_to_origin(item, change)
+  } by {
+    is_placed_at_rest(old self, item)
+  }
+
   @log.push(:began(core, goal))
   @log_progress(core, none)
 }
@@ -43,6 +63,7 @@ pub fn Machine.begin(edit self, goal: Goal, core: Int, fault: Fault? = none) fai
 // can be used as usual between steps.
 pub fn Machine.step(edit self) -> Outcome? fails Refusal {
   claim succeeds == (old @cores.change is not none)
+  claim if succeeds and result is some(:rolled_back(_)) { @is_all_at_origins() }
   claim if old @cores.change is some(change) { @keeps_to_batch(old self, change.stage) }
   claim if succeeds { @is_nearer_its_end(old self) }
   claim terminates
@@ -70,6 +91,7 @@ pub fn Machine.step(edit self) -> Outcome? fails Refusal {
 // Runs the remaining steps of the current change.
 pub fn Machine.finish(edit self) -> Outcome fails Refusal {
   claim succeeds == (old @cores.change is not none)
+  claim if succeeds and result is :rolled_back(_) { @is_all_at_origins() }
   claim terminates
   claim if succeeds { @follows(old self, (old self).failing_stage(), result) }
 

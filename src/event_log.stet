@@ -8,7 +8,8 @@ pub data Sighting { core: Int, notice: Int? = none }
 
 pub type EventLog {
   pub readonly events: List<Event> = [],
-  sightings: ProofOnly<SpecMap<Item, Sighting>> = proof_only(SpecMap<Item, Sighting>()),
+  pub readonly sightings: ProofOnly<SpecMap<Item, Sighting>> =
+    proof_only(SpecMap<Item, Sighting>()),
 }
 
 pub fn EventLog.new() -> EventLog { EventLog {} }

@@ -11,6 +11,7 @@ type JournalEntry = task(Move<Task>) | timer(TimerId) | interrupt(Move<Interrupt
 // undo, in which case this returns the outcome.
 pub fn Machine.fail_stage(edit self) -> Outcome? fails Refusal {
   claim succeeds == (old @cores.change is some(change) and change.failed is none)
+  claim if succeeds and result is not none { @is_all_at_origins() }
   claim if succeeds { @is_nearer_its_end(old self) }
   claim @log.shows_at_most(old @log, moves: 0, drains: 0)
   claim if succeeds { @follows(old self, (old @cores.change)?.stage, result) }

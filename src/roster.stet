@@ -166,6 +166,9 @@ pub fn Roster.review_next(edit self, opened: Int) -> Move<Kind>? {
   claim if result is some(move) {
     @has_moved(old self, move)
       and move.to == opened
+      and move.was_displaced
+      and not move.is_displaced
+      and @find(move.id)?.can_undo == true
       and move.from != opened
       and (old self).loads.load(move.from) > 0
   } else {
@@ -207,6 +210,10 @@ pub fn Roster.evict_second(edit self, core: Int) -> Move<Kind>? {
 // again, or been given permitted cores that rule that out.
 pub fn Roster.undo(edit self, move: Move<Kind>) -> Move<Kind>? {
   proved require @is_valid() and @loads.accepts(move.from) and move.was_behind != move.id
+  claim (result is not none)
+    == ((old self).find(move.id) is some(resident)
+      and resident.can_undo
+      and (old self).may_place(Resident { ..resident, core: move.from }))
   claim if result is some(back) {
     @has_moved(old self, back) and back.id == move.id and back.to == move.from
   } else {
@@ -383,5 +390,6 @@ pub spec fn Roster.has_evicted(
   move = evicted else return @keeps_all(before)
   @has_moved(before, move)
     and move.from == core
+    and @find(move.id)?.can_undo == true
     and @loads.load(core) == before.loads.load(core) - 1
 }

@@ -15,7 +15,7 @@ pub proof fn offline_core_owns_nothing(machine: Machine, core: Int) {
 // opened and its change has yet to end. So by then, all that it's owed has returned.
 pub proof fn displaced_only_while_cores_are_gone(machine: Machine, core: Int) {
   require machine.cores.states.get(core) == :online
-  require machine.cores.change?.core != core
+  require not is_opening(machine.cores.change, core)
   claim every task: TaskId {
     if machine.tasks.find(task) is some(found) and found.permitted.has(core) {
       found.permitted.has(found.core)
@@ -116,6 +116,13 @@ spec fn Machine.follows(self, before: Machine, failing: Stage?, outcome: Outcome
   }
 }
 
+// Whether this core is being restored, or is rolling back from its removal.
+spec fn is_opening(change: Change?, core: Int) -> Bool {
+  change is some(current)
+    and current.core == core
+    and (current.goal == :restore or current.failed is not none)
+}
+
 spec fn is_reported(log: EventLog, item: Item, resident: Resident?) -> Bool {
   Resident { core, permitted, .. } = resident else return true
   log.sighting(item) == event_log.sighting_on(core, is_displaced: not permitted.has(core))
@@ -143,27 +150,6 @@ spec fn is_review_on_track<Kind>(roster: Roster<Kind>, change: Change?, last: St
     or (stage == :stop_placements and failed is not none)
   if not has_opened { return roster.is_settled() }
   roster.last_opened == core and (stage != :return_tasks or stage == last or roster.is_settled())
-}
-
-// Whether the change's moves may yet be undone.
-spec fn may_undo(change: Change) -> Bool {
-  change.failed is none or change.stage is :allow_placements | :stop_placements | :undo_moves
-}
-
-// Whether the core that a rollback would send this back to will be open by then.
-spec fn can_go_back(entry: JournalEntry, change: Change, states: [CoreState]) -> Bool {
-  match entry {
-    :task(move) => can_move_back(move, change, states)
-    :timer(_) => change.goal == :remove
-    :interrupt(move) => can_move_back(move, change, states)
-  }
-}
-
-spec fn can_move_back<Kind>(move: Move<Kind>, change: Change, states: [CoreState]) -> Bool {
-  move.was_behind != move.id and match change.goal {
-    :remove => move.from == change.core
-    :restore => move.from != change.core and states.get(move.from) == :online
-  }
 }
 
 // How many items a stage that works in batches has yet to handle.
