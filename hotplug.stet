@@ -12,6 +12,7 @@ import ./src/core_set
 import ./src/event_log { EventLog, Sighting }
 import ./src/events
 import ./src/lifecycle { Lifecycle }
+import ./src/limits { too_many_items }
 import ./src/loads { Loads }
 import ./src/refusal
 import ./src/roster { Move, Resident, Roster }
@@ -77,12 +78,7 @@ pub type Machine {
   claim is_review_on_track(@tasks, @cores.change, :return_tasks)
   claim is_review_on_track(@interrupts, @cores.change, :return_interrupts)
   // The journal has all that a rollback needs.
-  claim if @cores.change is some(change) {
-    every item: Item { @can_return_to_origin(item, change) }
-  }
-  claim if @cores.change is some(change) and may_undo(change) {
-    every entry in @journal { @leads_back(entry, change) and not is_starting(change) }
-  }
+  claim @can_roll_back()
   claim every method except [
     begin,
     remove_core,
@@ -102,13 +98,7 @@ pub type Machine {
       and Int(change.stage) <= Int(fault.stage)
   }
   // The log has shown every move, and each displaced item has a notice that names its present core.
-  claim every task: TaskId { is_reported(@log, :task(task), @tasks.find(task)) }
-  claim every interrupt: InterruptId {
-    is_reported(@log, :interrupt(interrupt), @interrupts.find(interrupt))
-  }
-  claim every timer: TimerId {
-    if @timers.find(timer) is some(armed) { @log.sighting(:timer(timer))?.core == armed.core }
-  }
+  claim @is_all_reported()
   claim every method except [spawn_task, arm_timer, add_interrupt] {
     EventLog.introduce never called
   }

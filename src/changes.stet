@@ -4,6 +4,7 @@ part of hotplug
 // Removes a core, running every step at once.
 pub fn Machine.remove_core(edit self, core: Int, fault: Fault? = none) -> Outcome fails Refusal {
   claim succeeds == (old self).can_begin(:remove, core, fault)
+  claim never panics except [too_many_items]
   claim if succeeds and result is :rolled_back(_) { @has_same_places(old self) }
   claim terminates
   claim if succeeds {
@@ -17,6 +18,7 @@ pub fn Machine.remove_core(edit self, core: Int, fault: Fault? = none) -> Outcom
 // Brings a core back, running every step at once.
 pub fn Machine.restore_core(edit self, core: Int, fault: Fault? = none) -> Outcome fails Refusal {
   claim succeeds == (old self).can_begin(:restore, core, fault)
+  claim never panics except [too_many_items]
   claim if succeeds and result is :rolled_back(_) { @has_same_places(old self) }
   claim terminates
   claim if succeeds {
@@ -30,6 +32,7 @@ pub fn Machine.restore_core(edit self, core: Int, fault: Fault? = none) -> Outco
 // Starts a change, for step to carry out. Only one can be under way at a time.
 pub fn Machine.begin(edit self, goal: Goal, core: Int, fault: Fault? = none) fails Refusal {
   claim succeeds == (old self).can_begin(goal, core, fault)
+  claim never panics
   claim if succeeds {
     every item: Item {
       @core_of(item) == (old self).core_of(item)
@@ -63,6 +66,7 @@ pub fn Machine.begin(edit self, goal: Goal, core: Int, fault: Fault? = none) fai
 // can be used as usual between steps.
 pub fn Machine.step(edit self) -> Outcome? fails Refusal {
   claim succeeds == (old @cores.change is not none)
+  claim never panics except [too_many_items]
   claim if succeeds and result is some(:rolled_back(_)) { @is_all_at_origins() }
   claim if old @cores.change is some(change) { @keeps_to_batch(old self, change.stage) }
   claim if succeeds { @is_nearer_its_end(old self) }
@@ -91,6 +95,7 @@ pub fn Machine.step(edit self) -> Outcome? fails Refusal {
 // Runs the remaining steps of the current change.
 pub fn Machine.finish(edit self) -> Outcome fails Refusal {
   claim succeeds == (old @cores.change is not none)
+  claim never panics except [too_many_items]
   claim if succeeds and result is :rolled_back(_) { @is_all_at_origins() }
   claim terminates
   claim if succeeds { @follows(old self, (old self).failing_stage(), result) }
@@ -153,6 +158,7 @@ fn Machine.move_tasks(edit self, core: Int) -> Bool {
   claim @has_run_batch(old self, core, :move_tasks, result)
 
   for done in 0..@batch_size {
+    invariant @is_all_reported() and @can_roll_back()
     invariant @log.shows_at_most(old @log, moves: done, drains: 0)
     invariant @work_left(core, :move_tasks) == (old self).work_left(core, :move_tasks) - done
 
@@ -169,6 +175,7 @@ fn Machine.move_timers(edit self, core: Int) -> Bool {
   claim @has_run_batch(old self, core, :move_timers, result)
 
   for done in 0..@batch_size {
+    invariant @is_all_reported() and @can_roll_back()
     invariant @log.shows_at_most(old @log, moves: done, drains: 0)
     invariant @work_left(core, :move_timers) == (old self).work_left(core, :move_timers) - done
 
@@ -185,6 +192,7 @@ fn Machine.redirect_interrupts(edit self, core: Int) -> Bool {
   claim @has_run_batch(old self, core, :redirect_interrupts, result)
 
   for done in 0..@batch_size {
+    invariant @is_all_reported() and @can_roll_back()
     invariant @log.shows_at_most(old @log, moves: done, drains: 0)
     invariant @work_left(core, :redirect_interrupts)
       == (old self).work_left(core, :redirect_interrupts) - done
@@ -217,6 +225,7 @@ fn Machine.return_interrupts(edit self, core: Int) -> Bool {
   claim @has_run_batch(old self, core, :return_interrupts, result)
 
   for done in 0..@batch_size {
+    invariant @is_all_reported() and @can_roll_back()
     invariant @log.shows_at_most(old @log, moves: done, drains: 0)
     invariant @work_left(core, :return_interrupts)
       == max((old self).work_left(core, :return_interrupts) - done, 0)
@@ -237,6 +246,7 @@ fn Machine.return_tasks(edit self, core: Int) -> Bool {
   claim @has_run_batch(old self, core, :return_tasks, result)
 
   for done in 0..@batch_size {
+    invariant @is_all_reported() and @can_roll_back()
     invariant @log.shows_at_most(old @log, moves: done, drains: 0)
     invariant @work_left(core, :return_tasks)
       == max((old self).work_left(core, :return_tasks) - done, 0)

@@ -1,6 +1,7 @@
 // Counts what each core holds, and picks the core for the next placement: the open one that holds
 // least, and of those, the one with the lowest number.
 import ./core_set { CoreSet }
+import ./limits { too_many_items }
 
 // A core's number is stored in 32 bits.
 pub type CoreCount = Int where 1 <= it < 1 << 32
@@ -44,6 +45,8 @@ pub fn Loads.count(self, core: Int) -> Size { @counts[core] }
 pub fn Loads.is_open(self, core: Int) -> Bool { @ranks[@counts.size + core] != closed_rank }
 
 pub fn Loads.set_open(edit self, core: Int, is_open: Bool) {
+  proved require 0 <= core < @core_count()
+  claim never panics
   claim @has_set_open(old self, core, is_open)
 
   count = @counts[core]
@@ -55,9 +58,13 @@ pub fn Loads.set_open(edit self, core: Int, is_open: Bool) {
 }
 
 pub fn Loads.add(edit self, core: Int, difference: Int) {
+  proved require 0 <= core < @core_count()
+    and @load(core) + difference >= 0
+    and difference < 1 << 32
+  claim never panics except [too_many_items]
   claim @has_added(old self, core, difference)
 
-  count = u32(@count(core) + difference)
+  count = u32.of(@count(core) + difference) else too_many_items()
   if @is_open(core) {
     set_leaf(edit @ranks, @counts.size + core, rank_of(count, core))
   }
@@ -91,6 +98,8 @@ fn set_leaf(edit ranks: [u64], leaf: Int, leaf_rank: u64) {
 }
 
 pub fn Loads.lightest(self) -> Int {
+  proved require @has_open_core()
+  claim never panics
   claim @accepts(result)
   claim every other: Int {
     if @accepts(other) { @is_no_worse(result, other) }
@@ -106,6 +115,8 @@ pub fn Loads.lightest(self) -> Int {
 
 // Returns none if no permitted core is open.
 pub fn Loads.lightest_of(self, permitted: CoreSet) -> Int? {
+  proved require @has_open_core() and @has_all(permitted)
+  claim never panics
   claim if result is some(core) { @accepts(core) and permitted.has(core) }
   claim every other: Int {
     if @accepts(other) and permitted.has(other) {
@@ -151,6 +162,20 @@ pub spec fn Loads.load(self, core: Int) -> Int {
 // Whether this core exists and is open.
 pub spec fn Loads.accepts(self, core: Int) -> Bool {
   0 <= core < @counts.size and @ranks[@counts.size + core] != closed_rank
+}
+
+pub spec fn Loads.has_open_core(self) -> Bool {
+  any core in 0..@counts.size { @accepts(core) }
+}
+
+pub spec fn Loads.has_open_core_besides(self, core: Int) -> Bool {
+  any other in 0..@counts.size { other != core and @accepts(other) }
+}
+
+pub spec fn Loads.has_all(self, cores: CoreSet) -> Bool {
+  every core: Int {
+    if cores.has(core) { 0 <= core < @counts.size }
+  }
 }
 
 pub spec fn Loads.is_closed(self, core: Int) -> Bool {

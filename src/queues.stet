@@ -1,5 +1,6 @@
 // A fixed number of queues of an arena's slots, as circular doubly linked lists. A slot is in at
 // most one of them, and can join or leave at any position in constant time.
+import ./limits { too_many_items }
 
 type Link { previous: u32, next: u32 }
 
@@ -38,6 +39,7 @@ pub fn Queues.new(queue_count: Size) -> Queues {
 
 pub fn Queues.first(self, queue: Int) -> u32? {
   proved require 0 <= queue < @queue_count
+  claim never panics
   claim result == @items(queue).get(0)
 
   prove is_link(@links, @queue_count, queue, @items(queue), 0)
@@ -45,6 +47,8 @@ pub fn Queues.first(self, queue: Int) -> u32? {
 }
 
 pub fn Queues.after(self, slot: u32) -> u32? {
+  proved require @home(slot) is not none
+  claim never panics except [too_many_items]
   claim if @home(slot) is some(queue) { result == @items(queue).get(@position(slot) + 1) }
 
   prove if @home(slot) is some(queue) {
@@ -55,6 +59,8 @@ pub fn Queues.after(self, slot: u32) -> u32? {
 }
 
 pub fn Queues.before(self, slot: u32) -> u32? {
+  proved require @home(slot) is not none
+  claim never panics except [too_many_items]
   claim if @home(slot) is some(queue) { result == @items(queue).get(@position(slot) - 1) }
 
   prove if @home(slot) is some(queue) {
@@ -89,6 +95,7 @@ pub fn Queues.push_front(edit self, queue: Int, slot: u32) {
 
 pub fn Queues.push_back(edit self, queue: Int, slot: u32) {
   proved require 0 <= queue < @queue_count and @home(slot) is none
+  claim never panics except [too_many_items]
   claim @has_inserted(old self, queue, (old self).items(queue).size, slot)
 
   prove is_link(@links, @queue_count, queue, @items(queue), @items(queue).size)
@@ -97,6 +104,7 @@ pub fn Queues.push_back(edit self, queue: Int, slot: u32) {
 
 pub fn Queues.insert_after(edit self, ahead: u32, slot: u32) {
   proved require @home(ahead) is not none and @home(slot) is none
+  claim never panics except [too_many_items]
   claim if (old self).home(ahead) is some(queue) {
     @has_inserted(old self, queue, (old self).position(ahead) + 1, slot)
   }
@@ -107,6 +115,7 @@ pub fn Queues.insert_after(edit self, ahead: u32, slot: u32) {
 
 pub fn Queues.remove(edit self, slot: u32) {
   proved require @home(slot) is not none
+  claim never panics except [too_many_items]
   claim if (old self).home(slot) is some(queue) {
     @has_removed(old self, queue, (old self).position(slot), slot)
   }
@@ -125,6 +134,8 @@ pub fn Queues.remove(edit self, slot: u32) {
 
 // Puts a slot after the node `previous`. spot tells the proof where that is.
 fn Queues.link(edit self, previous: u32, slot: u32, spot: ProofOnly<Spot>) {
+  claim never panics except [too_many_items]
+
   spec queue = spot.queue
   spec at = spot.at
   proved require 0 <= queue < @queue_count and 0 <= at <= @items(queue).size
@@ -144,7 +155,7 @@ fn Queues.link(edit self, previous: u32, slot: u32, spot: ProofOnly<Spot>) {
   @homes = proof_only(@homes.with_entry(slot, queue))
 }
 
-fn Queues.node_of(self, slot: u32) -> u32 { @queue_count + slot }
+fn Queues.node_of(self, slot: u32) -> u32 { @queue_count.checked_add(slot) else too_many_items() }
 fn Queues.slot_of(self, node: u32) -> u32? { node.checked_sub(@queue_count) }
 
 // For proofs

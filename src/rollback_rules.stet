@@ -30,6 +30,13 @@ spec fn Machine.has_same_places(self, before: Machine) -> Bool {
   every item: Item { @core_of(item) == before.core_of(item) }
 }
 
+spec fn Machine.can_roll_back(self) -> Bool {
+  change = @cores.change else return true
+  (every item: Item { @can_return_to_origin(item, change) })
+    and (not may_undo(change)
+      or every entry in @journal { @leads_back(entry, change) and not is_starting(change) })
+}
+
 // An item was fairly placed at its origin, so only this change can move it. If that has, the
 // journal is still to be undone, and has the move.
 spec fn Machine.can_return_to_origin(self, item: Item, change: Change) -> Bool {

@@ -3,6 +3,7 @@
 // permit.
 import ./arena { Arena, Id }
 import ./core_set { CoreSet }
+import ./limits { too_many_items }
 import ./loads { CoreCount, Loads }
 import ./queues { Queues }
 import ./waiting_list { WaitingList }
@@ -75,7 +76,7 @@ pub fn Roster.list(self, core: Int) -> List<Id<Kind>> {
 }
 
 pub fn Roster.add(edit self, take permitted: CoreSet) -> Move<Kind> {
-  proved require @is_valid()
+  proved require @is_valid() and @loads.has_all(permitted)
   claim (old self).find(result.id) is none and @has_placed(old self, result)
   claim result.from == result.to and not result.was_displaced and @has_placed_well(old self)
   claim identical(@find(result.id)?.permitted, some(permitted))
@@ -107,7 +108,7 @@ pub fn Roster.remove(edit self, id: Id<Kind>) -> Bool {
 
 // Returns none if the resident has gone.
 pub fn Roster.set_permitted(edit self, id: Id<Kind>, take permitted: CoreSet) -> Move<Kind>? {
-  proved require @is_valid()
+  proved require @is_valid() and @loads.has_all(permitted)
   claim if result is some(move) {
     move.id == id
       and (old self).is_start_of(move)
@@ -141,6 +142,7 @@ pub fn Roster.set_open(edit self, core: Int, is_open: Bool) {
   spec is_opening = is_open and not (old self).loads.accepts(core)
 
   proved require @is_valid() and 0 <= core < @loads.core_count()
+  proved require is_open or @loads.has_open_core_besides(core)
   proved require if is_opening { @is_settled() }
   claim @keeps_all(old self) and @loads.has_set_open((old self).loads, core, is_open)
   claim if is_opening {
@@ -162,6 +164,7 @@ pub fn Roster.is_reviewed(self) -> Bool { @displaced.is_reviewed() }
 // Looks at one displaced resident, and moves it to the core that opened if it permits that one.
 pub fn Roster.review_next(edit self, opened: Int) -> Move<Kind>? {
   proved require @is_valid() and @loads.accepts(opened) and opened == @last_opened
+  claim never panics except [too_many_items]
   claim @displaced.unreviewed == max(old @displaced.unreviewed - 1, 0)
   claim if result is some(move) {
     @has_moved(old self, move)
@@ -192,6 +195,7 @@ pub fn Roster.review_next(edit self, opened: Int) -> Move<Kind>? {
 // Moves the first of a closed core's queue to the best open core.
 pub fn Roster.evict_first(edit self, core: Int) -> Move<Kind>? {
   proved require @is_valid() and @loads.is_closed(core)
+  claim never panics except [too_many_items]
   claim @has_evicted(old self, core, result)
     and (result is none) == ((old self).loads.load(core) == 0)
 
@@ -200,6 +204,7 @@ pub fn Roster.evict_first(edit self, core: Int) -> Move<Kind>? {
 
 pub fn Roster.evict_second(edit self, core: Int) -> Move<Kind>? {
   proved require @is_valid() and @loads.is_closed(core)
+  claim never panics except [too_many_items]
   claim @has_evicted(old self, core, result)
     and (result is none) == ((old self).loads.load(core) <= 1)
 
@@ -210,6 +215,7 @@ pub fn Roster.evict_second(edit self, core: Int) -> Move<Kind>? {
 // again, or been given permitted cores that rule that out.
 pub fn Roster.undo(edit self, move: Move<Kind>) -> Move<Kind>? {
   proved require @is_valid() and @loads.accepts(move.from) and move.was_behind != move.id
+  claim never panics except [too_many_items]
   claim (result is not none)
     == ((old self).find(move.id) is some(resident)
       and resident.can_undo
@@ -249,12 +255,15 @@ fn Roster.evict(edit self, slot: u32) -> Move<Kind> {
 fn Roster.id_at(self, slot: u32) -> Id<Kind> { @residents.id_at(slot) }
 
 fn Roster.best_core(self, permitted: CoreSet) -> u32 {
+  proved require @loads.has_open_core() and @loads.has_all(permitted)
+
   u32(@loads.lightest_of(permitted) else @loads.lightest())
 }
 
 // Moves a resident to the back of another core's queue.
 fn Roster.move(edit self, slot: u32, to: u32, can_undo: Bool) -> Move<Kind> {
   proved require @is_listed_as_marked(slot) and @queues.home(slot) is not none
+  proved require @can_reassign(slot, to)
   proved require to < @queues.queue_count
 
   was_behind = @queues.before(slot).map(ahead => @id_at(ahead))
@@ -266,6 +275,7 @@ fn Roster.move(edit self, slot: u32, to: u32, can_undo: Bool) -> Move<Kind> {
 // Does the bookkeeping for a resident that has just joined another core's queue.
 fn Roster.reassign(edit self, slot: u32, to: u32, can_undo: Bool) -> Move<Kind> {
   proved require @is_listed_as_marked(slot)
+  proved require @can_reassign(slot, to)
 
   from = replace(edit @residents.at(slot).core, to)
   @residents.at(slot).can_undo = can_undo
@@ -294,6 +304,7 @@ pub spec fn Roster.core(self, id: Id<Kind>) -> Int? { Int((try @find(id)).core) 
 
 pub spec fn Roster.is_valid(self) -> Bool {
   @queues.queue_count == @loads.core_count()
+    and @loads.has_open_core()
     and (every core in 0..@loads.core_count() { @loads.load(core) == @queues.items(core).size })
     and every slot: u32 { @is_slot_valid(slot) }
 }
@@ -304,6 +315,7 @@ spec fn Roster.is_slot_valid(self, slot: u32) -> Bool {
   resident =
     @residents.get(slot) else return @queues.home(slot) is none and not @displaced.has(slot)
   @queues.home(slot) == Int(resident.core)
+    and @loads.has_all(resident.permitted)
     and resident.is_displaced == not resident.permitted.has(resident.core)
     and resident.is_displaced == @displaced.has(slot)
     and every core in 0..@loads.core_count() {
@@ -311,6 +323,12 @@ spec fn Roster.is_slot_valid(self, slot: u32) -> Bool {
         core == @last_opened and @displaced.awaits_review(slot)
       }
     }
+}
+
+spec fn Roster.can_reassign(self, slot: u32, to: u32) -> Bool {
+  to < @loads.core_count()
+    and @residents.get(slot) is some(resident)
+    and @loads.load(resident.core) > 0
 }
 
 spec fn Roster.is_listed_as_marked(self, slot: u32) -> Bool {

@@ -2,6 +2,7 @@
 // can be canceled or moved without a search.
 import ./arena { Arena, Id }
 import ./events { Timer }
+import ./limits { too_many_items }
 import ./loads { CoreCount, Loads }
 
 // A timer that went off, and the core that it went off on.
@@ -110,7 +111,8 @@ pub fn Timers.fire(edit self, now: Int) -> List<Fired> {
 }
 
 pub fn Timers.set_open(edit self, core: Int, is_open: Bool) {
-  proved require @is_valid()
+  proved require @is_valid() and 0 <= core < @loads.core_count()
+  proved require is_open or @loads.has_open_core_besides(core)
   claim @keeps_all(old self) and @loads.has_set_open((old self).loads, core, is_open)
 
   @loads.set_open(core, is_open)
@@ -120,6 +122,7 @@ pub fn Timers.set_open(edit self, core: Int, is_open: Bool) {
 // which leaves the rest in order.
 pub fn Timers.evict(edit self, core: Int) -> (Id<Timer>, Int)? {
   proved require @is_valid() and @loads.is_closed(core)
+  claim never panics except [too_many_items]
   claim if result is some((id, to)) {
     @has_moved(old self, id, core, to) and @loads.load(core) == (old self).loads.load(core) - 1
   } else {
@@ -135,6 +138,7 @@ pub fn Timers.evict(edit self, core: Int) -> (Id<Timer>, Int)? {
 // Returns the core that the timer was on, or none if it has fired or been canceled.
 pub fn Timers.move_to(edit self, id: Id<Timer>, core: Int) -> Int? {
   proved require @is_valid() and @loads.accepts(core)
+  claim never panics except [too_many_items]
   claim if result is some(from) {
     @has_moved(old self, id, from, core)
   } else {
@@ -150,6 +154,8 @@ pub fn Timers.move_to(edit self, id: Id<Timer>, core: Int) -> Int? {
 fn Timers.id_at(self, slot: u32) -> Id<Timer> { @places.id_at(slot) }
 
 fn Timers.push(edit self, core: Int, entry: Entry) {
+  proved require 0 <= core < @loads.core_count()
+  claim never panics except [too_many_items]
   proved require @is_valid_but(entry.slot) and @places.get(entry.slot) is not none
   claim @is_valid() and @keeps_slots_but(old self, entry.slot)
   claim @armed_at(entry.slot) == Armed { core, deadline: entry.deadline }
@@ -165,6 +171,7 @@ fn Timers.push(edit self, core: Int, entry: Entry) {
 // Takes a timer out of its core's heap.
 fn Timers.pull(edit self, slot: u32) -> Entry {
   proved require @is_valid() and @places.get(slot) is not none
+  claim never panics except [too_many_items]
   claim @is_valid_but(slot) and @keeps_slots_but(old self, slot) and result.slot == slot
   claim (old self).armed_at(slot) is some(armed)
     and armed.deadline == result.deadline
@@ -181,7 +188,8 @@ fn Timers.pull(edit self, slot: u32) -> Entry {
 // Restores the heap's order, given that only the entry at start may be out of place.
 fn settle(edit heap: [Entry], edit places: Arena<Place>, start: Int) {
   proved require 0 <= start < heap.size and is_indexed_around(heap, places, start, heap[start])
-  proved require is_ordered_around(heap, start)
+  proved require is_ordered_around(heap, start) and heap.size < 1 << 32
+  claim never panics
   claim terminates
   claim is_ordered(heap)
   claim every at, entry in heap { places.get(entry.slot)?.position == at }
@@ -259,7 +267,7 @@ spec fn Timers.is_valid_but(self, pulled: u32) -> Bool {
 }
 
 spec fn Timers.has_valid_heaps(self) -> Bool {
-  @heaps.size == @loads.core_count() and every core, heap in @heaps {
+  @heaps.size == @loads.core_count() and @loads.has_open_core() and every core, heap in @heaps {
     heap.size == @loads.load(core) and is_ordered(heap) and every at, entry in heap {
       @places.get(entry.slot) is some(place) and place.core == core and place.position == at
     }

@@ -1,4 +1,5 @@
 // A set of slots that can be gone through a few at a time, while others join and leave.
+import ./limits { too_many_items }
 import ./queues { Queues }
 
 const only_queue = 0
@@ -17,14 +18,16 @@ pub fn WaitingList.new() -> WaitingList {
 
 pub fn WaitingList.add(edit self, slot: u32) {
   proved require not @has(slot)
+  claim never panics except [too_many_items]
   claim @has(slot) and @keeps_others(old self, slot)
 
   @queues.push_back(only_queue, slot)
-  @size += 1
+  @size = Size(u32.of(@size + 1) else too_many_items())
 }
 
 pub fn WaitingList.remove(edit self, slot: u32) {
   proved require @has(slot)
+  claim never panics except [too_many_items]
   claim not @has(slot) and @keeps_others(old self, slot)
 
   @queues.remove(slot)
@@ -52,6 +55,8 @@ pub fn WaitingList.review_next(edit self) -> u32? {
   } else {
     @unreviewed == 0 and identical(self, old self)
   }
+
+  claim never panics except [too_many_items]
 
   if @is_reviewed() { return none }
   slot = @queues.first(only_queue) else panic("no more are unreviewed than are waiting")
