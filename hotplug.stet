@@ -41,6 +41,8 @@ pub type TimerId = arena.Id<Timer>
 // The most calls, tasks, timers or interrupts that one step handles.
 pub type BatchSize = Int where it >= 1
 
+// The claims below are written in the words of src/rules.stet. Those on every method also cover any
+// that's added later.
 pub type Machine {
   cores: Lifecycle,
   tasks: Roster<Task>,
@@ -50,6 +52,7 @@ pub type Machine {
   calls_sent: Int = 0,
   log: EventLog = EventLog.new(),
   journal: List<JournalEntry> = [],  // What the latest change has moved, oldest first.
+  // Where each item was when the latest change began. See src/rollback_rules.stet.
   origins: ProofOnly<SpecMap<Item, Sighting>> = proof_only(SpecMap<Item, Sighting>()),
   fault: Fault? = none,
   pub readonly batch_size: BatchSize,
@@ -209,7 +212,7 @@ pub fn Machine.switch_task(edit self, core: Int) -> TaskId? fails Refusal {
 
 // Returns none if the task has ended.
 pub fn Machine.core_of_task(self, task: TaskId) -> Int? {
-  claim (result is none) == (@tasks.find(task) is none)
+  claim result == @core_of(:task(task))
   claim if result is some(core) { @cores.states.get(core) is some(:online | :closed) }
 
   @tasks.core_of(task)
@@ -266,7 +269,7 @@ pub fn Machine.fire_timers(edit self, now: Int) -> List<Fired> {
 
 // Returns none if the timer has fired or been canceled.
 pub fn Machine.core_of_timer(self, timer: TimerId) -> Int? {
-  claim (result is none) == (@timers.find(timer) is none)
+  claim result == @core_of(:timer(timer))
   claim if result is some(core) { @cores.states.get(core) is some(:online | :closed) }
 
   @timers.core_of(timer)
@@ -337,7 +340,7 @@ pub fn Machine.set_interrupt_cores(edit self, interrupt: InterruptId, take permi
 
 // Returns none if the interrupt has been removed.
 pub fn Machine.core_of_interrupt(self, interrupt: InterruptId) -> Int? {
-  claim (result is none) == (@interrupts.find(interrupt) is none)
+  claim result == @core_of(:interrupt(interrupt))
   claim if result is some(core) { @cores.states.get(core) is some(:online | :closed) }
 
   @interrupts.core_of(interrupt)
