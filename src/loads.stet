@@ -30,13 +30,7 @@ pub fn Loads.new(core_count: CoreCount) -> Loads {
     ranks: List.filled(2 * core_count, closed_rank),
   }
 
-  for core in 0..core_count {
-    invariant loads.core_count() == core_count
-    invariant every done in 0..core { loads.accepts(done) and loads.load(done) == 0 }
-    invariant every other in 0..core_count { loads.load(other) == 0 }
-
-    loads.set_open(core, true)
-  }
+  for core in 0..core_count { loads.set_open(core, true) }
 
   loads
 }
@@ -86,9 +80,6 @@ fn set_leaf(edit ranks: [u64], leaf: Int, leaf_rank: u64) {
     decreases node
     invariant 1 <= node < ranks.size and ranks[node] == rank
     invariant every other in 1..ranks.size / 2 { other == node / 2 or holds_winner(ranks, other) }
-    invariant every other in ranks.size / 2..ranks.size {
-      ranks[other] == if other == leaf { leaf_rank } else { (old ranks)[other] }
-    }
 
     prove (node ^ 1) == if node % 2 == 0 { node + 1 } else { node - 1 }
     rank = min(rank, ranks[node ^ 1])
@@ -219,10 +210,7 @@ proof fn root_is_least(ranks: [u64], node: Int) {
   decreases node
   claim ranks[1] <= ranks[node]
 
-  if node > 1 {
-    prove holds_winner(ranks, node / 2)
-    root_is_least(ranks, node / 2)
-  }
+  if node > 1 { root_is_least(ranks, node / 2) }
 }
 
 proof fn has_winner(ranks: [u64], node: Int) {
@@ -232,7 +220,6 @@ proof fn has_winner(ranks: [u64], node: Int) {
   claim any leaf in ranks.size / 2..ranks.size { ranks[leaf] == ranks[node] }
 
   if node < ranks.size / 2 {
-    prove holds_winner(ranks, node)
     has_winner(ranks, 2 * node)
     has_winner(ranks, 2 * node + 1)
   }

@@ -63,10 +63,6 @@ pub fn Queues.before(self, slot: u32) -> u32? {
   claim never panics except [too_many_items]
   claim if @home(slot) is some(queue) { result == @items(queue).get(@position(slot) - 1) }
 
-  prove if @home(slot) is some(queue) {
-    is_link(@links, @queue_count, queue, @items(queue), @position(slot))
-  }
-
   @slot_of(@links[@node_of(slot)].previous)
 }
 
@@ -76,7 +72,6 @@ pub fn Queues.list(self, queue: Int) -> List<u32> {
 
   var slots = List<u32>(), next = @first(queue)
   while next is some(slot) {
-    invariant slots.size <= @items(queue).size and slots == @items(queue)[..slots.size]
     invariant next == @items(queue).get(slots.size)
 
     slots.push(slot)
@@ -98,7 +93,6 @@ pub fn Queues.push_back(edit self, queue: Int, slot: u32) {
   claim never panics except [too_many_items]
   claim @has_inserted(old self, queue, (old self).items(queue).size, slot)
 
-  prove is_link(@links, @queue_count, queue, @items(queue), @items(queue).size)
   @link(@links[queue].previous, slot, proof_only(Spot { queue, at: @items(queue).size }))
 }
 

@@ -179,15 +179,10 @@ pub fn Roster.review_next(edit self, opened: Int) -> Move<Kind>? {
   }
 
   slot = try @displaced.review_next()
-  prove (old self).is_slot_valid(slot) and @residents.get(slot)?.is_displaced == true
   if not @residents.at(slot).permitted.has(opened) { return none }
   move = @move(slot, u32(opened), can_undo: true)
   prove @residents.keeps_others(old @residents, slot)
     and @displaced.keeps_others(old @displaced, slot)
-  prove @is_slot_valid(slot)
-  prove every other: u32 {
-    if other != slot and (old self).is_slot_valid(other) { @is_slot_valid(other) }
-  }
 
   move
 }

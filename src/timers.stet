@@ -80,21 +80,18 @@ pub fn Timers.fire(edit self, now: Int) -> List<Fired> {
 
   var fired = List<Fired>()
   for core in 0..@heaps.size {
-    invariant @is_valid() and @loads.only_fills_open_cores((old self).loads)
-    invariant @has_fired(old self, fired) and every timer in fired { timer.deadline <= now }
+    // Nothing that's due is left on the cores that are done.
     invariant every id: Id<Timer> {
       if @find(id) is some(armed) and armed.core < core { armed.deadline > now }
     }
 
     while @heaps[core].first() is some(first) and first.deadline <= now {
-      invariant @is_valid() and @loads.only_fills_open_cores((old self).loads)
       invariant @has_fired(old self, fired) and every timer in fired { timer.deadline <= now }
       invariant every id: Id<Timer> {
         if @find(id) is some(armed) and armed.core < core { armed.deadline > now }
       }
 
       timer = @id_at(first.slot)
-      prove @find(timer) == Armed { core, deadline: first.deadline }
       fired.push(Fired { timer, deadline: first.deadline, core })
       _ = @cancel(timer)
     }
@@ -215,8 +212,6 @@ fn settle(edit heap: [Entry], edit places: Arena<Place>, start: Int) {
       entry_around(heap, places, hole, entry, slot)
         == entry_around(old heap, old places, start, entry, slot)
     }
-
-    invariant every slot: u32 { is_place_kept(old heap, old places, places, start, slot) }
 
     heap[hole] = heap[next]
     places.at(heap[hole].slot).position = u32(hole)
