@@ -19,6 +19,8 @@
 6. Nothing new is placed on a core that's leaving.
 7. A step handles at most one batch. The final pause handles at most one batch of late calls and
    the task that's running.
+8. Every change ends, whatever is done between its steps.
+9. A request that's refused changes nothing.
 
 ## Other rules
 - Of two cores that hold equally many, the lower number is picked. Tasks, timers and interrupts are

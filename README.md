@@ -74,17 +74,49 @@ batch bounds a step's items and not its time: one that needs fresh memory can ta
 Restoring a core looks at every displaced task and interrupt, a batch at a time.
 
 ## What's proved, and what isn't
-These are proved of the state machine in src/lifecycle.stet, which holds every core's state:
-- Some core is always online, besides any that's being changed. So the last one can't be removed.
-- Any other online core can start its removal, and any offline core its restoration, unless a change
-  is already under way.
-- When a change ends, its core is in the state that was asked for, or in its old state if a stage
-  failed. No other core's state has changed, and no core is left closed.
+These are proved of `Machine`, down through its queues, heaps and counts, whatever you call between
+the steps. An *item* is a task, a timer or an interrupt.
 
-That a core owns no task, timer, interrupt or call as it goes offline is checked at run time, on
-every `power_off`.
+- **An offline core owns nothing:** no item and no pending call.
+- **Nothing is lost or duplicated.** Each item is listed once, on one core. It comes, goes, or
+  changes its permitted cores only by the call that asks for that, and a timer keeps its deadline.
+  `fire_timers` returns exactly the timers that are due. A pending call stays in its place in line
+  until `run_calls` returns it or the log shows it drained, once.
+- **The last online core can't be removed.** Any other can, and any offline core can be restored,
+  unless a change is under way or the fault names a stage that the change doesn't have.
+- **Items are placed and moved only onto online cores,** and onto a core that they don't permit only
+  if none that they permit is online.
+- **What's displaced has a notice, and returns.** Its latest notice names the core that it's on, and
+  it gets a new one if it's given other permitted cores and is still displaced. Once a core's
+  restoration or rollback has ended with it online, nothing that permits it is displaced.
+- **The log shows every move.** If you know where each item was created, the log tells you where it
+  is now, and each `moved` event starts where the last one left it.
+- **A change completes unless a stage is made to fail,** and has then been through every stage, in
+  order. Otherwise it's rolled back, and names that stage. No other core's state changes.
+- **A rollback restores the core's state, and puts each item back on its old core.** That leaves out
+  items that have been created, or given other permitted cores, since the change began.
+- **A step keeps to its batch.** It logs at most a batch of moves or of drained calls, and the final
+  pause at most a batch of calls and one move.
+- **Every change ends.** Each step brings it nearer its end, and no call in between sets it back.
+  Beginning, stepping or failing a change never panics, short of about 2^32 items of one kind.
+- **A request that's refused changes nothing,** and a valid one is never refused.
 
-The rest is only tested: that an offline core stays empty, that nothing is lost or duplicated, that
-displaced tasks get a notice and return, that a rollback puts things back, that steps keep to their
-batch, and that every change ends. The tests fail each stage at each batch, and follow random
-histories with a plain model that learns of moves only from the log.
+The proofs stop in three places. They assume that memory doesn't run out, and take the claims of
+`bitset` and std as given. Outside a change's own methods, they cover the calls that return, so it's
+only tested that `spawn_task` and the like don't panic. And they take a `CoreSet` to be whatever its
+`has` says, so building one is only tested.
+
+These are only tested too:
+- The order of a core's queues, even after a rollback, and that it's the running task that waits for
+  the pause. The order in which timers are listed and fired.
+- That work goes to the core that has the fewest, and that nothing moves without need.
+- What a rollback does with an item that was created or given other permitted cores meanwhile.
+- Which batch a fault strikes at, which `Refusal` is given, and that an id is never reused.
+- The log's other events, such as `entered` and `paused`.
+
+The tests fail each stage at each batch, and make refused requests between the steps. They also
+follow random histories on up to 135 cores with a plain model, which learns of moves from the log
+and compares every queue, in order, after each action.
+
+`stet prove --list-claims` lists the claims. A program that imports the package proves some of them
+again, which makes its first `stet prove` take about half a minute.
