@@ -108,10 +108,18 @@ pub fn Machine.finish(edit self) -> Outcome fails Refusal {
   }
 }
 
-pub fn Machine.state_of(self, core: Int) -> CoreState fails Refusal { @cores.state_of(core) }
+pub fn Machine.state_of(self, core: Int) -> CoreState fails Refusal {
+  claim if @has_core(core) { succeeds and result == @cores.states[core] } else { fails }
+
+  @cores.state_of(core)
+}
 
 // Returns the change that's under way, with the stage that the next step will work on.
-pub fn Machine.change(self) -> Change? { @cores.change }
+pub fn Machine.change(self) -> Change? {
+  claim result == @cores.change
+
+  @cores.change
+}
 
 // Returns whether the stage has done all its work.
 fn Machine.run_batch(edit self, core: Int, stage: Stage) -> Bool {
