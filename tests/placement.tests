@@ -60,3 +60,12 @@ test "a set that names several missing cores is refused with the highest" {
   var machine = Machine.new(2)
   expect machine.spawn_task(CoreSet.of([0, 2, 70])) fails :no_such_core(70)
 }
+
+test "a caller can find its own task in the log, and tell which timer fired" {
+  var machine = Machine.new(2)
+  task = machine.spawn_task(CoreSet.of([1]))
+  timer = machine.arm_timer(1, deadline: 10)
+  _ = machine.remove_core(1)
+  expect machine.take_log().has(:displaced(:task(task), 0))
+  expect machine.fire_timers(10)[0].timer == timer
+}
