@@ -4,6 +4,9 @@
 // stale id finds nothing. Use an id only with the machine that it came from.
 pub type Id<Kind> { pub readonly number: Int, slot: u32 } where number > vacant_number
 
+// Without this, importers couldn't compare ids or events, or key a Map by an id.
+Id is Equal
+
 const vacant_number = 0
 
 type Slot<Value: Owned> { number: Int, value: Value }
