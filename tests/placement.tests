@@ -69,3 +69,9 @@ test "a caller can find its own task in the log, and tell which timer fired" {
   expect machine.take_log().has(:displaced(:task(task), 0))
   expect machine.fire_timers(10)[0].timer == timer
 }
+
+test "a missing core is refused however high its number is" {
+  var machine = Machine.new(2)
+  expect machine.spawn_task(CoreSet.of([1, 1 << 50])) fails :no_such_core(1125899906842624)
+  expect machine.add_interrupt(CoreSet.range(0, 1 << 50)) fails :no_such_core(1125899906842623)
+}
