@@ -100,11 +100,11 @@ the steps. An *item* is a task, a timer or an interrupt.
 - **Every change ends.** Each step brings it nearer its end, and no call in between sets it back.
   Beginning, stepping or failing a change never panics, short of about 2^32 items of one kind.
 - **A request that's refused changes nothing,** and a valid one is never refused.
+- **A `CoreSet` has just the cores that it was made from.**
 
-The proofs stop in three places. They assume that memory doesn't run out, and take the claims of
-`bitset` and std as given. Outside a change's own methods, they cover the calls that return, so it's
-only tested that `spawn_task` and the like don't panic. And they take a `CoreSet` to be whatever its
-`has` says, so building one is only tested.
+The proofs stop in two places. They assume that memory doesn't run out, and take the claims of std
+as given. And outside a change's own methods, they cover the calls that return, so it's only tested
+that `spawn_task` and the like don't panic.
 
 These are only tested too:
 - The order of a core's queues, even after a rollback, and that it's the running task that waits for
@@ -113,6 +113,7 @@ These are only tested too:
 - What a rollback does with an item that was created or given other permitted cores meanwhile.
 - Which batch a fault strikes at, which `Refusal` is given, and that an id is never reused.
 - The log's other events, such as `entered` and `paused`.
+- What `CoreSet.iter` yields.
 
 The tests fail each stage at each batch, and make refused requests between the steps. They also
 follow random histories on up to 135 cores with a plain model, which learns of moves from the log

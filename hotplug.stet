@@ -22,6 +22,7 @@ import ./src/timers { Timers }
 pub type Call = events.Call
 pub type Change = lifecycle.Change
 pub type CoreCount = loads.CoreCount
+pub type CoreIter = core_set.CoreIter
 pub type CoreSet = core_set.CoreSet
 pub type CoreState = stages.CoreState
 pub type Event = events.Event
@@ -189,7 +190,7 @@ pub fn Machine.end_task(edit self, task: TaskId) fails Refusal {
 pub fn Machine.set_task_cores(edit self, task: TaskId, take permitted: CoreSet) fails Refusal {
   claim succeeds == (@can_permit(permitted) and (old self).core_of_task(task) is not none)
   claim if succeeds { identical(@origins, (old @origins).without(:task(task))) }
-  claim if succeeds and @tasks.find(task) is some(found) and not permitted.has(found.core) {
+  claim if succeeds and @tasks.find(task) is some(found) and not permitted.includes(found.core) {
     @log.events.size > old @log.events.size
       and @log.events.last() == :displaced(:task(task), found.core)
   }
@@ -323,7 +324,7 @@ pub fn Machine.set_interrupt_cores(edit self, interrupt: InterruptId, take permi
 
   claim if succeeds
       and @interrupts.find(interrupt) is some(found)
-      and not permitted.has(found.core) {
+      and not permitted.includes(found.core) {
     @log.events.size > old @log.events.size
       and @log.events.last() == :displaced(:interrupt(interrupt), found.core)
   }

@@ -238,7 +238,9 @@ fn Machine.return_interrupts(edit self, core: Int) -> Bool {
     invariant @work_left(core, :return_interrupts)
       == max((old self).work_left(core, :return_interrupts) - done, 0)
 
+    spec before = self
     if @interrupts.review_next(core) is some(move) {
+      proof was_at_origin(before, :interrupt(move.id))
       @journal.push(:interrupt(move))
       @log.report(:interrupt(move.id), move)
     }
@@ -259,7 +261,9 @@ fn Machine.return_tasks(edit self, core: Int) -> Bool {
     invariant @work_left(core, :return_tasks)
       == max((old self).work_left(core, :return_tasks) - done, 0)
 
+    spec before = self
     if @tasks.review_next(core) is some(move) {
+      proof was_at_origin(before, :task(move.id))
       @journal.push(:task(move))
       @log.report(:task(move.id), move)
     }

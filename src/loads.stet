@@ -1,6 +1,6 @@
 // Counts what each core holds, and picks the core for the next placement: the open one that holds
 // least, and of those, the one with the lowest number.
-import ./core_set { CoreSet }
+import ./core_set { CoreSet, Run }
 import ./limits { too_many_items }
 
 // A core's number is stored in 32 bits.
@@ -108,9 +108,9 @@ pub fn Loads.lightest(self) -> Int {
 pub fn Loads.lightest_of(self, permitted: CoreSet) -> Int? {
   proved require @has_open_core() and @has_all(permitted)
   claim never panics
-  claim if result is some(core) { @accepts(core) and permitted.has(core) }
+  claim if result is some(core) { @accepts(core) and permitted.includes(core) }
   claim every other: Int {
-    if @accepts(other) and permitted.has(other) {
+    if @accepts(other) and permitted.includes(other) {
       result is some(core) and @is_no_worse(core, other)
     }
   }
@@ -119,17 +119,28 @@ pub fn Loads.lightest_of(self, permitted: CoreSet) -> Int? {
   if permitted.has(lightest) { return lightest }
 
   var best = closed_rank
-  for core in permitted.iter() {
-    invariant best == closed_rank
-      or any seen in 0..@counts.size { permitted.has(seen) and best == @ranks[@counts.size + seen] }
-    invariant every seen in 0..@counts.size {
-      if permitted.has(seen) and not _rest.has(seen) { best <= @ranks[@counts.size + seen] }
+  for done, run in permitted.runs {
+    invariant best == closed_rank or any seen in 0..@counts.size {
+      permitted.includes(seen) and best == @ranks[@counts.size + seen]
     }
 
-    best = min(best, @ranks[@counts.size + core])
+    invariant every earlier in permitted.runs[..done] {
+      every seen in earlier.first..=earlier.last { best <= @ranks[@counts.size + seen] }
+    }
+
+    prove permitted.includes(run.last)
+    best = min(best, @least_rank(run))
   }
 
   core_of(best)
+}
+
+fn Loads.least_rank(self, run: Run) -> u64 {
+  proved require run.first <= run.last < @counts.size
+  claim any core in run.first..=run.last { result == @ranks[@counts.size + core] }
+  claim every core in run.first..=run.last { result <= @ranks[@counts.size + core] }
+
+  @ranks[@counts.size + run.first..=@counts.size + run.last].min() else panic("no run is empty")
 }
 
 fn rank_of(count: u32, core: Int) -> u64 {
@@ -165,7 +176,7 @@ pub spec fn Loads.has_open_core_besides(self, core: Int) -> Bool {
 
 pub spec fn Loads.has_all(self, cores: CoreSet) -> Bool {
   every core: Int {
-    if cores.has(core) { 0 <= core < @counts.size }
+    if cores.includes(core) { 0 <= core < @counts.size }
   }
 }
 

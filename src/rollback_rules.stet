@@ -43,7 +43,7 @@ spec fn Machine.can_return_to_origin(self, item: Item, change: Change) -> Bool {
   origin = @origin(item) else return true
   core = @core_of(item) else return true
   was_online(origin, change, @cores.states)
-    and is_fair(@resident(item), origin, change, @cores.states)
+    and @is_fair(item, origin, change)
     and (core == origin
       or (may_undo(change)
         and change.core == (if change.goal == :remove { origin } else { core })
@@ -51,10 +51,10 @@ spec fn Machine.can_return_to_origin(self, item: Item, change: Change) -> Bool {
         and @journal.any(entry => item_of(entry) == item)))
 }
 
-spec fn is_fair(resident: Resident?, origin: Int, change: Change, states: [CoreState]) -> Bool {
-  permitted = resident?.permitted else return true
-  permitted.has(origin) or every core in 0..states.size {
-    not (permitted.has(core) and was_online(core, change, states))
+spec fn Machine.is_fair(self, item: Item, origin: Int, change: Change) -> Bool {
+  Resident { permitted, .. } = @resident(item) else return true
+  permitted.includes(origin) or every core in 0..@cores.states.size {
+    not (permitted.includes(core) and was_online(core, change, @cores.states))
   }
 }
 
@@ -105,11 +105,22 @@ proof fn is_placed_at_rest(machine: Machine, item: Item) {
     machine.cores.states.get(core) == :online and machine.log.sighting(item)?.core == core
   }
 
-  claim if machine.resident(item) is some(resident) and not resident.permitted.has(resident.core) {
+  claim if machine.resident(item) is some(resident)
+      and not resident.permitted.includes(resident.core) {
     every core, state in machine.cores.states {
-      state != :online or not resident.permitted.has(core)
+      state != :online or not resident.permitted.includes(core)
     }
   }
 
   cases item
+}
+
+// A restoration moves things only to its own core, so whatever is elsewhere hasn't moved yet.
+proof fn was_at_origin(machine: Machine, item: Item) {
+  claim if machine.cores.change is some(change)
+      and change.goal == :restore
+      and machine.origin(item) is some(origin)
+      and machine.core_of(item) is some(core) {
+    core == origin or core == change.core
+  }
 }

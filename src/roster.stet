@@ -311,10 +311,10 @@ spec fn Roster.is_slot_valid(self, slot: u32) -> Bool {
     @residents.get(slot) else return @queues.home(slot) is none and not @displaced.has(slot)
   @queues.home(slot) == Int(resident.core)
     and @loads.has_all(resident.permitted)
-    and resident.is_displaced == not resident.permitted.has(resident.core)
+    and resident.is_displaced == not resident.permitted.includes(resident.core)
     and resident.is_displaced == @displaced.has(slot)
     and every core in 0..@loads.core_count() {
-      if resident.is_displaced and @loads.accepts(core) and resident.permitted.has(core) {
+      if resident.is_displaced and @loads.accepts(core) and resident.permitted.includes(core) {
         core == @last_opened and @displaced.awaits_review(slot)
       }
     }
@@ -351,8 +351,9 @@ pub spec fn Roster.has_same_residents(self, before: Roster<Kind>) -> Bool {
 // Its core is open, and is one that it permits unless none of those is.
 pub spec fn Roster.may_place(self, resident: Resident) -> Bool {
   @loads.accepts(resident.core)
-    and (resident.permitted.has(resident.core)
-      or every core: Int { not (@loads.accepts(core) and resident.permitted.has(core)) })
+    and (resident.permitted.includes(resident.core) or every core: Int {
+      not (@loads.accepts(core) and resident.permitted.includes(core))
+    })
 }
 
 // Whether that was true of every resident that has been placed or moved since.
