@@ -268,10 +268,10 @@ fn Trial.send_call(edit self) {
   from = @some_core()
   to = @some_core()
   is_full = @model.calls.count(call => call.to == to) >= @machine.batch_size
-  if @machine.state_of(from) == :offline or @machine.state_of(to) == :offline {
-    expect @machine.send_call(from, to) fails :core_offline(_)
+  if [from, to].first_where(core => @machine.state_of(core) == :offline) is some(offline) {
+    expect @machine.send_call(from, to) fails :core_offline(offline)
   } else if @machine.state_of(to) == :closed and is_full {
-    expect @machine.send_call(from, to) fails :mailbox_full(_)
+    expect @machine.send_call(from, to) fails :mailbox_full(to)
   } else {
     @model.calls.push(@machine.send_call(from, to))
   }
@@ -293,10 +293,12 @@ fn Trial.begin_change(edit self) {
   if @machine.change() is not none {
     expect @machine.begin(goal, core, fault) fails :change_under_way
   } else if @model.online == [core] {
-    expect @machine.begin(goal, core, fault) fails :last_online_core(_)
+    expect @machine.begin(goal, core, fault) fails :last_online_core(core)
   } else {
     @machine.begin(goal, core, fault)
     @fault = fault
+    first: Stage = if goal == :remove { :stop_placements } else { :power_on }
+    expect @follow_log() == [:began(core, goal), :entered(core, first)]
   }
 }
 
@@ -311,16 +313,38 @@ fn Trial.fail_stage(edit self) {
     return
   }
 
-  _ = @machine.fail_stage()
+  outcome = @machine.fail_stage()
   @fault = none
-  expect @follow_log().first() == :failed(change.core, change.stage)
+  expect @follow_log() == @progress_since(change, has_failed: true, outcome)
+}
+
+// What the log has to say of a change that a step or a failure has just taken further.
+fn Trial.progress_since(
+  self,
+  change: Change,
+  has_failed: Bool,
+  outcome: hotplug.Outcome?,
+) -> List<Event> {
+  Change { core, stage, .. } = change
+  var events = List<Event>()
+  if has_failed { events.push(:failed(core, stage)) }
+  if @machine.change() is some(now) and now.stage != stage {
+    events.push(:entered(core, now.stage))
+  }
+
+  if outcome is some(ending) { events.push(:ended(core, ending)) }
+  events
 }
 
 fn Trial.step(edit self, change: Change) {
   stage = change.stage
   undone = if stage == :undo_moves { @model.undo_batch(@machine.batch_size) } else { [] }
+  pause = @pause_of_step(change)
   outcome = @machine.step()
   events = @follow_log(stage)
+
+  has_failed = events.has(:failed(change.core, stage))
+  expect events.filter(is_progress) == pause + @progress_since(change, has_failed, outcome)
 
   moves = events.filter(event => event is :moved(_, _, _))
   if stage == :undo_moves { expect moves == undone }
@@ -328,7 +352,7 @@ fn Trial.step(edit self, change: Change) {
   expect events.count(event => event is :drained(_)) <= @machine.batch_size
 
   // A stage fails only if it has the fault, and then it neither ends nor runs an extra batch.
-  if events.has(:failed(change.core, stage)) {
+  if has_failed {
     expect @fault.take()?.stage == stage
   } else if edit @fault is some(fault) and fault.stage == stage {
     expect fault.after_batches > 1 and @machine.change() == change
@@ -336,6 +360,17 @@ fn Trial.step(edit self, change: Change) {
   }
 
   if outcome is not none { expect @fault is none }
+}
+
+// The `paused` event that the next step has to log, if it runs the final pause.
+fn Trial.pause_of_step(self, change: Change) -> List<Event> {
+  Change { core, stage, .. } = change
+  if stage != :power_off or @fault == Fault { stage, after_batches: 0 } { return [] }
+  [:paused(core, @model.calls.count(call => call.to == core), @model.queue("task", core).size)]
+}
+
+fn is_progress(event: Event) -> Bool {
+  event is :began(_, _) | :entered(_, _) | :paused(_, _, _) | :failed(_, _) | :ended(_, _)
 }
 
 fn Trial.follow_log(edit self, stage: Stage? = none) -> List<Event> {
@@ -358,7 +393,7 @@ fn Trial.act_and_check(edit self, now: Int) {
     else => if @machine.change() is some(change) { @step(change) } else { @begin_change() }
   }
 
-  expect @follow_log().all(event => event is not (:moved(_, _, _) | :drained(_)))
+  expect @follow_log().all(event => event is :displaced(_, _))
   @model.online = @model.cores.filter(core => @machine.state_of(core) == :online)
   @model.compare(@machine)
 }
@@ -380,7 +415,6 @@ test "the rules hold whatever happens between the steps" (seed: u64) {
   run_history(edit rng, core_count)
 }
 
-// Past 64 cores, a set of them takes a second word.
 test "they hold on larger machines too" (seed: u64) {
   set_time_limit(120s)
   var rng = random.new(seed)

@@ -32,6 +32,37 @@ test "a fault lets its stage run as many batches as it says, if there are that m
   expect machine.calls_on(1) == calls[min(2 * after_batches, 5)..]
 }
 
+test "until its fault strikes, a change does just what it would have done without one" {
+  stage = each(Stage.all)
+  goal = stage.goal else return
+  after_batches = each(0..5)
+  var machine = busy_machine()
+  if goal == :restore {
+    _ = machine.remove_core(1)
+    for _ in 0..3 {
+      _ = machine.spawn_task(CoreSet.of([1]))
+      _ = machine.add_interrupt(CoreSet.of([1]))
+    }
+  }
+
+  _ = machine.take_log()
+  var sound = copy machine
+  sound.begin(goal, 1)
+  step_to(edit sound, stage)
+  for _ in 0..after_batches {
+    if sound.change()?.stage == stage { _ = sound.step() }
+  }
+
+  // If the stage has ended, the last event is about what follows it.
+  var expected = sound.take_log()
+  if sound.change()?.stage != stage { _ = expected.pop() }
+  expected.push(:failed(1, stage))
+
+  machine.begin(goal, 1, Fault { stage, after_batches })
+  _ = machine.finish()
+  expect machine.take_log().first_items(expected.size) == expected
+}
+
 test "a fault that could never happen is refused" {
   var machine = Machine.new(2)
   stage: Stage = each(:return_tasks, :undo_moves)
