@@ -96,11 +96,11 @@ the steps. An *item* is a task, a timer or an interrupt.
 - **A rollback restores the core's state, and puts each item back on its old core.** That leaves out
   items that have been created, or given other permitted cores, since the change began.
 - **A step keeps to its batch.** It logs at most a batch of moves or of drained calls, and the final
-  pause at most a batch of calls and one move.
+  pause at most a batch of calls and one move. The batch size never changes.
 - **Every change ends.** Each step brings it nearer its end, and no call in between sets it back.
   Beginning, stepping or failing a change never panics, short of about 2^32 items of one kind.
 - **A request that's refused changes nothing,** and a valid one is never refused.
-- **A `CoreSet` has just the cores that it was made from.**
+- **A `CoreSet` has just the cores that it was made from,** and `all_cores` has every core.
 
 The proofs stop in two places. They assume that memory doesn't run out, and take the claims of std
 as given. And outside a change's own methods, they cover the calls that return, so it's only tested

@@ -127,6 +127,11 @@ pub type Machine {
   claim every pub method except [begin, step, fail_stage, finish, remove_core, restore_core] {
     @keeps_change(old self) and @backlog() <= (old self).backlog()
   }
+  // The batch that steps keep to is the one that the caller chose, and all_cores stays all of them.
+  claim every method { @batch_size == old @batch_size }
+  claim every core: Int {
+    @all_cores.includes(core) == (0 <= core < @cores.states.size)
+  }
   // A request that's refused changes nothing.
   claim every pub method {
     if fails { identical(self, old self) }

@@ -18,6 +18,9 @@ pub type Arena<Value: Owned> {
 }
   claim @last_number >= 0 and every slot in @slots { 0 <= slot.number <= @last_number }
   claim every slot in @vacant { slot < @slots.size and @slots[slot].number == vacant_number }
+  claim every slot: u32 {
+    if slot < @slots.size and @slots[slot].number == vacant_number { @vacant.has(slot) }
+  }
   claim every j in 0..@vacant.size {
     every i in 0..j { @vacant[i] != @vacant[j] }
   }
@@ -29,6 +32,9 @@ pub fn Arena.insert(edit self, take value: Value) -> u32 {
   claim (old self).get(result) is none and identical(@get(result), some(value))
   claim @last_number == old @last_number + 1 and @number_at(result) == @last_number
   claim @keeps_others(old self, result)
+
+  // Slots are reused, so their numbers rise only with how many values are held at once.
+  claim result < old @slots.size or every other: u32 { other > result or @get(other) is not none }
 
   @last_number += 1
   filled = Slot { number: @last_number, value }

@@ -58,7 +58,8 @@ pub fn Loads.add(edit self, core: Int, difference: Int) {
   claim never panics except [too_many_items]
   claim @has_added(old self, core, difference)
 
-  count = u32.of(@count(core) + difference) else too_many_items()
+  total = @count(core) + difference
+  count = u32.of(total) else too_many_items(total)
   if @is_open(core) {
     set_leaf(edit @ranks, @counts.size + core, rank_of(count, core))
   }

@@ -149,7 +149,11 @@ fn Queues.link(edit self, previous: u32, slot: u32, spot: ProofOnly<Spot>) {
   @homes = proof_only(@homes.with_entry(slot, queue))
 }
 
-fn Queues.node_of(self, slot: u32) -> u32 { @queue_count.checked_add(slot) else too_many_items() }
+fn Queues.node_of(self, slot: u32) -> u32 {
+  node = Int(@queue_count) + slot
+  u32.of(node) else too_many_items(node)
+}
+
 fn Queues.slot_of(self, node: u32) -> u32? { node.checked_sub(@queue_count) }
 
 // For proofs

@@ -22,7 +22,7 @@ pub fn WaitingList.add(edit self, slot: u32) {
   claim @has(slot) and @keeps_others(old self, slot)
 
   @queues.push_back(only_queue, slot)
-  @size = Size(u32.of(@size + 1) else too_many_items())
+  @size = Size(u32.of(@size + 1) else too_many_items(@size + 1))
 }
 
 pub fn WaitingList.remove(edit self, slot: u32) {
