@@ -98,15 +98,14 @@ the steps. An *item* is a task, a timer or an interrupt.
 - **A step keeps to its batch.** It logs at most a batch of moves or of drained calls, and the final
   pause at most a batch of calls and one move. The batch size never changes.
 - **Every change ends.** Each step brings it nearer its end, and no call in between sets it back.
-  Beginning, stepping or failing a change never panics, short of about 2^32 items of one kind.
+- **No method of `Machine` panics** on arguments that fit their types, short of about 2^32 items of
+  one kind at once, or 2^63 items or calls in all.
 - **A request that's refused changes nothing,** and a valid one is never refused.
 - **A `CoreSet` has just the cores that it was made from,** and `all_cores` has every core.
 
-The proofs stop in two places. They assume that memory doesn't run out, and take the claims of std
-as given. And outside a change's own methods, they cover the calls that return, so it's only tested
-that `spawn_task` and the like don't panic.
+The proofs assume that memory doesn't run out, and that std works as it says.
 
-These are only tested too:
+These are only tested:
 - The order of a core's queues, even after a rollback, and that it's the running task that waits for
   the pause. The order in which timers are listed and fired.
 - That work goes to the core that has the fewest, and that nothing moves without need.

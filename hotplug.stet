@@ -12,7 +12,7 @@ import ./src/core_set
 import ./src/event_log { EventLog, Sighting }
 import ./src/events
 import ./src/lifecycle { Lifecycle }
-import ./src/limits { too_many_items }
+import ./src/limits { next_number, too_many_items, too_many_numbers }
 import ./src/loads { Loads }
 import ./src/refusal
 import ./src/roster { Move, Resident, Roster }
@@ -139,6 +139,7 @@ pub type Machine {
 
 // Every core starts online.
 pub fn Machine.new(core_count: CoreCount, batch_size: BatchSize = 32) -> Machine {
+  claim never panics
   claim result.cores.states.size == core_count and result.batch_size == batch_size
   claim result.cores.change is none and every state in result.cores.states { state == :online }
   claim every item: Item { result.core_of(item) is none }
@@ -154,10 +155,15 @@ pub fn Machine.new(core_count: CoreCount, batch_size: BatchSize = 32) -> Machine
   }
 }
 
-pub fn Machine.core_count(self) -> Size { @cores.states.size }
+pub fn Machine.core_count(self) -> Size {
+  claim never panics
+
+  @cores.states.size
+}
 
 // Returns the events since the last call, oldest first. The log grows until it's taken.
 pub fn Machine.take_log(edit self) -> List<Event> {
+  claim never panics
   claim result == old @log.events and @log.events == []
   claim identical(self, Machine { ..old self, log: @log })
 
@@ -169,6 +175,7 @@ pub fn Machine.take_log(edit self) -> List<Event> {
 // Queues a new task on the permitted online core that has the fewest. If none of them is online, it
 // goes to another core, with a notice, until one is.
 pub fn Machine.spawn_task(edit self, take permitted: CoreSet) -> TaskId fails Refusal {
+  claim never panics except [too_many_items, too_many_numbers]
   claim succeeds == @can_permit(permitted)
   claim if succeeds {
     (old self).core_of_task(result) is none
@@ -184,6 +191,7 @@ pub fn Machine.spawn_task(edit self, take permitted: CoreSet) -> TaskId fails Re
 }
 
 pub fn Machine.end_task(edit self, task: TaskId) fails Refusal {
+  claim never panics except [too_many_items]
   claim succeeds == ((old self).core_of_task(task) is not none)
   claim if succeeds { @tasks.has_only_set((old self).tasks, task, none) }
 
@@ -193,6 +201,7 @@ pub fn Machine.end_task(edit self, task: TaskId) fails Refusal {
 // Replaces a task's permitted cores. It moves only if they leave out its own core and include one
 // that's online.
 pub fn Machine.set_task_cores(edit self, task: TaskId, take permitted: CoreSet) fails Refusal {
+  claim never panics except [too_many_items]
   claim succeeds == (@can_permit(permitted) and (old self).core_of_task(task) is not none)
   claim if succeeds { identical(@origins, (old @origins).without(:task(task))) }
   claim if succeeds and @tasks.find(task) is some(found) and not permitted.includes(found.core) {
@@ -210,6 +219,7 @@ pub fn Machine.set_task_cores(edit self, task: TaskId, take permitted: CoreSet) 
 
 // Sends the running task to the back of its queue, and returns the one that runs next.
 pub fn Machine.switch_task(edit self, core: Int) -> TaskId? fails Refusal {
+  claim never panics except [too_many_items]
   claim succeeds == @has_core(core)
 
   @check_core(core)
@@ -218,6 +228,7 @@ pub fn Machine.switch_task(edit self, core: Int) -> TaskId? fails Refusal {
 
 // Returns none if the task has ended.
 pub fn Machine.core_of_task(self, task: TaskId) -> Int? {
+  claim never panics
   claim result == @core_of(:task(task))
   claim if result is some(core) { @cores.states.get(core) is some(:online | :closed) }
 
@@ -226,6 +237,7 @@ pub fn Machine.core_of_task(self, task: TaskId) -> Int? {
 
 // Returns a core's run queue, which starts with the task that's running.
 pub fn Machine.tasks_on(self, core: Int) -> List<TaskId> fails Refusal {
+  claim never panics except [too_many_items]
   claim succeeds == @has_core(core)
   claim if succeeds {
     result.all_distinct(task => task)
@@ -241,6 +253,7 @@ pub fn Machine.tasks_on(self, core: Int) -> List<TaskId> fails Refusal {
 // Arms a timer on this core, or if it isn't online, on the online core that has the fewest. The
 // machine has no clock, so a deadline is in whatever unit you pass to fire_timers.
 pub fn Machine.arm_timer(edit self, core: Int, deadline: Int) -> TimerId fails Refusal {
+  claim never panics except [too_many_items, too_many_numbers]
   claim succeeds == @has_core(core)
   claim if succeeds {
     (old self).core_of_timer(result) is none
@@ -256,6 +269,7 @@ pub fn Machine.arm_timer(edit self, core: Int, deadline: Int) -> TimerId fails R
 }
 
 pub fn Machine.cancel_timer(edit self, timer: TimerId) fails Refusal {
+  claim never panics except [too_many_items]
   claim succeeds == ((old self).core_of_timer(timer) is not none)
   claim @core_of_timer(timer) is none and @timers.keeps_others((old self).timers, timer)
 
@@ -264,6 +278,7 @@ pub fn Machine.cancel_timer(edit self, timer: TimerId) fails Refusal {
 
 // Removes and returns every timer that's due, by deadline and then in the order they were armed.
 pub fn Machine.fire_timers(edit self, now: Int) -> List<Fired> {
+  claim never panics except [too_many_items]
   claim @timers.has_fired((old self).timers, result)
   claim every fired in result { fired.deadline <= now }
   claim every timer: TimerId {
@@ -275,6 +290,7 @@ pub fn Machine.fire_timers(edit self, now: Int) -> List<Fired> {
 
 // Returns none if the timer has fired or been canceled.
 pub fn Machine.core_of_timer(self, timer: TimerId) -> Int? {
+  claim never panics
   claim result == @core_of(:timer(timer))
   claim if result is some(core) { @cores.states.get(core) is some(:online | :closed) }
 
@@ -283,6 +299,7 @@ pub fn Machine.core_of_timer(self, timer: TimerId) -> Int? {
 
 // Returns a core's timers in the order that they'll fire.
 pub fn Machine.timers_on(self, core: Int) -> List<TimerId> fails Refusal {
+  claim never panics
   claim succeeds == @has_core(core)
   claim if succeeds {
     result.all_distinct(timer => timer)
@@ -297,6 +314,7 @@ pub fn Machine.timers_on(self, core: Int) -> List<TimerId> fails Refusal {
 
 // Routes a new interrupt line to a core. Interrupts are placed by the same rules as tasks.
 pub fn Machine.add_interrupt(edit self, take permitted: CoreSet) -> InterruptId fails Refusal {
+  claim never panics except [too_many_items, too_many_numbers]
   claim succeeds == @can_permit(permitted)
   claim if succeeds {
     (old self).core_of_interrupt(result) is none
@@ -312,6 +330,7 @@ pub fn Machine.add_interrupt(edit self, take permitted: CoreSet) -> InterruptId 
 }
 
 pub fn Machine.remove_interrupt(edit self, interrupt: InterruptId) fails Refusal {
+  claim never panics except [too_many_items]
   claim succeeds == ((old self).core_of_interrupt(interrupt) is not none)
   claim if succeeds {
     @interrupts.has_only_set((old self).interrupts, interrupt, none)
@@ -322,6 +341,7 @@ pub fn Machine.remove_interrupt(edit self, interrupt: InterruptId) fails Refusal
 
 pub fn Machine.set_interrupt_cores(edit self, interrupt: InterruptId, take permitted: CoreSet)
     fails Refusal {
+  claim never panics except [too_many_items]
   claim succeeds == (@can_permit(permitted) and (old self).core_of_interrupt(interrupt) is not none)
   claim if succeeds {
     identical(@origins, (old @origins).without(:interrupt(interrupt)))
@@ -346,6 +366,7 @@ pub fn Machine.set_interrupt_cores(edit self, interrupt: InterruptId, take permi
 
 // Returns none if the interrupt has been removed.
 pub fn Machine.core_of_interrupt(self, interrupt: InterruptId) -> Int? {
+  claim never panics
   claim result == @core_of(:interrupt(interrupt))
   claim if result is some(core) { @cores.states.get(core) is some(:online | :closed) }
 
@@ -353,6 +374,7 @@ pub fn Machine.core_of_interrupt(self, interrupt: InterruptId) -> Int? {
 }
 
 pub fn Machine.interrupts_on(self, core: Int) -> List<InterruptId> fails Refusal {
+  claim never panics except [too_many_items]
   claim succeeds == @has_core(core)
   claim if succeeds {
     result.all_distinct(interrupt => interrupt) and every interrupt: InterruptId {
@@ -370,6 +392,7 @@ pub fn Machine.interrupts_on(self, core: Int) -> List<InterruptId> fails Refusal
 // takes calls only while it has less than a batch, which keeps the final pause short. If it fails
 // with mailbox_full, try again after a step.
 pub fn Machine.send_call(edit self, from: Int, to: Int) -> Call fails Refusal {
+  claim never panics except [too_many_numbers]
   claim succeeds
     == (@cores.states.get(from) is some(:online | :closed) and (old self).takes_calls(to))
   claim if succeeds {
@@ -385,7 +408,7 @@ pub fn Machine.send_call(edit self, from: Int, to: Int) -> Call fails Refusal {
     :online => {}
   }
 
-  @calls_sent += 1
+  @calls_sent = next_number(@calls_sent)
   call = Call { number: @calls_sent, from, to }
   @mailboxes[to].push_back(call)
   call
@@ -394,6 +417,7 @@ pub fn Machine.send_call(edit self, from: Int, to: Int) -> Call fails Refusal {
 // Removes and returns a core's pending calls, oldest first. Those that it runs on its way offline
 // are in the log instead, as `drained` events.
 pub fn Machine.run_calls(edit self, core: Int) -> List<Call> fails Refusal {
+  claim never panics
   claim succeeds == @has_core(core)
   claim if succeeds {
     result == (old self).pending(core) and @has_only_set_calls(old self, core, [])
@@ -405,6 +429,7 @@ pub fn Machine.run_calls(edit self, core: Int) -> List<Call> fails Refusal {
 }
 
 pub fn Machine.calls_on(self, core: Int) -> List<Call> fails Refusal {
+  claim never panics
   claim succeeds == @has_core(core)
   claim if succeeds { result == @pending(core) }
 

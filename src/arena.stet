@@ -1,4 +1,5 @@
 // Stores values in slots that never move, so that queues and heaps can link them by slot number.
+import ./limits { next_number, too_many_items }
 
 // Names one task, timer or interrupt. Each kind is numbered from 1 and no number is reused, so a
 // stale id finds nothing. Use an id only with the machine that it came from.
@@ -36,7 +37,7 @@ pub fn Arena.insert(edit self, take value: Value) -> u32 {
   // Slots are reused, so their numbers rise only with how many values are held at once.
   claim result < old @slots.size or every other: u32 { other > result or @get(other) is not none }
 
-  @last_number += 1
+  @last_number = next_number(@last_number)
   filled = Slot { number: @last_number, value }
   if @vacant.pop() is some(slot) {
     @slots[slot] = filled
@@ -44,7 +45,7 @@ pub fn Arena.insert(edit self, take value: Value) -> u32 {
   }
 
   @slots.push(filled)
-  u32(@slots.size - 1)
+  u32.of(@slots.size - 1) else too_many_items(@slots.size - 1)
 }
 
 pub fn Arena.remove(edit self, slot: u32) {

@@ -109,6 +109,7 @@ pub fn Machine.finish(edit self) -> Outcome fails Refusal {
 }
 
 pub fn Machine.state_of(self, core: Int) -> CoreState fails Refusal {
+  claim never panics
   claim if @has_core(core) { succeeds and result == @cores.states[core] } else { fails }
 
   @cores.state_of(core)
@@ -116,6 +117,7 @@ pub fn Machine.state_of(self, core: Int) -> CoreState fails Refusal {
 
 // Returns the change that's under way, with the stage that the next step will work on.
 pub fn Machine.change(self) -> Change? {
+  claim never panics
   claim result == @cores.change
 
   @cores.change
