@@ -54,8 +54,6 @@ pub fn Machine.begin(edit self, goal: Goal, core: Int, fault: Fault? = none) fai
 
   prove every item: Item {
     @cores.change is some(change) and @can_return_to_origin(item, change)
-  } by {
-    is_placed_at_rest(old self, item)
   }
 
   @log.push(:began(core, goal))

@@ -82,6 +82,7 @@ fn set_leaf(edit ranks: [u64], leaf: Int, leaf_rank: u64) {
     invariant 1 <= node < ranks.size and ranks[node] == rank
     invariant every other in 1..ranks.size / 2 { other == node / 2 or holds_winner(ranks, other) }
 
+    // Flipping the low bit gives the sibling.
     prove (node ^ 1) == if node % 2 == 0 { node + 1 } else { node - 1 }
     rank = min(rank, ranks[node ^ 1])
     node /= 2

@@ -208,6 +208,8 @@ fn settle(edit heap: [Entry], edit places: Arena<Place>, start: Int) {
 
     invariant 0 <= hole < heap.size and is_indexed_around(heap, places, hole, entry)
     invariant is_ordered_around(heap, hole)
+
+    // Moving the hole loses no timer.
     invariant every slot: u32 {
       entry_around(heap, places, hole, entry, slot)
         == entry_around(old heap, old places, start, entry, slot)
