@@ -65,12 +65,15 @@ interrupt is where it was, in the same order. Calls that were drained stay run.
 
 The fault is optional. `Fault { stage, after_batches }` fails that stage after so many batches, or at
 its end if it has fewer. A request that can't be met fails with a `Refusal`, such as
-`last_online_core`, and changes nothing. The log grows until you take it.
+`last_online_core`, and changes nothing. The log grows until you take it. You can compare ids and
+key a Map by them, but use an id only with the machine that gave it out.
 
 ## Speed
 bench/main.stet removes a core that has a million tasks and a million timers. On one x86-64 machine,
 a move took about 40 ns with 4 cores and 75 ns with 4,096, and the final pause took under 10 µs. A
-batch bounds a step's items and not its time: one that needs fresh memory can take milliseconds.
+batch bounds a step's items and not its time: one that needs fresh memory can take milliseconds,
+even if it's the pause. If an item doesn't permit the core that has the fewest, placing it looks at
+each core that it does permit, which took up to 5 µs for 2,048 of them.
 Restoring a core looks at every displaced task and interrupt, a batch at a time.
 
 ## What's proved, and what isn't
@@ -116,7 +119,8 @@ These are only tested:
 
 The tests fail each stage at each batch, and make refused requests between the steps. They also
 follow random histories on up to 135 cores with a plain model, which learns of moves from the log
-and compares every queue, in order, after each action.
+and compares every queue, in order, after each action. test/importer.sh runs them again, with the
+example above, from a project that imports the package.
 
 `stet prove --list-claims` lists the claims. A program that imports the package proves some of them
 again, which makes its first `stet prove` take about half a minute.
