@@ -123,4 +123,4 @@ and compares every queue, in order, after each action. test/importer.sh runs the
 example above, from a project that imports the package.
 
 `stet prove --list-claims` lists the claims. A program that imports the package proves some of them
-again, which makes its first `stet prove` take about half a minute.
+again, which makes its first `stet prove` take about a minute.
