@@ -1,36 +1,40 @@
 # Notes
 
 ## Open questions
-- **Does draining a call run it or move it?** It runs it. A cross-core call asks one particular
-  core to do something, so no other can stand in. A rollback therefore doesn't put drained calls
-  back, which would run them twice.
-- **May a core be called while it's leaving?** Yes, since it runs a task until the final pause. But
-  it refuses a call while it has a whole batch pending, or a busy sender could hold off the removal
-  for ever, or make the pause long.
-- **Can a rollback fail too?** No. It always runs to its end.
-- **Should a machine refuse an id that came from another machine?** It can't tell, so it takes the
-  id for its own item with the same number and slot, if it has one, and `end_task` would end that.
-  Refusing would need each machine to have a name, from its caller or from a source of randomness.
-- **Does the final pause have to be short in time, or just in work?** Just in work. It adds to the
-  log and to the record of moves, so it can wait some milliseconds for fresh memory. A bound on its
-  time would need that memory to be set aside and touched before the pause.
-- **May a rollback unseat a running task?** Yes. If the task that one was queued behind is no longer
-  on that core, it goes back to the front of its queue, and so runs. It could go second instead.
+- **When does a failed suspend take back the homes that it gave?** When its rollback ends. The
+  ticket says both that a rollback takes no home and that an item goes back with the home that it
+  had, so it's read as leaving every home as it was before the change. Each could go with its move.
+- **When does a resume move the displaced items that have no home in its set?** After all that do
+  have one, in the turn of its highest core, so those batches count on that core. Moved earlier,
+  they would be ahead of the task that was running, on cores that only look empty.
+- **Is a core of a suspend leaving before its own turn to close?** No. Like a core whose removal has
+  only begun, it's online and takes placements until then. Nothing is moved before all have closed.
 
 ## Rules that must always hold
 1. An offline core owns no task, timer, interrupt or pending call.
 2. Nothing is lost or duplicated, and the log shows every move.
-3. The last online core can't be removed.
+3. The last online core can't be removed or suspended.
 4. A task leaves its permitted cores only when they're all gone, with a notice, and it goes back
    when one of them returns.
-5. Whichever stage fails, the core ends up as it was, and what was moved goes back.
+5. A change is all or nothing. Whichever stage fails on whichever core, every core ends up as it
+   was, and what was moved goes back, with the home that it had.
 6. Nothing new is placed on a core that's leaving.
-7. A step handles at most one batch. The final pause handles at most one batch of late calls and
-   the task that's running.
+7. A step handles at most one batch. A core's final pause handles at most one batch of late calls
+   and the task that's running.
 8. Every change ends, whatever is done between its steps.
 9. A request that's refused changes nothing.
+10. A suspend or resume that completes has moved nothing twice.
+11. Once a resume completes, nothing has been left away from a home in its set.
 
 ## Other rules
+- Draining a call runs it, so a rollback doesn't put it back.
+- A closed core takes calls, but refuses one while it has a whole batch pending.
+- A rollback can't fail.
+- An id from another machine isn't refused. It names this machine's item with the same number and
+  slot, if there is one.
+- The final pause is bounded in work and not in time.
+- If the task that one was queued behind has left that core, a rollback puts it at the front of the
+  queue, and so it runs.
 - Of two cores that hold equally many, the lower number is picked. Tasks, timers and interrupts are
   each counted separately.
 - A set of permitted cores may name only offline cores, and its task is then displaced at once. A
@@ -45,3 +49,10 @@
 - A rollback leaves alone a task that new permitted cores have since moved, even away and back, or
   now keep from going back.
 - A fault that names a stage which its change doesn't have is refused.
+- The log's `began` and `ended` name the lowest core of a set.
+- A rollback takes a set's cores lowest first, and reverses a stage only on those that finished it.
+  It enters `undo_moves` once, on the lowest.
+- A failed resume doesn't put an item back on a core of its own set, since that core is leaving.
+  Such an item was placed there between steps, and is moved off like any other that was.
+- A set that's refused is blamed on its highest missing core, or its lowest that's in the wrong
+  state. A suspend of every online core is blamed on the highest.
