@@ -44,7 +44,8 @@ pub fn Machine.begin(edit self, goal: Goal, core: Int, fault: Fault? = none) fai
   claim if succeeds { @goes_on(old @cores.states, core, goal, fault?.stage) }
 
   if fault is some(planned) and planned.stage.goal != goal { fail :unreachable_fault }
-  @cores.begin(core, goal)
+  @check_core(core)
+  @cores.begin(CoreSet.range(core, core + 1), goal)
   @fault = fault
   @journal.clear()
   @origins = proof_only(@log.sightings)
@@ -79,7 +80,7 @@ pub fn Machine.step(edit self) -> Outcome? fails Refusal {
   if not is_done { return none }
 
   prove @tasks.loads.load(core) == 0 or stage != :power_off
-  outcome = @cores.finish_stage()
+  outcome = @cores.finish_turn()
   prove stage == :power_off or @cores.states[core] != :offline
   prove is_empty_where_offline(@tasks.loads, @cores.states)
   is_open = @cores.states[core] == :online

@@ -44,13 +44,25 @@ pub table next_stage(stage: Stage, goal: Goal, is_rollback: Bool) -> Stage? {
   :return_tasks        | _        | _     => none
 }
 
-// Returns none if the very first stage failed, which leaves nothing to roll back.
-pub table first_rollback_stage(goal: Goal, failed: Stage) -> Stage? {
-  :remove  | :stop_placements  => none
-  :remove  | _                 => :allow_placements
-  :restore | :power_on         => none
-  :restore | :allow_placements => :drain_calls
-  :restore | _                 => :stop_placements
+// is_any_done says whether a lower core had finished the stage that failed. Returns none if that
+// was the very first stage and none had, which leaves nothing to roll back.
+pub table first_rollback_stage(goal: Goal, failed: Stage, is_any_done: Bool) -> Stage? {
+  :remove  | :stop_placements  | false => none
+  :remove  | :power_off        | true  => :power_on
+  :remove  | _                 | _     => :allow_placements
+  :restore | :power_on         | false => none
+  :restore | :power_on         | true  => :drain_calls
+  :restore | :allow_placements | false => :drain_calls
+  :restore | _                 | _     => :stop_placements
+}
+
+// Whether a rollback's stage is only for the cores that had finished the stage that failed. If that
+// was the first, the others haven't been touched.
+pub table is_partial(stage: Stage, failed: Stage?) -> Bool {
+  _                | some(:stop_placements) or some(:power_on) => true
+  :power_on        | some(:power_off)                          => true
+  :stop_placements | some(:allow_placements)                   => true
+  _                | _                                         => false
 }
 
 // The state that a stage puts its core in by finishing, if it changes that state.

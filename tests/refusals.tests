@@ -47,3 +47,8 @@ test "a change goes the same way whatever is refused between its steps" {
   expect machine.send_call(from: 2, to: 0) == undisturbed.send_call(from: 2, to: 0)
   expect machine.spawn_task(machine.all_cores) == undisturbed.spawn_task(machine.all_cores)
 }
+
+test "a core below 0 can't be changed" {
+  var machine = Machine.new(2)
+  expect machine.begin(each(Goal.all), -1) fails :no_such_core(-1)
+}
