@@ -16,7 +16,7 @@ import ./src/limits { next_number, too_many_items, too_many_numbers }
 import ./src/loads { Loads }
 import ./src/refusal
 import ./src/roster { Move, Resident, Roster }
-import ./src/stages
+import ./src/stages { basis }
 import ./src/timers { Timers }
 
 pub type Call = events.Call
@@ -72,21 +72,24 @@ pub type Machine {
   claim is_empty_where_offline(@interrupts.loads, @cores.states)
   claim every core, state in @cores.states { state != :offline or @mailboxes[core].size == 0 }
   // What a stage has cleared off a leaving core stays off, so little is left for the final pause.
-  claim if @cores.change is some(change) {
-    (not has_passed(change, :drain_calls) or @mailboxes[change.core].size <= @batch_size)
-      and (not has_passed(change, :move_tasks) or @tasks.loads.load(change.core) <= 1)
-      and (not has_passed(change, :move_timers) or @timers.loads.load(change.core) == 0)
-      and (not has_passed(change, :redirect_interrupts) or @interrupts.loads.load(change.core) == 0)
+  claim every core, mailbox in @mailboxes {
+    (not has_passed(@cores, core, :drain_calls) or mailbox.size <= @batch_size)
+      and (not has_passed(@cores, core, :move_tasks) or @tasks.loads.load(core) <= 1)
+      and (not has_passed(@cores, core, :move_timers) or @timers.loads.load(core) == 0)
+      and (not has_passed(@cores, core, :redirect_interrupts) or @interrupts.loads.load(core) == 0)
   }
   // No change ends before it has returned what was displaced.
-  claim is_review_on_track(@tasks, @cores.change, :return_tasks)
-  claim is_review_on_track(@interrupts, @cores.change, :return_interrupts)
+  claim is_review_on_track(@tasks, @cores, :return_tasks)
+  claim is_review_on_track(@interrupts, @cores, :return_interrupts)
   // The journal has all that a rollback needs.
   claim @can_roll_back()
   claim every method except [
+    start,
     begin,
+    begin_suspend,
     remove_core,
     restore_core,
+    suspend,
     set_task_cores,
     set_interrupt_cores,
   ] {
@@ -98,8 +101,9 @@ pub type Machine {
   claim if @fault is some(fault) {
     @cores.change is some(change)
       and change.failed is none
-      and fault.stage.goal == change.goal
-      and Int(change.stage) <= Int(fault.stage)
+      and fault.stage.goal == basis(change.goal)
+      and @cores.members.includes(fault.core else @cores.lowest)
+      and not has_passed(@cores, fault.core else @cores.lowest, fault.stage)
   }
   // The log has shown every move, and each displaced item has a notice that names its present core.
   claim @is_all_reported()
@@ -122,9 +126,20 @@ pub type Machine {
   }
   claim every method except [send_call, run_calls, take_log] { @has_same_calls(old self) }
   // Work goes only to online cores, and to permitted ones if it can. The exceptions run many steps.
-  claim every method except [finish, remove_core, restore_core] { @has_placed_well(old self) }
+  claim every method except [finish, remove_core, restore_core, suspend] {
+    @has_placed_well(old self)
+  }
   // Each step brings a change nearer its end, and nothing that's done between steps sets it back.
-  claim every pub method except [begin, step, fail_stage, finish, remove_core, restore_core] {
+  claim every pub method except [
+    begin,
+    begin_suspend,
+    step,
+    fail_stage,
+    finish,
+    remove_core,
+    restore_core,
+    suspend,
+  ] {
     @keeps_change(old self) and @backlog() <= (old self).backlog()
   }
   // The batch that steps keep to is the one that the caller chose, and all_cores stays all of them.

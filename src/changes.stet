@@ -1,4 +1,5 @@
-// Removes and restores cores. The Lifecycle says which stage comes next, and this does its work.
+// Takes cores offline and brings them back. The Lifecycle says which stage comes next, and on which
+// core, and this does its work.
 part of hotplug
 
 // Removes a core, running every step at once.
@@ -8,7 +9,7 @@ pub fn Machine.remove_core(edit self, core: Int, fault: Fault? = none) -> Outcom
   claim if succeeds and result is :rolled_back(_) { @has_same_places(old self) }
   claim terminates
   claim if succeeds {
-    @has_ended(old @cores.states, core, :remove, fault?.stage, result)
+    @has_one_member(core) and @has_ended(old @cores.states, :remove, fault?.stage, result)
   }
 
   @begin(:remove, core, fault)
@@ -22,30 +23,62 @@ pub fn Machine.restore_core(edit self, core: Int, fault: Fault? = none) -> Outco
   claim if succeeds and result is :rolled_back(_) { @has_same_places(old self) }
   claim terminates
   claim if succeeds {
-    @has_ended(old @cores.states, core, :restore, fault?.stage, result)
+    @has_one_member(core) and @has_ended(old @cores.states, :restore, fault?.stage, result)
   }
 
   @begin(:restore, core, fault)
   @finish()
 }
 
-// Starts a change, for step to carry out. Only one can be under way at a time.
+// Takes a set of cores offline together, running every step at once.
+pub fn Machine.suspend(edit self, cores: CoreSet, fault: Fault? = none) -> Outcome fails Refusal {
+  claim succeeds == (old self).can_start(:suspend, cores, fault)
+  claim never panics except [too_many_items]
+  claim if succeeds and result is :rolled_back(_) { @has_same_places(old self) }
+  claim terminates
+  claim if succeeds {
+    identical(@cores.members, cores)
+      and @has_ended(old @cores.states, :suspend, fault?.stage, result)
+  }
+
+  @begin_suspend(cores, fault)
+  @finish()
+}
+
+// Starts a change to one core, for step to carry out. Only one change can be under way at a time.
 pub fn Machine.begin(edit self, goal: Goal, core: Int, fault: Fault? = none) fails Refusal {
   claim succeeds == (old self).can_begin(goal, core, fault)
   claim never panics
+  claim if succeeds { @has_one_member(core) and @has_begun(old self, goal, fault) }
+
+  check_stage(fault, goal)
+  @check_core(core)
+  @start(goal, CoreSet.range(core, core + 1), fault)
+}
+
+pub fn Machine.begin_suspend(edit self, cores: CoreSet, fault: Fault? = none) fails Refusal {
+  claim succeeds == (old self).can_start(:suspend, cores, fault)
+  claim never panics
   claim if succeeds {
-    every item: Item {
-      @core_of(item) == (old self).core_of(item)
-        and (@core_of(item) is none or @origin(item) == @core_of(item))
-    }
+    identical(@cores.members, cores) and @has_begun(old self, :suspend, fault)
   }
 
-  claim @log.shows_at_most(old @log, moves: 0, drains: 0)
-  claim if succeeds { @goes_on(old @cores.states, core, goal, fault?.stage) }
+  check_stage(fault, :suspend)
+  @start(:suspend, cores, fault)
+}
 
-  if fault is some(planned) and planned.stage.goal != goal { fail :unreachable_fault }
-  @check_core(core)
-  @cores.begin(CoreSet.range(core, core + 1), goal)
+fn Machine.start(edit self, goal: Goal, cores: CoreSet, fault: Fault?) fails Refusal {
+  proved require fault is none or fault?.stage.goal == basis(goal)
+  claim succeeds == (old self).can_start(goal, cores, fault)
+  claim never panics
+  claim if succeeds {
+    identical(@cores.members, cores) and @has_begun(old self, goal, fault)
+  }
+
+  claim if fails { identical(self, old self) }
+
+  if fault?.core is some(core) and not cores.has(core) { fail :fault_outside_change(core) }
+  @cores.begin(cores, goal)
   @fault = fault
   @journal.clear()
   @origins = proof_only(@log.sightings)
@@ -57,12 +90,12 @@ pub fn Machine.begin(edit self, goal: Goal, core: Int, fault: Fault? = none) fai
     @cores.change is some(change) and @can_return_to_origin(item, change)
   }
 
-  @log.push(:began(core, goal))
-  @log_progress(core, none)
+  @log.push(:began(@cores.lowest, goal))
+  @log_progress(none)
 }
 
-// Does one batch of the current stage, and returns the outcome if that ends the change. The machine
-// can be used as usual between steps.
+// Does one batch of the current stage on one core, and returns the outcome if that ends the change.
+// The machine can be used as usual between steps.
 pub fn Machine.step(edit self) -> Outcome? fails Refusal {
   claim succeeds == (old @cores.change is not none)
   claim never panics except [too_many_items]
@@ -73,21 +106,32 @@ pub fn Machine.step(edit self) -> Outcome? fails Refusal {
   claim if succeeds { @follows(old self, (old self).failing_stage(), result) }
 
   Change { core, stage, .. } = @cores.change else fail :no_change_under_way
-  if @is_fault_due(stage) { return @fail_stage() }
+  if @is_fault_due(core, stage) { return @fail_stage() }
   is_done = @run_batch(core, stage)
-  @count_batch(stage, is_last: is_done)
-  if @is_fault_due(stage) { return @fail_stage() }
-  if not is_done { return none }
+  @count_batch(core, stage, is_last: is_done)
+  if @is_fault_due(core, stage) { return @fail_stage() }
+  if is_done { @finish_turn(core, stage) } else { none }
+}
 
-  prove @tasks.loads.load(core) == 0 or stage != :power_off
+// Ends a stage on one core, once its work there is done.
+fn Machine.finish_turn(edit self, core: Int, stage: Stage) -> Outcome? {
+  proved require @is_at(core, stage) and not @has_fault_at(core, stage)
+  proved require @work_left(core, stage) == 0
+  proved require stage != :power_off
+    or (@mailboxes[core].size == 0 and @tasks.loads.load(core) == 0)
+  claim never panics
+  claim if result is some(:rolled_back(_)) { @is_all_at_origins() }
+  claim @log.shows_at_most(old @log, moves: 0, drains: 0)
+  claim @is_at_later_turn(old self)
+  claim terminates
+  claim @follows(old self, (old self).failing_stage(), result)
+
   outcome = @cores.finish_turn()
-  prove stage == :power_off or @cores.states[core] != :offline
-  prove is_empty_where_offline(@tasks.loads, @cores.states)
   is_open = @cores.states[core] == :online
-  @tasks.set_open(core, is_open)
+  @tasks.set_open(core, is_open, proof_only(@cores.members))
   @timers.set_open(core, is_open)
-  @interrupts.set_open(core, is_open)
-  @log_progress(core, outcome)
+  @interrupts.set_open(core, is_open, proof_only(@cores.members))
+  @log_progress(outcome)
   outcome
 }
 
@@ -100,7 +144,7 @@ pub fn Machine.finish(edit self) -> Outcome fails Refusal {
   claim if succeeds { @follows(old self, (old self).failing_stage(), result) }
 
   loop {
-    decreases (@stage_rank(), @backlog())
+    decreases (@stage_rank(), @cores_left(), @backlog())
     invariant identical(self, old self) or @follows(old self, (old self).failing_stage(), none)
 
     if @step() is some(outcome) { return outcome }
@@ -114,7 +158,7 @@ pub fn Machine.state_of(self, core: Int) -> CoreState fails Refusal {
   @cores.state_of(core)
 }
 
-// Returns the change that's under way, with the stage that the next step will work on.
+// Returns the change that's under way, with the core and stage that the next step will work on.
 pub fn Machine.change(self) -> Change? {
   claim never panics
   claim result == @cores.change
@@ -122,7 +166,15 @@ pub fn Machine.change(self) -> Change? {
   @cores.change
 }
 
-// Returns whether the stage has done all its work.
+// Returns every core of the change that's under way.
+pub fn Machine.changing_cores(self) -> CoreSet? {
+  claim never panics
+  claim identical(result, if @cores.change is none { none } else { some(@cores.members) })
+
+  if @cores.change is none { none } else { @cores.members }
+}
+
+// Returns whether the stage has done all its work on this core.
 fn Machine.run_batch(edit self, core: Int, stage: Stage) -> Bool {
   proved require @is_at(core, stage)
   claim @has_run_batch(old self, core, stage, result)
@@ -189,7 +241,7 @@ fn Machine.move_timers(edit self, core: Int) -> Bool {
     invariant @work_left(core, :move_timers) == (old self).work_left(core, :move_timers) - done
 
     (timer, to) = @timers.evict(core) else break
-    @journal.push(:timer(timer))
+    @journal.push(:timer(timer, u32(core)))
     @log.push(:moved(:timer(timer), core, to))
   }
 
@@ -229,10 +281,12 @@ fn Machine.final_pause(edit self, core: Int) {
   }
 }
 
+// What's displaced is reviewed once for all the cores that opened, in the turn of the last.
 fn Machine.return_interrupts(edit self, core: Int) -> Bool {
   proved require @is_at(core, :return_interrupts)
   claim @has_run_batch(old self, core, :return_interrupts, result)
 
+  if not @cores.is_last_turn() { return true }
   for done in 0..@batch_size {
     invariant @is_all_reported() and @can_roll_back()
     invariant @log.shows_at_most(old @log, moves: done, drains: 0)
@@ -240,7 +294,7 @@ fn Machine.return_interrupts(edit self, core: Int) -> Bool {
       == max((old self).work_left(core, :return_interrupts) - done, 0)
 
     spec before = self
-    if @interrupts.review_next(core) is some(move) {
+    if @interrupts.review_next(@cores.only_member()) is some(move) {
       proof was_at_origin(before, :interrupt(move.id))
       @journal.push(:interrupt(move))
       @log.report(:interrupt(move.id), move)
@@ -256,6 +310,7 @@ fn Machine.return_tasks(edit self, core: Int) -> Bool {
   proved require @is_at(core, :return_tasks)
   claim @has_run_batch(old self, core, :return_tasks, result)
 
+  if not @cores.is_last_turn() { return true }
   for done in 0..@batch_size {
     invariant @is_all_reported() and @can_roll_back()
     invariant @log.shows_at_most(old @log, moves: done, drains: 0)
@@ -263,7 +318,7 @@ fn Machine.return_tasks(edit self, core: Int) -> Bool {
       == max((old self).work_left(core, :return_tasks) - done, 0)
 
     spec before = self
-    if @tasks.review_next(core) is some(move) {
+    if @tasks.review_next(@cores.only_member()) is some(move) {
       proof was_at_origin(before, :task(move.id))
       @journal.push(:task(move))
       @log.report(:task(move.id), move)
@@ -275,8 +330,8 @@ fn Machine.return_tasks(edit self, core: Int) -> Bool {
   false
 }
 
-// Logs the stage that has just been entered, or else the end of the change.
-fn Machine.log_progress(edit self, core: Int, outcome: Outcome?) {
-  if @cores.change is some(change) { @log.push(:entered(core, change.stage)) }
-  if outcome is some(ending) { @log.push(:ended(core, ending)) }
+// Logs the stage that a core has just entered, or else the end of the change.
+fn Machine.log_progress(edit self, outcome: Outcome?) {
+  if @cores.change is some(change) { @log.push(:entered(change.core, change.stage)) }
+  if outcome is some(ending) { @log.push(:ended(@cores.lowest, ending)) }
 }

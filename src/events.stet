@@ -13,6 +13,7 @@ pub type Item = task(Id<Task>) | timer(Id<Timer>) | interrupt(Id<Interrupt>)
 // One core's request that another do something. Calls are numbered from 1.
 pub data Call { number: Int, from: Int, to: Int }
 
+// For a set of cores, began and ended name the lowest.
 pub type Event =
   | began(core: Int, goal: Goal)
   | entered(core: Int, stage: Stage)

@@ -4,7 +4,7 @@
 // A change has a set of cores, its *members*. A *turn* is one stage on one member.
 import ./core_set { CoreSet }
 import ./refusal { Refusal }
-import ./stages { CoreState, Goal, Stage }
+import ./stages { CoreState, Goal, Stage, basis }
 
 // A change that's under way, and whose turn it is. Once a stage has failed, it's being rolled back.
 pub data Change { core: Int, goal: Goal, stage: Stage, failed: Stage? = none }
@@ -71,11 +71,13 @@ pub fn Lifecycle.begin(edit self, members: CoreSet, goal: Goal) fails Refusal {
   _ = @state_of(highest)
   if @change is not none { fail :change_under_way }
   match goal {
-    :remove => {
+    :remove | :suspend => {
       if @first_that_is(:offline, members) is some(core) { fail :already_offline(core) }
       if not @has_online_core_besides(members) { fail :last_online_core(highest) }
     }
-    :restore => if @first_that_is(:online, members) is some(core) { fail :already_online(core) }
+    :restore | :resume => if @first_that_is(:online, members) is some(core) {
+      fail :already_online(core)
+    }
   }
 
   @change = Change { core: lowest, goal, stage: stages.first_stage(goal) }
@@ -115,8 +117,17 @@ fn Lifecycle.has_online_core_besides(self, members: CoreSet) -> Bool {
   false
 }
 
-// The core that has the last turn of this stage.
-pub fn Lifecycle.last_core(self, change: Change) -> Int {
+// Returns none if the change has several.
+pub fn Lifecycle.only_member(self) -> Int? {
+  if @lowest == @highest { @lowest } else { none }
+}
+
+// Whether no other core has yet to go through the current stage.
+pub fn Lifecycle.is_last_turn(self) -> Bool {
+  @change is some(change) and change.core == @last_core(change)
+}
+
+fn Lifecycle.last_core(self, change: Change) -> Int {
   if change.stage == :undo_moves { return @lowest }  // One journal has every member's moves.
   if stages.is_partial(change.stage, change.failed) { @last_done else @lowest } else { @highest }
 }
@@ -133,7 +144,7 @@ pub fn Lifecycle.finish_turn(edit self) -> Outcome? {
   }
 
   change = @change else panic("a change is under way")
-  is_last = change.core == @last_core(change)
+  is_last = @is_last_turn()
   if stages.state_after(change.stage) is some(state) { @states[change.core] = state }
   if change.failed is none {
     @last_done = if is_last { none } else { change.core }
@@ -160,7 +171,7 @@ pub fn Lifecycle.fail_stage(edit self) -> Outcome? {
   }
 
   change = @change else panic("a change is under way")
-  next = stages.first_rollback_stage(change.goal, change.stage, is_any_done: @last_done is not none)
+  next = stages.first_rollback_stage(change.stage, is_any_done: @last_done is not none)
   @change = next.map(stage => Change { ..change, core: @lowest, stage, failed: change.stage })
   if next is none { :rolled_back(change.stage) } else { none }
 }
@@ -191,7 +202,7 @@ spec fn Lifecycle.follows(self, change: Change, before: Lifecycle, outcome: Outc
   }
 }
 
-spec fn Lifecycle.all_are(self, state: CoreState) -> Bool {
+pub spec fn Lifecycle.all_are(self, state: CoreState) -> Bool {
   every core: Int { not @members.includes(core) or @states.get(core) == state }
 }
 
@@ -215,7 +226,7 @@ pub spec fn Lifecycle.has_taken_turn(self, before: Lifecycle, change: Change) ->
 
 pub spec fn all_stages(goal: Goal) -> [Stage] {
   match goal {
-    :remove => [
+    :remove | :suspend => [
       :stop_placements,
       :drain_calls,
       :move_tasks,
@@ -223,21 +234,21 @@ pub spec fn all_stages(goal: Goal) -> [Stage] {
       :redirect_interrupts,
       :power_off,
     ]
-    :restore => [:power_on, :allow_placements, :return_interrupts, :return_tasks]
+    :restore | :resume => [:power_on, :allow_placements, :return_interrupts, :return_tasks]
   }
 }
 
 pub spec fn start_of(goal: Goal) -> CoreState {
-  if goal == :remove { :online } else { :offline }
+  if basis(goal) == :remove { :online } else { :offline }
 }
 
 pub spec fn end_of(goal: Goal) -> CoreState {
-  if goal == :remove { :offline } else { :online }
+  if basis(goal) == :remove { :offline } else { :online }
 }
 
 // Whether the members are on their way offline.
 pub spec fn is_leaving(change: Change) -> Bool {
-  (change.goal == :remove) == (change.failed is none)
+  (basis(change.goal) == :remove) == (change.failed is none)
 }
 
 // Whether a change can be at this turn.
@@ -249,7 +260,7 @@ spec fn Lifecycle.is_consistent(self, change: Change) -> Bool {
     and (change.stage.goal is none or (change.stage.goal == :remove) == is_leaving(change))
     and (if @last_done is some(done) { @members.includes(done) })
     and if change.failed is some(failed) {
-      failed.goal == change.goal
+      failed.goal == basis(change.goal)
         and (change.stage != :power_on or failed == :power_off)
         and (@last_done is not none or not stages.is_partial(change.stage, failed))
     } else {

@@ -16,6 +16,7 @@ pub type Refusal =
   | no_change_under_way
   | already_rolling_back
   | unreachable_fault
+  | fault_outside_change(Int)
 
 pub Refusal is Shown {
   fn text(self) -> Text {
@@ -35,6 +36,7 @@ pub Refusal is Shown {
       :no_change_under_way => "no core is being removed or restored"
       :already_rolling_back => "the change is already being rolled back"
       :unreachable_fault => "the fault names a stage that this change doesn't have"
+      :fault_outside_change(core) => "the fault names core {core}, which isn't in this change"
     }
   }
 }

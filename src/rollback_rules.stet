@@ -42,11 +42,11 @@ spec fn Machine.can_roll_back(self) -> Bool {
 spec fn Machine.can_return_to_origin(self, item: Item, change: Change) -> Bool {
   origin = @origin(item) else return true
   core = @core_of(item) else return true
-  was_online(origin, change, @cores.states)
+  @was_online(origin, change)
     and @is_fair(item, origin, change)
     and (core == origin
       or (may_undo(change)
-        and change.core == (if change.goal == :remove { origin } else { core })
+        and @cores.members.includes(origin) != @cores.members.includes(core)
         and @resident(item)?.can_undo != false
         and @journal.any(entry => item_of(entry) == item)))
 }
@@ -54,18 +54,23 @@ spec fn Machine.can_return_to_origin(self, item: Item, change: Change) -> Bool {
 spec fn Machine.is_fair(self, item: Item, origin: Int, change: Change) -> Bool {
   Resident { permitted, .. } = @resident(item) else return true
   permitted.includes(origin) or every core in 0..@cores.states.size {
-    not (permitted.includes(core) and was_online(core, change, @cores.states))
+    not (permitted.includes(core) and @was_online(core, change))
   }
 }
 
 // Whether a core was online when the change began.
-spec fn was_online(core: Int, change: Change, states: [CoreState]) -> Bool {
-  if core == change.core { change.goal == :remove } else { states.get(core) == :online }
+spec fn Machine.was_online(self, core: Int, change: Change) -> Bool {
+  if @cores.members.includes(core) {
+    basis(change.goal) == :remove
+  } else {
+    @cores.states.get(core) == :online
+  }
 }
 
 // Whether the change's moves may yet be undone.
 spec fn may_undo(change: Change) -> Bool {
-  change.failed is none or change.stage is :allow_placements | :stop_placements | :undo_moves
+  change.failed is none
+    or change.stage is :power_on | :allow_placements | :stop_placements | :undo_moves
 }
 
 // Whether the change has yet to reach a stage that moves anything.
@@ -77,23 +82,21 @@ spec fn is_starting(change: Change) -> Bool {
 spec fn Machine.leads_back(self, entry: JournalEntry, change: Change) -> Bool {
   from = match entry {
     :task(move) => Int(move.from)
-    :timer(_) => change.core
+    :timer(_, core) => Int(core)
     :interrupt(move) => Int(move.from)
   }
 
-  was_online(from, change, @cores.states)
-    and (@origin(item_of(entry)) else from) == from
-    and match entry {
-      :task(move) => move.was_behind != move.id
-      :timer(_) => true
-      :interrupt(move) => move.was_behind != move.id
-    }
+  @was_online(from, change) and (@origin(item_of(entry)) else from) == from and match entry {
+    :task(move) => move.was_behind != move.id
+    :timer(_, _) => true
+    :interrupt(move) => move.was_behind != move.id
+  }
 }
 
 spec fn item_of(entry: JournalEntry) -> Item {
   match entry {
     :task(move) => :task(move.id)
-    :timer(timer) => :timer(timer)
+    :timer(timer, _) => :timer(timer)
     :interrupt(move) => :interrupt(move.id)
   }
 }

@@ -32,13 +32,14 @@ pub type Roster<Kind> {
   queues: Queues,
   pub readonly loads: Loads,
   pub readonly displaced: WaitingList,
-  pub readonly last_opened: ProofOnly<Int> = proof_only(0),
+  // The cores that the latest review is for.
+  pub readonly opening: ProofOnly<CoreSet> = proof_only(CoreSet.of([])),
 }
   claim every pub method { @is_valid() }
   // Nothing else opens or closes a core, adds to a closed one, or makes a review longer.
   claim every pub method except [set_open] {
     @loads.only_fills_open_cores((old self).loads)
-      and @last_opened == old @last_opened
+      and identical(@opening, old @opening)
       and @displaced.unreviewed <= old @displaced.unreviewed
   }
 
@@ -138,22 +139,26 @@ pub fn Roster.rotate(edit self, core: Int) -> Id<Kind>? {
 }
 
 // Opening a core starts a review of the displaced residents, since any of them may permit it.
-pub fn Roster.set_open(edit self, core: Int, is_open: Bool) {
+// `among` has the cores that open with it, and share that review.
+pub fn Roster.set_open(edit self, core: Int, is_open: Bool, among: ProofOnly<CoreSet>) {
   spec is_opening = is_open and not (old self).loads.accepts(core)
 
   proved require @is_valid() and 0 <= core < @loads.core_count()
   proved require is_open or @loads.has_open_core_besides(core)
-  proved require if is_opening { @is_settled() }
+  proved require if is_opening {
+    among.includes(core) and (@is_settled() or identical(@opening, among))
+  }
+
   claim @keeps_all(old self) and @loads.has_set_open((old self).loads, core, is_open)
   claim if is_opening {
-    @last_opened == core
+    identical(@opening, among)
   } else {
-    @last_opened == old @last_opened and @displaced.unreviewed == old @displaced.unreviewed
+    identical(@opening, old @opening) and @displaced.unreviewed == old @displaced.unreviewed
   }
 
   if is_open and not @loads.is_open(core) {
     @displaced.start_review()
-    @last_opened = proof_only(core)
+    @opening = among
   }
 
   @loads.set_open(core, is_open)
@@ -161,26 +166,36 @@ pub fn Roster.set_open(edit self, core: Int, is_open: Bool) {
 
 pub fn Roster.is_reviewed(self) -> Bool { @displaced.is_reviewed() }
 
-// Looks at one displaced resident, and moves it to the core that opened if it permits that one.
-pub fn Roster.review_next(edit self, opened: Int) -> Move<Kind>? {
-  proved require @is_valid() and @loads.accepts(opened) and opened == @last_opened
+// Looks at one displaced resident, and moves it to the best core that it permits, if one is open.
+// If just one core has opened, passing it saves a search of the permitted cores.
+pub fn Roster.review_next(edit self, only_opened: Int?) -> Move<Kind>? {
+  proved require @is_valid()
+  proved require if only_opened is some(only) {
+    @loads.accepts(only) and every core: Int { @opening.includes(core) == (core == only) }
+  }
+
   claim never panics except [too_many_items]
   claim @displaced.unreviewed == max(old @displaced.unreviewed - 1, 0)
   claim if result is some(move) {
     @has_moved(old self, move)
-      and move.to == opened
+      and @opening.includes(move.to)
       and move.was_displaced
       and not move.is_displaced
       and @find(move.id)?.can_undo == true
-      and move.from != opened
+      and move.from != move.to
       and (old self).loads.load(move.from) > 0
   } else {
     @keeps_all(old self)
   }
 
   slot = try @displaced.review_next()
-  if not @residents.at(slot).permitted.has(opened) { return none }
-  move = @move(slot, u32(opened), can_undo: true)
+  permitted = @residents.at(slot).permitted
+  to = try match only_opened {
+    some(only) => if permitted.has(only) { some(only) } else { none }
+    none => @loads.lightest_of(permitted)
+  }
+
+  move = @move(slot, u32(to), can_undo: true)
   prove @residents.keeps_others(old @residents, slot)
     and @displaced.keeps_others(old @displaced, slot)
 
@@ -305,7 +320,7 @@ pub spec fn Roster.is_valid(self) -> Bool {
 }
 
 // A resident is in its core's queue, and in the waiting list if it's displaced. If it permits an
-// open core all the same, that's the one that opened last, and the review has yet to reach it.
+// open core all the same, that's one of those that are opening, and the review has yet to reach it.
 spec fn Roster.is_slot_valid(self, slot: u32) -> Bool {
   resident =
     @residents.get(slot) else return @queues.home(slot) is none and not @displaced.has(slot)
@@ -315,7 +330,7 @@ spec fn Roster.is_slot_valid(self, slot: u32) -> Bool {
     and resident.is_displaced == @displaced.has(slot)
     and every core in 0..@loads.core_count() {
       if resident.is_displaced and @loads.accepts(core) and resident.permitted.includes(core) {
-        core == @last_opened and @displaced.awaits_review(slot)
+        @opening.includes(core) and @displaced.awaits_review(slot)
       }
     }
 }
@@ -332,7 +347,8 @@ spec fn Roster.is_listed_as_marked(self, slot: u32) -> Bool {
 
 // Whether no review has anything left to return.
 pub spec fn Roster.is_settled(self) -> Bool {
-  @displaced.unreviewed == 0 or not @loads.accepts(@last_opened)
+  @displaced.unreviewed == 0
+    or every core: Int { not (@opening.includes(core) and @loads.accepts(core)) }
 }
 
 pub spec fn Roster.keeps_all(self, before: Roster<Kind>) -> Bool {

@@ -15,7 +15,7 @@ pub proof fn offline_core_owns_nothing(machine: Machine, core: Int) {
 // opened and its change has yet to end. So by then, all that it's owed has returned.
 pub proof fn displaced_only_while_cores_are_gone(machine: Machine, core: Int) {
   require machine.cores.states.get(core) == :online
-  require not is_opening(machine.cores.change, core)
+  require not is_opening(machine.cores, core)
   claim every task: TaskId {
     if machine.tasks.find(task) is some(found) and found.permitted.includes(core) {
       found.permitted.includes(found.core)
@@ -76,7 +76,29 @@ spec fn Machine.can_begin(self, goal: Goal, core: Int, fault: Fault?) -> Bool {
   @cores.change is none
     and @cores.states.get(core) == lifecycle.start_of(goal)
     and (any other in 0..@cores.states.size { other != core and @cores.states[other] == :online })
-    and (fault is none or fault?.stage.goal == goal)
+    and (if fault is some(planned) {
+      planned.stage.goal == basis(goal) and (planned.core else core) == core
+    })
+}
+
+spec fn Machine.can_start(self, goal: Goal, cores: CoreSet, fault: Fault?) -> Bool {
+  @cores.can_begin(cores, goal)
+    and (fault is none or fault?.stage.goal == basis(goal))
+    and if fault?.core is some(core) { cores.includes(core) }
+}
+
+// How a change begins
+
+spec fn Machine.has_one_member(self, core: Int) -> Bool {
+  every other: Int { @cores.members.includes(other) == (other == core) }
+}
+
+// The change is at its start, and has moved and drained nothing.
+spec fn Machine.has_begun(self, before: Machine, goal: Goal, fault: Fault?) -> Bool {
+  @goes_on(before.cores.states, goal, fault?.stage)
+    and @log.shows_at_most(before.log, moves: 0, drains: 0)
+    and @has_same_places(before)
+    and every item: Item { @core_of(item) is none or @origin(item) == @core_of(item) }
 }
 
 // How a change ends
@@ -89,46 +111,43 @@ spec fn Machine.failing_stage(self) -> Stage? { @cores.change?.failed else @faul
 spec fn Machine.has_ended(
   self,
   before: [CoreState],
-  core: Int,
   goal: Goal,
   failing: Stage?,
   outcome: Outcome,
 ) -> Bool {
   end = if failing is none { lifecycle.end_of(goal) } else { lifecycle.start_of(goal) }
-  @cores.change is none
-    and 0 <= core < before.size
-    and @cores.states == before.with_item_at(core, end)
-    and match outcome {
-      :completed => failing is none and @cores.finished == lifecycle.all_stages(goal)
-      :rolled_back(stage) => failing == stage
-    }
+  @cores.change is none and @keeps_other_cores(before) and @cores.all_are(end) and match outcome {
+    :completed => failing is none and @cores.finished == lifecycle.all_stages(goal)
+    :rolled_back(stage) => failing == stage
+  }
 }
 
 // The same change is still under way, and no other core's state has changed.
-spec fn Machine.goes_on(self, before: [CoreState], core: Int, goal: Goal, failing: Stage?) -> Bool {
-  @cores.change is some(change)
-    and change.core == core
-    and change.goal == goal
-    and @failing_stage() == failing
-    and @cores.states.size == before.size
-    and every other, state in before { other == core or @cores.states[other] == state }
+spec fn Machine.goes_on(self, before: [CoreState], goal: Goal, failing: Stage?) -> Bool {
+  @cores.change?.goal == goal and @failing_stage() == failing and @keeps_other_cores(before)
+}
+
+spec fn Machine.keeps_other_cores(self, before: [CoreState]) -> Bool {
+  @cores.states.size == before.size and every core, state in before {
+    @cores.members.includes(core) or @cores.states[core] == state
+  }
 }
 
 spec fn Machine.follows(self, before: Machine, failing: Stage?, outcome: Outcome?) -> Bool {
-  Change { core, goal, .. } = before.cores.change else return false
-  match outcome {
-    none => @goes_on(before.cores.states, core, goal, failing)
-    some(ending) => @has_ended(before.cores.states, core, goal, failing, ending)
+  Change { goal, .. } = before.cores.change else return false
+  identical(@cores.members, before.cores.members) and match outcome {
+    none => @goes_on(before.cores.states, goal, failing)
+    some(ending) => @has_ended(before.cores.states, goal, failing, ending)
   }
 }
 
 // What holds between any two calls
 
-// Whether this core is being restored, or is rolling back from its removal.
-spec fn is_opening(change: Change?, core: Int) -> Bool {
-  change is some(current)
-    and current.core == core
-    and (current.goal == :restore or current.failed is not none)
+// Whether this core is being brought back, or is rolling back from being taken offline.
+spec fn is_opening(cores: Lifecycle, core: Int) -> Bool {
+  cores.change is some(change)
+    and cores.members.includes(core)
+    and (basis(change.goal) == :restore or change.failed is not none)
 }
 
 spec fn Machine.is_all_reported(self) -> Bool {
@@ -153,19 +172,25 @@ spec fn is_empty_where_offline(loads: Loads, states: [CoreState]) -> Bool {
   every core, state in states { state != :offline or loads.load(core) == 0 }
 }
 
-// Whether a leaving core is past this stage. Those stages come in the order that they're declared.
-spec fn has_passed(change: Change, stage: Stage) -> Bool {
-  change.stage.goal == :remove and Int(change.stage) > Int(stage)
+// Whether a core is past this stage, on its present way out or in. Each way's stages come in the
+// order that they're declared.
+spec fn has_passed(cores: Lifecycle, core: Int, stage: Stage) -> Bool {
+  cores.change is some(change)
+    and cores.members.includes(core)
+    and change.stage.goal == stage.goal
+    and (Int(change.stage) > Int(stage) or (change.stage == stage and core < change.core))
 }
 
-// A roster's review runs from when the core opens until its stage `last` has ended, or a rollback
-// has closed the core again. At other times there's nothing to return.
-spec fn is_review_on_track<Kind>(roster: Roster<Kind>, change: Change?, last: Stage) -> Bool {
-  Change { core, stage, failed, .. } = change else return roster.is_settled()
+// A roster's review runs from when the first core opens until its stage `last` has ended, or a
+// rollback has closed them all again. At other times there's nothing to return.
+spec fn is_review_on_track<Kind>(roster: Roster<Kind>, cores: Lifecycle, last: Stage) -> Bool {
+  Change { core, stage, failed, .. } = cores.change else return roster.is_settled()
   has_opened = stage is :undo_moves | :return_interrupts | :return_tasks
+    or (stage == :allow_placements and core != cores.lowest)
     or (stage == :stop_placements and failed is not none)
   if not has_opened { return roster.is_settled() }
-  roster.last_opened == core and (stage != :return_tasks or stage == last or roster.is_settled())
+  identical(roster.opening, cores.members)
+    and (stage != :return_tasks or stage == last or roster.is_settled())
 }
 
 // Batches and progress
@@ -177,11 +202,15 @@ spec fn Machine.work_left(self, core: Int, stage: Stage) -> Int {
     :move_tasks => max(@tasks.loads.load(core) - 1, 0)
     :move_timers => @timers.loads.load(core)
     :redirect_interrupts => @interrupts.loads.load(core)
-    :return_interrupts => @interrupts.displaced.unreviewed
-    :return_tasks => @tasks.displaced.unreviewed
+    :return_interrupts => @returns_left(@interrupts)
+    :return_tasks => @returns_left(@tasks)
     :undo_moves => @journal.size
     :stop_placements | :power_off | :power_on | :allow_placements => 0
   }
+}
+
+spec fn Machine.returns_left<Kind>(self, roster: Roster<Kind>) -> Int {
+  if @cores.is_last_turn() { roster.displaced.unreviewed } else { 0 }
 }
 
 // A stage moves at most a batch of items, or drains at most a batch of calls. The final pause may
@@ -213,11 +242,15 @@ spec fn Machine.stage_rank(self) -> Int {
   Change { stage, failed, .. } = @cores.change else return 0
   if failed is none { return 30 - Int(stage) }
   match stage {
+    :power_on => 13
     :stop_placements | :allow_placements => 12
     :undo_moves => 11
     else => 10 - Int(stage)
   }
 }
+
+// This falls with each core that finishes a stage.
+spec fn Machine.cores_left(self) -> Int { @cores.states.size - (@cores.change?.core else 0) }
 
 // Anything up to a batch counts the same, since one step ends the stage, and callers may top up a
 // closed core's calls that far.
@@ -226,10 +259,15 @@ spec fn Machine.backlog(self) -> Int {
   max(@work_left(core, stage), @batch_size)
 }
 
-// Neither number is ever negative, so this can't go on for ever.
+// None of the three numbers is ever negative, so this can't go on for ever.
 spec fn Machine.is_nearer_its_end(self, before: Machine) -> Bool {
+  @is_at_later_turn(before)
+    or (@cores.change == before.cores.change and 0 <= @backlog() < before.backlog())
+}
+
+spec fn Machine.is_at_later_turn(self, before: Machine) -> Bool {
   0 <= @stage_rank() < before.stage_rank()
-    or (@stage_rank() == before.stage_rank() and 0 <= @backlog() < before.backlog())
+    or (@stage_rank() == before.stage_rank() and 0 <= @cores_left() < before.cores_left())
 }
 
 spec fn Machine.is_at(self, core: Int, stage: Stage) -> Bool {

@@ -17,6 +17,14 @@ pub fn busy_machine() -> Machine {
   machine
 }
 
+// Eight cores, with 800 tasks and 32 interrupts that are permitted anywhere.
+pub fn eight_busy_cores() -> Machine {
+  var machine = Machine.new(8)
+  for _ in 0..800 { _ = machine.spawn_task(machine.all_cores) }
+  for _ in 0..32 { _ = machine.add_interrupt(machine.all_cores) }
+  machine
+}
+
 pub fn step_to(edit machine: Machine, stage: Stage) {
   while machine.change()?.stage != stage { _ = machine.step() }
 }

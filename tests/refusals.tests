@@ -7,6 +7,7 @@ fn pester(edit machine: Machine) {
     expect machine.begin(:remove, core) fails _
     expect machine.remove_core(core, Fault { stage: :move_tasks }) fails _
     expect machine.restore_core(core, Fault { stage: :return_tasks }) fails _
+    expect machine.suspend(CoreSet.of([2]), Fault { stage: :move_tasks, core }) fails _
     expect machine.begin(:remove, core, Fault { stage: :power_on }) fails :unreachable_fault
   }
 
@@ -32,8 +33,9 @@ fn pester(edit machine: Machine) {
 test "a change goes the same way whatever is refused between its steps" {
   goal = each(Goal.all)
   var machine = busy_machine()
-  if goal == :restore { _ = machine.remove_core(1) }
-  last_stage: hotplug.Stage = if goal == :remove { :power_off } else { :return_tasks }
+  is_leaving = goal is :remove | :suspend
+  if not is_leaving { _ = machine.remove_core(1) }
+  last_stage: hotplug.Stage = if is_leaving { :power_off } else { :return_tasks }
   fault: Fault? = each(none, Fault { stage: last_stage, after_batches: 1 })
   machine.begin(goal, 1, fault)
 
