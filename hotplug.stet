@@ -87,9 +87,11 @@ pub type Machine {
     start,
     begin,
     begin_suspend,
+    begin_resume,
     remove_core,
     restore_core,
     suspend,
+    resume,
     set_task_cores,
     set_interrupt_cores,
   ] {
@@ -126,19 +128,21 @@ pub type Machine {
   }
   claim every method except [send_call, run_calls, take_log] { @has_same_calls(old self) }
   // Work goes only to online cores, and to permitted ones if it can. The exceptions run many steps.
-  claim every method except [finish, remove_core, restore_core, suspend] {
+  claim every method except [finish, remove_core, restore_core, suspend, resume] {
     @has_placed_well(old self)
   }
   // Each step brings a change nearer its end, and nothing that's done between steps sets it back.
   claim every pub method except [
     begin,
     begin_suspend,
+    begin_resume,
     step,
     fail_stage,
     finish,
     remove_core,
     restore_core,
     suspend,
+    resume,
   ] {
     @keeps_change(old self) and @backlog() <= (old self).backlog()
   }

@@ -45,6 +45,21 @@ pub fn Machine.suspend(edit self, cores: CoreSet, fault: Fault? = none) -> Outco
   @finish()
 }
 
+// Brings a set of offline cores back together, running every step at once.
+pub fn Machine.resume(edit self, cores: CoreSet, fault: Fault? = none) -> Outcome fails Refusal {
+  claim succeeds == (old self).can_start(:resume, cores, fault)
+  claim never panics except [too_many_items]
+  claim if succeeds and result is :rolled_back(_) { @has_same_places(old self) }
+  claim terminates
+  claim if succeeds {
+    identical(@cores.members, cores)
+      and @has_ended(old @cores.states, :resume, fault?.stage, result)
+  }
+
+  @begin_resume(cores, fault)
+  @finish()
+}
+
 // Starts a change to one core, for step to carry out. Only one change can be under way at a time.
 pub fn Machine.begin(edit self, goal: Goal, core: Int, fault: Fault? = none) fails Refusal {
   claim succeeds == (old self).can_begin(goal, core, fault)
@@ -65,6 +80,17 @@ pub fn Machine.begin_suspend(edit self, cores: CoreSet, fault: Fault? = none) fa
 
   check_stage(fault, :suspend)
   @start(:suspend, cores, fault)
+}
+
+pub fn Machine.begin_resume(edit self, cores: CoreSet, fault: Fault? = none) fails Refusal {
+  claim succeeds == (old self).can_start(:resume, cores, fault)
+  claim never panics
+  claim if succeeds {
+    identical(@cores.members, cores) and @has_begun(old self, :resume, fault)
+  }
+
+  check_stage(fault, :resume)
+  @start(:resume, cores, fault)
 }
 
 fn Machine.start(edit self, goal: Goal, cores: CoreSet, fault: Fault?) fails Refusal {

@@ -78,7 +78,7 @@ spec fn is_starting(change: Change) -> Bool {
   change.failed is none and change.stage is :stop_placements | :power_on | :allow_placements
 }
 
-// Undoing this entry leads to a core that will be open by then, and to the origin if there is one.
+// Undoing this entry leads to the origin, if there is one. A timer's core will be open by then.
 spec fn Machine.leads_back(self, entry: JournalEntry, change: Change) -> Bool {
   from = match entry {
     :task(move) => Int(move.from)
@@ -86,9 +86,9 @@ spec fn Machine.leads_back(self, entry: JournalEntry, change: Change) -> Bool {
     :interrupt(move) => Int(move.from)
   }
 
-  @was_online(from, change) and (@origin(item_of(entry)) else from) == from and match entry {
+  @has_core(from) and (@origin(item_of(entry)) else from) == from and match entry {
     :task(move) => move.was_behind != move.id
-    :timer(_, _) => true
+    :timer(_, _) => @was_online(from, change)
     :interrupt(move) => move.was_behind != move.id
   }
 }

@@ -222,9 +222,9 @@ pub fn Roster.evict_second(edit self, core: Int) -> Move<Kind>? {
 }
 
 // Puts a resident back where it was. Returns none, and leaves it alone, if it has since gone, moved
-// again, or been given permitted cores that rule that out.
+// again, or been given permitted cores that rule that out, or if that core is now closed.
 pub fn Roster.undo(edit self, move: Move<Kind>) -> Move<Kind>? {
-  proved require @is_valid() and @loads.accepts(move.from) and move.was_behind != move.id
+  proved require @is_valid() and move.from < @loads.core_count() and move.was_behind != move.id
   claim never panics except [too_many_items]
   claim (result is not none)
     == ((old self).find(move.id) is some(resident)
@@ -237,7 +237,7 @@ pub fn Roster.undo(edit self, move: Move<Kind>) -> Move<Kind>? {
   }
 
   slot = try @residents.slot_of(move.id)
-  if not @residents.at(slot).can_undo { return none }
+  if not @residents.at(slot).can_undo or not @loads.is_open(move.from) { return none }
   permitted = @residents.at(slot).permitted
   if not permitted.has(move.from) and @loads.lightest_of(permitted) is not none { return none }
 

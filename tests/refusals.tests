@@ -8,6 +8,7 @@ fn pester(edit machine: Machine) {
     expect machine.remove_core(core, Fault { stage: :move_tasks }) fails _
     expect machine.restore_core(core, Fault { stage: :return_tasks }) fails _
     expect machine.suspend(CoreSet.of([2]), Fault { stage: :move_tasks, core }) fails _
+    expect machine.resume(CoreSet.of([1]), Fault { stage: :return_tasks, core }) fails _
     expect machine.begin(:remove, core, Fault { stage: :power_on }) fails :unreachable_fault
   }
 

@@ -24,6 +24,27 @@ test "a fault at any batch of any stage puts every queue back, in its old order"
   expect machine.finish() == :completed
 }
 
+test "so does a fault on any core of a set" {
+  stage = each(Stage.all)
+  goal = stage.goal else return
+  cores = CoreSet.of([each(0, 1), 2])
+  fault = Fault { stage, after_batches: each(0..5), core: each(cores.iter().list()) }
+  var machine = busy_machine()
+  if goal == :restore { _ = machine.suspend(cores) }
+
+  before = view(machine)
+  _ = machine.take_log()
+  if goal == :remove {
+    machine.begin_suspend(cores, fault)
+  } else {
+    machine.begin_resume(cores, fault)
+  }
+
+  expect machine.finish() == :rolled_back(stage) and view(machine) == before
+  expect machine.take_log()
+    .any(event => event is :failed(core, at) and core == fault.core and at == stage)
+}
+
 test "a fault lets its stage run as many batches as it says, if there are that many" {
   after_batches = each(0..5)
   var machine = busy_machine()
