@@ -5,7 +5,7 @@
 
 pub module
 
-part src/changes, src/rollback, src/rules, src/rollback_rules
+part src/changes, src/rollback, src/rules, src/rollback_rules, src/home_rules
 
 import ./src/arena
 import ./src/core_set
@@ -218,7 +218,7 @@ pub fn Machine.end_task(edit self, task: TaskId) fails Refusal {
 }
 
 // Replaces a task's permitted cores. It moves only if they leave out its own core and include one
-// that's online.
+// that's online. Either way, it loses its home.
 pub fn Machine.set_task_cores(edit self, task: TaskId, take permitted: CoreSet) fails Refusal {
   claim never panics except [too_many_items]
   claim succeeds == (@can_permit(permitted) and (old self).core_of_task(task) is not none)
@@ -252,6 +252,15 @@ pub fn Machine.core_of_task(self, task: TaskId) -> Int? {
   claim if result is some(core) { @cores.states.get(core) is some(:online | :closed) }
 
   @tasks.core_of(task)
+}
+
+// Returns the core that a suspend moved this task off, and that a resume will bring it back to. A
+// task has no home once that core is back, or it's given permitted cores again, or it has ended.
+pub fn Machine.home_of_task(self, task: TaskId) -> Int? {
+  claim never panics
+  claim result == @home_of(:task(task))
+
+  @tasks.home_of(task)
 }
 
 // Returns a core's run queue, which starts with the task that's running.
@@ -390,6 +399,13 @@ pub fn Machine.core_of_interrupt(self, interrupt: InterruptId) -> Int? {
   claim if result is some(core) { @cores.states.get(core) is some(:online | :closed) }
 
   @interrupts.core_of(interrupt)
+}
+
+pub fn Machine.home_of_interrupt(self, interrupt: InterruptId) -> Int? {
+  claim never panics
+  claim result == @home_of(:interrupt(interrupt))
+
+  @interrupts.home_of(interrupt)
 }
 
 pub fn Machine.interrupts_on(self, core: Int) -> List<InterruptId> fails Refusal {

@@ -157,6 +157,13 @@ fn Machine.finish_turn(edit self, core: Int, stage: Stage) -> Outcome? {
   @tasks.set_open(core, is_open, proof_only(@cores.members))
   @timers.set_open(core, is_open)
   @interrupts.set_open(core, is_open, proof_only(@cores.members))
+
+  // A core that's back is nobody's home. That also takes back the homes that a failed suspend gave.
+  if outcome is not none and is_open {
+    @tasks.forget_homes(@cores.members)
+    @interrupts.forget_homes(@cores.members)
+  }
+
   @log_progress(outcome)
   outcome
 }
@@ -250,6 +257,7 @@ fn Machine.move_tasks(edit self, core: Int) -> Bool {
     invariant @work_left(core, :move_tasks) == (old self).work_left(core, :move_tasks) - done
 
     move = @tasks.evict_second(core) else break
+    if @is_going_to(:suspend) { @tasks.give_home(move, was_running: false) }
     @journal.push(:task(move))
     @log.report(:task(move.id), move)
   }
@@ -285,6 +293,7 @@ fn Machine.redirect_interrupts(edit self, core: Int) -> Bool {
       == (old self).work_left(core, :redirect_interrupts) - done
 
     move = @interrupts.evict_first(core) else break
+    if @is_going_to(:suspend) { @interrupts.give_home(move, was_running: false) }
     @journal.push(:interrupt(move))
     @log.report(:interrupt(move.id), move)
   }
@@ -302,6 +311,7 @@ fn Machine.final_pause(edit self, core: Int) {
   @log.push(:paused(core, @mailboxes[core].size, @tasks.count(core)))
   _ = @drain_calls(core)
   if @tasks.evict_first(core) is some(move) {
+    if @is_going_to(:suspend) { @tasks.give_home(move, was_running: true) }
     @journal.push(:task(move))
     @log.report(:task(move.id), move)
   }
@@ -354,6 +364,11 @@ fn Machine.return_tasks(edit self, core: Int) -> Bool {
   }
 
   false
+}
+
+// Whether the change has this goal, and isn't being rolled back.
+fn Machine.is_going_to(self, goal: Goal) -> Bool {
+  @cores.change is some(change) and change.goal == goal and change.failed is none
 }
 
 // Logs the stage that a core has just entered, or else the end of the change.

@@ -3,6 +3,7 @@
 // permit.
 import ./arena { Arena, Id }
 import ./core_set { CoreSet }
+import ./homes { Homes, unless_in }
 import ./limits { too_many_items }
 import ./loads { CoreCount, Loads }
 import ./queues { Queues }
@@ -32,6 +33,7 @@ pub type Roster<Kind> {
   queues: Queues,
   pub readonly loads: Loads,
   pub readonly displaced: WaitingList,
+  pub readonly homes: Homes,
   // The cores that the latest review is for.
   pub readonly opening: ProofOnly<CoreSet> = proof_only(CoreSet.of([])),
 }
@@ -41,6 +43,9 @@ pub type Roster<Kind> {
     @loads.only_fills_open_cores((old self).loads)
       and identical(@opening, old @opening)
       and @displaced.unreviewed <= old @displaced.unreviewed
+  }
+  claim every pub method except [remove, set_permitted, give_home, forget_homes] {
+    identical(@homes, old @homes)
   }
 
 pub fn Roster.new(core_count: CoreCount) -> Roster<Kind> {
@@ -53,6 +58,7 @@ pub fn Roster.new(core_count: CoreCount) -> Roster<Kind> {
     queues: Queues.new(core_count),
     loads: Loads.new(core_count),
     displaced: WaitingList.new(),
+    homes: Homes.new(core_count),
   }
 }
 
@@ -62,6 +68,12 @@ pub fn Roster.core_of(self, id: Id<Kind>) -> Int? {
   claim result == @core(id)
 
   Int(@residents.at(try @residents.slot_of(id)).core)
+}
+
+pub fn Roster.home_of(self, id: Id<Kind>) -> Int? {
+  claim result == @home(id)
+
+  @homes.of(try @residents.slot_of(id))
 }
 
 pub fn Roster.list(self, core: Int) -> List<Id<Kind>> {
@@ -80,7 +92,7 @@ pub fn Roster.add(edit self, take permitted: CoreSet) -> Move<Kind> {
   proved require @is_valid() and @loads.has_all(permitted)
   claim (old self).find(result.id) is none and @has_placed(old self, result)
   claim result.from == result.to and not result.was_displaced and @has_placed_well(old self)
-  claim identical(@find(result.id)?.permitted, some(permitted))
+  claim identical(@find(result.id)?.permitted, some(permitted)) and @home(result.id) is none
 
   core = @best_core(permitted)
   slot = @residents.insert(Resident { core, permitted })
@@ -94,7 +106,7 @@ pub fn Roster.remove(edit self, id: Id<Kind>) -> Bool {
   proved require @is_valid()
   claim result == ((old self).find(id) is not none)
   claim if result {
-    @find(id) is none and @keeps_others(old self, id)
+    @find(id) is none and @keeps_others(old self, id) and @keeps_other_homes(old self, id)
   } else {
     identical(self, old self)
   }
@@ -103,6 +115,7 @@ pub fn Roster.remove(edit self, id: Id<Kind>) -> Bool {
   @queues.remove(slot)
   @loads.add(@residents.at(slot).core, -1)
   if @residents.at(slot).is_displaced { @displaced.remove(slot) }
+  @homes.forget(slot)
   @residents.remove(slot)
   true
 }
@@ -115,6 +128,8 @@ pub fn Roster.set_permitted(edit self, id: Id<Kind>, take permitted: CoreSet) ->
       and (old self).is_start_of(move)
       and @has_placed(old self, move)
       and identical(@find(id)?.permitted, some(permitted))
+      and @home(id) is none
+      and @keeps_other_homes(old self, id)
   } else {
     @find(id) is none and identical(self, old self)
   }
@@ -123,6 +138,7 @@ pub fn Roster.set_permitted(edit self, id: Id<Kind>, take permitted: CoreSet) ->
   core = @residents.at(slot).core
   better = if permitted.has(core) { none } else { @loads.lightest_of(permitted) }
   @residents.at(slot).permitted = permitted
+  @homes.forget(slot)
   if better is some(to) { return @move(slot, u32(to), can_undo: false) }
   @settle(slot, core)
 }
@@ -221,6 +237,32 @@ pub fn Roster.evict_second(edit self, core: Int) -> Move<Kind>? {
   @evict(try @queues.after(try @queues.first(core)))
 }
 
+// Makes the core that a resident has just left its home, if it permits that core and has none.
+pub fn Roster.give_home(edit self, move: Move<Kind>, was_running: Bool) {
+  proved require @is_valid()
+    and @find(move.id) is some(resident)
+    and move.was_displaced == not resident.permitted.includes(move.from)
+  claim never panics
+  claim identical(self, Roster { ..old self, homes: @homes })
+  claim every id: Id<Kind> {
+    given: Int? = if id == move.id and not move.was_displaced { Int(move.from) } else { none }
+    @home(id) == ((old self).home(id) else given)
+  }
+
+  slot = @residents.slot_of(move.id) else panic("it has only just moved")
+  if not move.was_displaced and @homes.of(slot) is none {
+    @homes.give(slot, move.from, was_running)
+  }
+}
+
+pub fn Roster.forget_homes(edit self, cores: CoreSet) {
+  proved require @is_valid() and @loads.has_all(cores)
+  claim identical(self, Roster { ..old self, homes: @homes })
+  claim every id: Id<Kind> { @home(id) == unless_in(cores, (old self).home(id)) }
+
+  @homes.forget_cores(cores)
+}
+
 // Puts a resident back where it was. Returns none, and leaves it alone, if it has since gone, moved
 // again, or been given permitted cores that rule that out, or if that core is now closed.
 pub fn Roster.undo(edit self, move: Move<Kind>) -> Move<Kind>? {
@@ -312,11 +354,22 @@ fn Roster.settle(edit self, slot: u32, from: u32) -> Move<Kind> {
 pub spec fn Roster.find(self, id: Id<Kind>) -> Resident? { @residents.find(id) }
 pub spec fn Roster.core(self, id: Id<Kind>) -> Int? { Int((try @find(id)).core) }
 
+pub spec fn Roster.home(self, id: Id<Kind>) -> Int? {
+  if @find(id) is none { none } else { @homes.home(id.slot_number()) }
+}
+
 pub spec fn Roster.is_valid(self) -> Bool {
   @queues.queue_count == @loads.core_count()
     and @loads.has_open_core()
     and (every core in 0..@loads.core_count() { @loads.load(core) == @queues.items(core).size })
-    and every slot: u32 { @is_slot_valid(slot) }
+    and (every slot: u32 { @is_slot_valid(slot) })
+    and @homes.core_count() == @loads.core_count()
+    and every slot: u32 { @permits_home(slot) }
+}
+
+spec fn Roster.permits_home(self, slot: u32) -> Bool {
+  home = @homes.home(slot) else return true
+  @residents.get(slot) is some(resident) and resident.permitted.includes(home)
 }
 
 // A resident is in its core's queue, and in the waiting list if it's displaced. If it permits an
@@ -357,6 +410,10 @@ pub spec fn Roster.keeps_all(self, before: Roster<Kind>) -> Bool {
 
 pub spec fn Roster.keeps_others(self, before: Roster<Kind>, id: Id<Kind>) -> Bool {
   every other: Id<Kind> { other == id or identical(@find(other), before.find(other)) }
+}
+
+pub spec fn Roster.keeps_other_homes(self, before: Roster<Kind>, id: Id<Kind>) -> Bool {
+  @homes.keeps_others(before.homes, id.slot_number())
 }
 
 // None has come or gone, or been given other permitted cores.

@@ -34,11 +34,16 @@ pub fn item_events(edit machine: Machine) -> List<Event> {
   machine.take_log().filter(event => event is :moved(_, _, _) | :displaced(_, _) | :regained(_, _))
 }
 
+pub fn count_homes(machine: Machine) -> Int {
+  view(machine).flat_map(core => core.homes).count(home => home is not none)
+}
+
 pub data CoreView {
   state: CoreState,
   tasks: List<TaskId>,
   timers: List<TimerId>,
   interrupts: List<InterruptId>,
+  homes: List<Int?>,  // Of its tasks, and then of its interrupts.
 }
 
 pub fn view(machine: Machine) -> List<CoreView> {
@@ -47,5 +52,7 @@ pub fn view(machine: Machine) -> List<CoreView> {
     tasks: machine.tasks_on(core),
     timers: machine.timers_on(core),
     interrupts: machine.interrupts_on(core),
+    homes: machine.tasks_on(core).map(task => machine.home_of_task(task))
+      + machine.interrupts_on(core).map(interrupt => machine.home_of_interrupt(interrupt)),
   })
 }

@@ -1,5 +1,5 @@
 import hotplug { CoreSet, Fault, Item, Machine }
-import ./helpers { item_events, step_to, view }
+import ./helpers { count_homes, item_events, step_to, view }
 
 test "what's displaced is spread over the cores that resume, in one move each" {
   var machine = Machine.new(4)
@@ -13,6 +13,7 @@ test "what's displaced is spread over the cores that resume, in one move each" {
   expect view(machine).map(core => core.tasks.size) == [50, 50, 0, 0]
   expect item_events(edit machine).count(event => event is :displaced(_, _)) == 100
   expect machine.finish() == :completed and item_events(edit machine) == []
+  expect count_homes(machine) == 0
 
   expect machine.resume(cores) == :completed
   expect item_events(edit machine).count(event => event is :moved(_, _, _)) == 100

@@ -1,0 +1,89 @@
+// Remembers the core that each of an arena's slots calls home, and the order that they left it in.
+import ./core_set { CoreSet }
+
+type Leavers { slots: List<u32> = [], ends_with_running: Bool = false }
+type Place { core: Int, position: Size }
+
+// A slot has a home only while its place and that core's list point to each other. So dropping a
+// list takes all of a core's homes at once, and no step has to visit more than a batch of them.
+pub type Homes { leavers: List<Leavers>, places: List<Place?> = [] }
+
+pub fn Homes.new(core_count: Size) -> Homes {
+  claim result.core_count() == core_count and every slot: u32 { result.home(slot) is none }
+
+  Homes { leavers: List.filled(core_count, Leavers {}) }
+}
+
+pub fn Homes.of(self, slot: u32) -> Int? {
+  claim never panics
+  claim result == @home(slot)
+
+  place = try (try @places.get(slot))
+  if (try @leavers.get(place.core)).slots.get(place.position) == slot { place.core } else { none }
+}
+
+// The task that was running is the last to leave its core.
+pub fn Homes.give(edit self, slot: u32, core: Int, was_running: Bool) {
+  proved require 0 <= core < @core_count()
+  claim never panics
+  claim @core_count() == (old self).core_count()
+  claim every other: u32 {
+    @home(other) == if other == slot { core } else { (old self).home(other) }
+  }
+
+  edit leavers = @leavers[core]
+  @places.grow_to(Int(slot) + 1, none)
+  @places[slot] = Place { core, position: leavers.slots.size }
+  leavers.slots.push(slot)
+  leavers.ends_with_running = was_running
+}
+
+pub fn Homes.forget(edit self, slot: u32) {
+  claim never panics
+  claim @home(slot) is none and @keeps_others(old self, slot)
+
+  if slot < @places.size { @places[slot] = none }
+}
+
+pub fn Homes.forget_cores(edit self, cores: CoreSet) {
+  proved require every core: Int { not cores.includes(core) or 0 <= core < @core_count() }
+  claim never panics
+  claim terminates
+  claim @core_count() == (old self).core_count()
+  claim every slot: u32 { @home(slot) == unless_in(cores, (old self).home(slot)) }
+
+  var start = 0
+  while cores.first_from(start) is some(core) {
+    decreases @leavers.size - start
+    invariant start >= 0 and @leavers.size == old @leavers.size
+    invariant every at, leavers in @leavers {
+      if at < start and cores.includes(at) {
+        leavers.slots.size == 0
+      } else {
+        identical(leavers, (old @leavers)[at])
+      }
+    }
+
+    @leavers[core] = Leavers {}
+    start = core + 1
+  }
+}
+
+// For proofs
+
+pub spec fn Homes.core_count(self) -> Int { @leavers.size }
+
+pub spec fn Homes.home(self, slot: u32) -> Int? {
+  place = try (try @places.get(slot))
+  if (try @leavers.get(place.core)).slots.get(place.position) == slot { place.core } else { none }
+}
+
+pub spec fn Homes.keeps_others(self, before: Homes, slot: u32) -> Bool {
+  identical(@leavers, before.leavers) and every other: u32 {
+    other == slot or @places.get(other) == before.places.get(other)
+  }
+}
+
+pub spec fn unless_in(cores: CoreSet, home: Int?) -> Int? {
+  if home is some(core) and not cores.includes(core) { core } else { none }
+}

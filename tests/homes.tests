@@ -1,0 +1,73 @@
+import hotplug { CoreSet, Fault, Machine, TaskId }
+import ./helpers { busy_machine, count_homes, item_events, step_to }
+
+// On three cores, a task that permits 1 and 2 has been moved from 1 to 2 by a suspend.
+fn away_from_home() -> (Machine, TaskId) {
+  var machine = Machine.new(3)
+  task = machine.spawn_task(CoreSet.of([1, 2]))
+  expect machine.core_of_task(task) == 1 and machine.home_of_task(task) is none
+  _ = machine.suspend(CoreSet.of([1]))
+  expect machine.core_of_task(task) == 2 and machine.home_of_task(task) == 1
+  _ = machine.take_log()
+  (machine, task)
+}
+
+test "a second suspend doesn't change a home" {
+  (start, task) = away_from_home()
+  var machine = start
+  _ = machine.suspend(CoreSet.of([2]))
+  expect item_events(edit machine) == [:moved(:task(task), 2, 0), :displaced(:task(task), 0)]
+  expect machine.home_of_task(task) == 1
+
+  _ = machine.resume(CoreSet.of([1, 2]))
+  expect item_events(edit machine) == [:moved(:task(task), 0, 1), :regained(:task(task), 1)]
+  expect machine.home_of_task(task) is none
+}
+
+test "a restoration takes a home away once it completes, and brings nothing home" {
+  (start, task) = away_from_home()
+  var machine = start
+  _ = machine.restore_core(1, Fault { stage: :return_tasks, after_batches: 1 })
+  expect machine.home_of_task(task) == 1
+  _ = machine.restore_core(1)
+  expect machine.core_of_task(task) == 2 and machine.home_of_task(task) is none
+}
+
+test "permitted cores take a home away, even if they're the same ones" {
+  (start, task) = away_from_home()
+  var machine = start
+  machine.set_task_cores(task, CoreSet.of([1, 2]))
+  expect machine.home_of_task(task) is none
+  _ = machine.resume(CoreSet.of([1]))
+  expect machine.core_of_task(task) == 2
+}
+
+test "a task doesn't inherit the home of one that has ended" {
+  (start, task) = away_from_home()
+  var machine = start
+  machine.end_task(task)
+  fresh = machine.spawn_task(machine.all_cores)
+  expect machine.home_of_task(task) is none and machine.home_of_task(fresh) is none
+  _ = machine.resume(CoreSet.of([1]))
+  expect machine.tasks_on(1) == []
+}
+
+test "a removal gives no home, and nor does a core that isn't permitted" {
+  var machine = Machine.new(3)
+  task = machine.spawn_task(CoreSet.of([2]))
+  interrupt = machine.add_interrupt(CoreSet.of([2]))
+  _ = machine.remove_core(2)
+  _ = machine.suspend(CoreSet.of([0]))
+  expect machine.core_of_task(task) == 1 and machine.core_of_interrupt(interrupt) == 1
+  expect count_homes(machine) == 0
+}
+
+test "a rollback gives no home, even to what it moves off a core" {
+  var machine = busy_machine()
+  _ = machine.remove_core(1)
+  machine.begin_resume(CoreSet.of([1]), Fault { stage: :return_tasks })
+  step_to(edit machine, :return_tasks)
+  for _ in 0..2 { _ = machine.spawn_task(CoreSet.of([1])) }
+  _ = machine.add_interrupt(CoreSet.of([1]))
+  expect machine.finish() == :rolled_back(:return_tasks) and count_homes(machine) == 0
+}
