@@ -56,6 +56,8 @@ pub type Machine {
   // Where each item was when the latest change began. See src/rollback_rules.stet.
   origins: ProofOnly<SpecMap<Item, Sighting>> = proof_only(SpecMap<Item, Sighting>()),
   fault: Fault? = none,
+  // How many of a core's homes the current stage of a resume has been through.
+  homes_seen: Size = 0,
   pub readonly batch_size: BatchSize,
   // Permits every core, online or not.
   pub readonly all_cores: CoreSet,

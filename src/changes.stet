@@ -45,7 +45,8 @@ pub fn Machine.suspend(edit self, cores: CoreSet, fault: Fault? = none) -> Outco
   @finish()
 }
 
-// Brings a set of offline cores back together, running every step at once.
+// Brings back a set of offline cores, and whatever has its home on them, running every step at
+// once.
 pub fn Machine.resume(edit self, cores: CoreSet, fault: Fault? = none) -> Outcome fails Refusal {
   claim succeeds == (old self).can_start(:resume, cores, fault)
   claim never panics except [too_many_items]
@@ -153,6 +154,7 @@ fn Machine.finish_turn(edit self, core: Int, stage: Stage) -> Outcome? {
   claim @follows(old self, (old self).failing_stage(), result)
 
   outcome = @cores.finish_turn()
+  @homes_seen = 0
   is_open = @cores.states[core] == :online
   @tasks.set_open(core, is_open, proof_only(@cores.members))
   @timers.set_open(core, is_open)
@@ -317,12 +319,14 @@ fn Machine.final_pause(edit self, core: Int) {
   }
 }
 
-// What's displaced is reviewed once for all the cores that opened, in the turn of the last.
+// A resume first brings each core what has its home there. What's still displaced after that is
+// reviewed just once for all the cores that opened, in the turn of the last.
 fn Machine.return_interrupts(edit self, core: Int) -> Bool {
   proved require @is_at(core, :return_interrupts)
   claim @has_run_batch(old self, core, :return_interrupts, result)
 
-  if not @cores.is_last_turn() { return true }
+  homes = if @is_going_to(:resume) { @interrupts.homes.count(core) } else { 0 }
+  has_review = @cores.is_last_turn()
   for done in 0..@batch_size {
     invariant @is_all_reported() and @can_roll_back()
     invariant @log.shows_at_most(old @log, moves: done, drains: 0)
@@ -330,13 +334,21 @@ fn Machine.return_interrupts(edit self, core: Int) -> Bool {
       == max((old self).work_left(core, :return_interrupts) - done, 0)
 
     spec before = self
-    if @interrupts.review_next(@cores.only_member()) is some(move) {
+    var next: Move<Interrupt>? = none
+    if @homes_seen < homes {
+      next = @interrupts.bring_home(core, @homes_seen)
+      @homes_seen += 1
+    } else if has_review {
+      next = @interrupts.review_next(@cores.only_member())
+    }
+
+    if next is some(move) {
       proof was_at_origin(before, :interrupt(move.id))
       @journal.push(:interrupt(move))
       @log.report(:interrupt(move.id), move)
     }
 
-    if @interrupts.is_reviewed() { return true }
+    if @homes_seen >= homes and (not has_review or @interrupts.is_reviewed()) { return true }
   }
 
   false
@@ -346,7 +358,8 @@ fn Machine.return_tasks(edit self, core: Int) -> Bool {
   proved require @is_at(core, :return_tasks)
   claim @has_run_batch(old self, core, :return_tasks, result)
 
-  if not @cores.is_last_turn() { return true }
+  homes = if @is_going_to(:resume) { @tasks.homes.count(core) } else { 0 }
+  has_review = @cores.is_last_turn()
   for done in 0..@batch_size {
     invariant @is_all_reported() and @can_roll_back()
     invariant @log.shows_at_most(old @log, moves: done, drains: 0)
@@ -354,13 +367,21 @@ fn Machine.return_tasks(edit self, core: Int) -> Bool {
       == max((old self).work_left(core, :return_tasks) - done, 0)
 
     spec before = self
-    if @tasks.review_next(@cores.only_member()) is some(move) {
+    var next: Move<Task>? = none
+    if @homes_seen < homes {
+      next = @tasks.bring_home(core, @homes_seen)
+      @homes_seen += 1
+    } else if has_review {
+      next = @tasks.review_next(@cores.only_member())
+    }
+
+    if next is some(move) {
       proof was_at_origin(before, :task(move.id))
       @journal.push(:task(move))
       @log.report(:task(move.id), move)
     }
 
-    if @tasks.is_reviewed() { return true }
+    if @homes_seen >= homes and (not has_review or @tasks.is_reviewed()) { return true }
   }
 
   false

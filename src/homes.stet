@@ -22,6 +22,31 @@ pub fn Homes.of(self, slot: u32) -> Int? {
   if (try @leavers.get(place.core)).slots.get(place.position) == slot { place.core } else { none }
 }
 
+// How many slots have been given this home, including any that have since lost it.
+pub fn Homes.count(self, core: Int) -> Size { @leavers[core].slots.size }
+
+// Returns the slot that has this rank in the order of coming home, unless it has lost its home. The
+// task that was running is first, and the rest are in the order that they left.
+pub fn Homes.at_rank(self, core: Int, rank: Int) -> u32? {
+  proved require 0 <= core < @core_count() and 0 <= rank < @given(core)
+  claim never panics
+  claim every slot: u32 {
+    (result == slot) == (@home(slot) == core and @rank(slot) == rank)
+  }
+
+  leavers = @leavers[core]
+  position = if not leavers.ends_with_running {
+    rank
+  } else if rank == 0 {
+    leavers.slots.size - 1
+  } else {
+    rank - 1
+  }
+
+  slot = leavers.slots[position]
+  if (try @places.get(slot)) == Place { core, position } { slot } else { none }
+}
+
 // The task that was running is the last to leave its core.
 pub fn Homes.give(edit self, slot: u32, core: Int, was_running: Bool) {
   proved require 0 <= core < @core_count()
@@ -76,6 +101,15 @@ pub spec fn Homes.core_count(self) -> Int { @leavers.size }
 pub spec fn Homes.home(self, slot: u32) -> Int? {
   place = try (try @places.get(slot))
   if (try @leavers.get(place.core)).slots.get(place.position) == slot { place.core } else { none }
+}
+
+pub spec fn Homes.given(self, core: Int) -> Int { @leavers.get(core)?.slots.size else 0 }
+
+pub spec fn Homes.rank(self, slot: u32) -> Int {
+  place = @places.get(slot) else return 0
+  Place { core, position } = place else return 0
+  if @leavers.get(core)?.ends_with_running != true { return position }
+  if position == @given(core) - 1 { 0 } else { position + 1 }
 }
 
 pub spec fn Homes.keeps_others(self, before: Homes, slot: u32) -> Bool {

@@ -255,6 +255,26 @@ pub fn Roster.give_home(edit self, move: Move<Kind>, was_running: Bool) {
   }
 }
 
+// Moves the resident that has this rank in coming home to a core, unless it has lost that home.
+pub fn Roster.bring_home(edit self, core: Int, rank: Int) -> Move<Kind>? {
+  proved require @is_valid() and @loads.accepts(core) and 0 <= rank < @homes.given(core)
+  claim never panics except [too_many_items]
+  claim every id: Id<Kind> {
+    (result?.id == id) == ((old self).home(id) == core and (old self).rank(id) == rank)
+  }
+
+  claim if result is some(move) {
+    @has_moved(old self, move)
+      and move.to == core
+      and not move.is_displaced
+      and @find(move.id)?.can_undo == true
+  } else {
+    @keeps_all(old self)
+  }
+
+  @move(try @homes.at_rank(core, rank), u32(core), can_undo: true)
+}
+
 pub fn Roster.forget_homes(edit self, cores: CoreSet) {
   proved require @is_valid() and @loads.has_all(cores)
   claim identical(self, Roster { ..old self, homes: @homes })
@@ -357,6 +377,8 @@ pub spec fn Roster.core(self, id: Id<Kind>) -> Int? { Int((try @find(id)).core) 
 pub spec fn Roster.home(self, id: Id<Kind>) -> Int? {
   if @find(id) is none { none } else { @homes.home(id.slot_number()) }
 }
+
+pub spec fn Roster.rank(self, id: Id<Kind>) -> Int { @homes.rank(id.slot_number()) }
 
 pub spec fn Roster.is_valid(self) -> Bool {
   @queues.queue_count == @loads.core_count()
