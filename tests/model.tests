@@ -10,7 +10,9 @@ type Entry {
   permitted: List<Size>,
   deadline: Int? = none,
   has_notice: Bool = false,
+  home: Int? = none,
   core_after_rollback: Int? = none,
+  home_after_rollback: Int? = none,
 }
 
 // A stage's move, which a rollback has to undo. item is none once the caller has moved it again.
@@ -22,7 +24,13 @@ type Model {
   entries: List<Entry> = [],  // Each core's tasks and interrupts are in the order of its queues.
   calls: List<Call> = [],
   departures: List<Departure> = [],
-  owed_notice: Event? = none,  // What the log has to say next.
+  owed_notice: Event? = none,   // What the log has to say next.
+  homecomers: List<Item> = [],  // Whatever has a home, in the order of going there.
+  // These are about the latest change.
+  goal: Goal = :remove,
+  members: List<Size> = [],
+  moved: Set<Item> = Set(),
+  online_at_start: List<Size> = [],
 }
 
 fn Model.entry(self, item: Item) -> edit Entry {
@@ -73,9 +81,53 @@ fn Model.owe_notice(edit self, item: Item) {
   }
 }
 
-fn Model.move_to_back(edit self, item: Item, to: Int, stage: Stage?) {
+fn Model.is_member(self, core: Int?) -> Bool { @members.any(member => member == core) }
+
+// What a resume has yet to bring home of this kind, lowest core first.
+fn Model.away_from_home(self, kind: Str) -> List<Entry> {
+  @homecomers
+    .filter(item => kind_of(item) == kind and @position(item) is not none)
+    .map(item => @entry(item))
+    .filter(entry => @is_member(entry.home) and entry.home != entry.core)
+    .sorted_by(entry => entry.home else 0)
+}
+
+// Says where a stage has to move this item, given that it has moved it.
+fn Model.destination(self, item: Item, change: Change) -> Int {
   Entry { core, permitted, .. } = @entry(item)
-  expect to == @best_core(item, permitted)
+  if change.stage.goal == :remove {
+    expect core == change.core
+  } else if is_going_to(:resume, change) and @away_from_home(kind_of(item)).first() is some(next) {
+    expect next.item == item and next.home == change.core
+    return change.core
+  } else {
+    expect not permitted.has(core) and permitted.any(other => @is_member(other))
+  }
+
+  @best_core(item, permitted)
+}
+
+fn is_going_to(goal: Goal, change: Change) -> Bool { change.goal == goal and change.failed is none }
+
+fn Model.give_home(edit self, item: Item, was_running: Bool) {
+  edit entry = @entry(item)
+  if item is :timer(_) or entry.home is not none or not entry.permitted.has(entry.core) { return }
+  entry.home = entry.core
+  @homecomers.retain(other => other != item)
+  @homecomers.insert(if was_running { 0 } else { @homecomers.size }, item)
+}
+
+fn Model.move_to_back(edit self, item: Item, to: Int, change: Change?) {
+  Entry { core, permitted, .. } = @entry(item)
+  stage = change?.stage
+  if change is some(current) {
+    expect to == @destination(item, current)
+    if current.failed is none { expect @moved.add(item) }
+    if is_going_to(:suspend, current) { @give_home(item, was_running: stage == :power_off) }
+  } else {
+    expect to == @best_core(item, permitted)
+  }
+
   queue = @queue(kind_of(item), core)
   was_behind = queue.get((queue.find(item) else panic("it's in its queue")) - 1)
   if stage == :move_tasks { expect was_behind == queue[0] }
@@ -111,14 +163,20 @@ fn Model.undo_batch(edit self, batch_size: Int) -> List<Event> {
   moves
 }
 
-// stage is the one that was run, or none if the action wasn't a step.
-fn Model.follow(edit self, event: Event, stage: Stage?) {
+// change is as it was before the step, or none if the action wasn't a step.
+fn Model.follow(edit self, event: Event, change: Change?) {
   is_notice = event is :displaced(_, _) | :regained(_, _)
   expect @owed_notice.take() == if is_notice { event } else { none }
   match event {
-    :began(_, _) => {
+    :began(_, goal) => {
+      @goal = goal
+      @online_at_start = @online
       @departures.clear()
-      for edit entry in @entries { entry.core_after_rollback = entry.core }
+      @moved.clear()
+      for edit entry in @entries {
+        entry.core_after_rollback = entry.core
+        entry.home_after_rollback = entry.home
+      }
     }
     :drained(call) => {
       expect @calls.first_where(pending => pending.to == call.to) == call
@@ -126,9 +184,9 @@ fn Model.follow(edit self, event: Event, stage: Stage?) {
     }
     :moved(item, from, to) => {
       expect @candidates(@entry(item).permitted).has(to)
-      if stage != :undo_moves {
+      if change?.stage != :undo_moves {
         expect @entry(item).core == from
-        @move_to_back(item, to, stage)
+        @move_to_back(item, to, change)
       }
 
       @owe_notice(item)
@@ -138,8 +196,16 @@ fn Model.follow(edit self, event: Event, stage: Stage?) {
       @entry(item).has_notice = true
     }
     :regained(item, _) => @entry(item).has_notice = false
-    :ended(_, :rolled_back(_)) => for entry in @entries {
+    :ended(_, :rolled_back(_)) => for edit entry in @entries {
       expect entry.core_after_rollback is none or entry.core_after_rollback == entry.core
+      entry.home = entry.home_after_rollback
+    }
+    :ended(_, :completed) => if @goal is :restore | :resume {
+      for at in 0..@entries.size {
+        if not @is_member(@entries[at].home) { continue }
+        expect @goal == :restore or @entries[at].home == @entries[at].core
+        @entries[at].home = none
+      }
     }
     else => {}
   }
@@ -161,9 +227,20 @@ fn Model.compare(self, machine: Machine) {
   }
 
   for entry in @entries {
+    expect entry.home == match entry.item {
+      :task(id) => machine.home_of_task(id)
+      :timer(_) => none
+      :interrupt(id) => machine.home_of_interrupt(id)
+    }
+
     expect entry.has_notice == not entry.permitted.has(entry.core)
     if machine.change() is none { expect @candidates(entry.permitted).has(entry.core) }
   }
+}
+
+fn Model.turn_after(self, change: Change) -> (Stage, Int) {
+  if @members.first_where(core => core > change.core) is some(next) { return (change.stage, next) }
+  (Stage.all[Int(change.stage) + 1], @members[0])
 }
 
 fn Model.firing_order(self, item: Item) -> (Int, Int) {
@@ -176,7 +253,8 @@ type Trial {
   model: Model,
   rng: Rng,
   favorites: List<Size>,
-  fault: Fault? = none,  // The current change's, with the batches that its stage has left.
+  // The current change's, with its core and the batches that its stage has left.
+  fault: Fault? = none,
 }
 
 // Most actions are about a few cores, or on a large machine they would seldom meet.
@@ -231,7 +309,9 @@ fn Trial.give_other_cores(edit self, item: Item) {
   }
 
   @model.entry(item).permitted = permitted
+  @model.entry(item).home = none
   @model.entry(item).core_after_rollback = none
+  @model.entry(item).home_after_rollback = none
   core = @model.entry(item).core
   if permitted.has(core) or not permitted.any(other => @model.online.has(other)) {
     @model.owe_notice(item)
@@ -283,22 +363,43 @@ fn Trial.run_calls(edit self) {
   @model.calls.retain(call => call.to != core)
 }
 
-// Half of the changes are given a fault.
+// A third of the changes are to one core. Half are given a fault.
 fn Trial.begin_change(edit self) {
   core = @some_core()
-  goal: Goal = if @model.online.has(core) { :remove } else { :restore }
-  stages = Stage.all.filter(stage => stage.goal == goal)
-  planned = Fault { stage: stages[@rng.below(stages.size)], after_batches: @rng.below(3) }
+  is_online = @model.online.has(core)
+  is_set = @rng.below(3) > 0
+  basis: Goal = if is_online { :remove } else { :restore }
+  goal: Goal = if not is_set { basis } else if is_online { :suspend } else { :resume }
+  others = List.filled_by(if is_set { @rng.below(6) } else { 0 }, _ => @some_core())
+  members =
+    Set.of(others.filter(other => @model.online.has(other) == is_online) + [core]).keys().sorted()
+
+  stages = Stage.all.filter(stage => stage.goal == basis)
+  planned = Fault {
+    stage: stages[@rng.below(stages.size)],
+    after_batches: @rng.below(3),
+    core: members.get(@rng.below(members.size + 1)).map(member => Int(member)),
+  }
+
   fault = if @rng.below(2) == 0 { some(planned) } else { none }
   if @machine.change() is not none {
-    expect @machine.begin(goal, core, fault) fails :change_under_way
-  } else if @model.online == [core] {
-    expect @machine.begin(goal, core, fault) fails :last_online_core(core)
+    expect @request(goal, members, fault) fails :change_under_way
+  } else if @model.online == members {
+    expect @request(goal, members, fault) fails :last_online_core(last) and last == members.last()
   } else {
-    @machine.begin(goal, core, fault)
-    @fault = fault
-    first: Stage = if goal == :remove { :stop_placements } else { :power_on }
-    expect @follow_log() == [:began(core, goal), :entered(core, first)]
+    @request(goal, members, fault)
+    @fault = fault.map(each => Fault { ..each, core: each.core else members[0] })
+    expect @machine.changing_cores()?.iter().list() == members
+    @model.members = members
+    expect @follow_log() == [:began(members[0], goal), :entered(members[0], stages[0])]
+  }
+}
+
+fn Trial.request(edit self, goal: Goal, members: [Size], fault: Fault?) {
+  match goal {
+    :remove | :restore => @machine.begin(goal, members[0], fault)
+    :suspend => @machine.begin_suspend(CoreSet.of(members), fault)
+    :resume => @machine.begin_resume(CoreSet.of(members), fault)
   }
 }
 
@@ -328,11 +429,20 @@ fn Trial.progress_since(
   Change { core, stage, .. } = change
   var events = List<Event>()
   if has_failed { events.push(:failed(core, stage)) }
-  if @machine.change() is some(now) and now.stage != stage {
-    events.push(:entered(core, now.stage))
+  if @machine.change() is some(now) and now != change {
+    events.push(:entered(now.core, now.stage))
+    if now.failed is none { expect (now.stage, now.core) == @model.turn_after(change) }
   }
 
-  if outcome is some(ending) { events.push(:ended(core, ending)) }
+  if outcome is some(ending) {
+    events.push(:ended(@model.members[0], ending))
+    for other in @model.cores {
+      has_changed = ending == :completed and @model.is_member(other)
+      is_online = @model.online_at_start.has(other) != has_changed
+      expect @machine.state_of(other) == if is_online { :online } else { :offline }
+    }
+  }
+
   events
 }
 
@@ -341,7 +451,7 @@ fn Trial.step(edit self, change: Change) {
   undone = if stage == :undo_moves { @model.undo_batch(@machine.batch_size) } else { [] }
   pause = @pause_of_step(change)
   outcome = @machine.step()
-  events = @follow_log(stage)
+  events = @follow_log(change)
 
   has_failed = events.has(:failed(change.core, stage))
   expect events.filter(is_progress) == pause + @progress_since(change, has_failed, outcome)
@@ -353,8 +463,8 @@ fn Trial.step(edit self, change: Change) {
 
   // A stage fails only if it has the fault, and then it neither ends nor runs an extra batch.
   if has_failed {
-    expect @fault.take()?.stage == stage
-  } else if edit @fault is some(fault) and fault.stage == stage {
+    expect @fault.take() is some(fault) and (fault.stage, fault.core) == (stage, change.core)
+  } else if edit @fault is some(fault) and fault.stage == stage and fault.core == change.core {
     expect fault.after_batches > 1 and @machine.change() == change
     fault.after_batches -= 1
   }
@@ -365,7 +475,7 @@ fn Trial.step(edit self, change: Change) {
 // The `paused` event that the next step has to log, if it runs the final pause.
 fn Trial.pause_of_step(self, change: Change) -> List<Event> {
   Change { core, stage, .. } = change
-  if stage != :power_off or @fault == Fault { stage, after_batches: 0 } { return [] }
+  if stage != :power_off or @fault == Fault { stage, after_batches: 0, core } { return [] }
   [:paused(core, @model.calls.count(call => call.to == core), @model.queue("task", core).size)]
 }
 
@@ -373,14 +483,15 @@ fn is_progress(event: Event) -> Bool {
   event is :began(_, _) | :entered(_, _) | :paused(_, _, _) | :failed(_, _) | :ended(_, _)
 }
 
-fn Trial.follow_log(edit self, stage: Stage? = none) -> List<Event> {
+fn Trial.follow_log(edit self, change: Change? = none) -> List<Event> {
   events = @machine.take_log()
-  for event in events { @model.follow(event, stage) }
+  for event in events { @model.follow(event, change) }
   events
 }
 
 fn Trial.act_and_check(edit self, now: Int) {
-  match @rng.below(48) {
+  // A larger set takes more steps, so it gets more of them.
+  match @rng.below(31 + 17 * max(@model.members.size, 1)) {
     0..=6 => @add_item(now)
     7 | 8 => @remove_item()
     9..=14 => @change_permitted()
@@ -406,7 +517,7 @@ fn run_history(edit rng: Rng, core_count: CoreCount) {
 
   machine = Machine.new(core_count, batch_size: 1 + rng.below(3))
   var trial = Trial { machine, model: Model { cores, online: cores }, rng, favorites }
-  for now in 0..700 { trial.act_and_check(now) }
+  for now in 0..1000 { trial.act_and_check(now) }
 }
 
 test "the rules hold whatever happens between the steps" (seed: u64) {
