@@ -127,3 +127,16 @@ test "a failed resume puts nothing back on a core of its own set" {
   expect item_events(edit machine).filter(event => event is :moved(_, _, _))
     == [:moved(task, 1, 2), :moved(task, 2, 0)]
 }
+
+test "what stays displaced is looked at once, however many cores resume" {
+  var machine = Machine.new(102, batch_size: 1)
+  cores = CoreSet.range(1, 101)
+  _ = machine.suspend(CoreSet.range(1, 102))
+  for _ in 0..1000 { _ = machine.spawn_task(CoreSet.of([101])) }
+  _ = machine.take_log()
+
+  machine.begin_resume(cores)
+  var steps = 1
+  while machine.step() is none { steps += 1 }
+  expect steps <= 4 * 100 + 1000 and item_events(edit machine) == []
+}
