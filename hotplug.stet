@@ -7,10 +7,11 @@ pub module
 
 part src/changes, src/rollback, src/rules, src/rollback_rules, src/home_rules
 
-import ./src/arena
+import ./src/arena { Id }
 import ./src/core_set
 import ./src/event_log { EventLog, Sighting }
 import ./src/events
+import ./src/homes { unless_in }
 import ./src/lifecycle { Lifecycle }
 import ./src/limits { next_number, too_many_items, too_many_numbers }
 import ./src/loads { Loads }
@@ -83,6 +84,23 @@ pub type Machine {
   // No change ends before it has returned what was displaced.
   claim is_review_on_track(@tasks, @cores, :return_tasks)
   claim is_review_on_track(@interrupts, @cores, :return_interrupts)
+  // No online core is left as a home, and a resume overlooks nothing that has one in its set.
+  claim @has_homes_away(@tasks) and @has_homes_away(@interrupts)
+  claim @is_homecoming_on_track(@tasks, :return_tasks)
+  claim @is_homecoming_on_track(@interrupts, :return_interrupts)
+  // Only these change a home, and each says how.
+  claim every pub method except [
+    end_task,
+    set_task_cores,
+    remove_interrupt,
+    set_interrupt_cores,
+    step,
+    finish,
+    remove_core,
+    restore_core,
+    suspend,
+    resume,
+  ] { @has_same_homes(old self) }
   // The journal has all that a rollback needs.
   claim @can_roll_back()
   claim every method except [
@@ -208,6 +226,7 @@ pub fn Machine.spawn_task(edit self, take permitted: CoreSet) -> TaskId fails Re
   @origins = proof_only(@origins.without(:task(move.id)))
   @log.introduce(:task(move.id), proof_only(move.to))
   @log.report(:task(move.id), move)
+  proof nothing_has_moved((old self).snapshot(), @snapshot())
   move.id
 }
 
@@ -215,6 +234,7 @@ pub fn Machine.end_task(edit self, task: TaskId) fails Refusal {
   claim never panics except [too_many_items]
   claim succeeds == ((old self).core_of_task(task) is not none)
   claim if succeeds { @tasks.has_only_set((old self).tasks, task, none) }
+  claim if succeeds { @has_only_lost_home(old self, :task(task)) }
 
   if not @tasks.remove(task) { fail :no_such_task }
 }
@@ -231,11 +251,13 @@ pub fn Machine.set_task_cores(edit self, task: TaskId, take permitted: CoreSet) 
   }
 
   claim if succeeds { @tasks.has_only_set((old self).tasks, task, permitted) }
+  claim if succeeds { @has_only_lost_home(old self, :task(task)) }
 
   @check_cores(permitted)
   move = @tasks.set_permitted(task, permitted) else fail :no_such_task
   @origins = proof_only(@origins.without(:task(task)))
   @log.report(:task(task), move)
+  proof nothing_has_moved((old self).snapshot(), @snapshot())
 }
 
 // Sends the running task to the back of its queue, and returns the one that runs next.
@@ -356,6 +378,7 @@ pub fn Machine.add_interrupt(edit self, take permitted: CoreSet) -> InterruptId 
   @origins = proof_only(@origins.without(:interrupt(move.id)))
   @log.introduce(:interrupt(move.id), proof_only(move.to))
   @log.report(:interrupt(move.id), move)
+  proof nothing_has_moved((old self).snapshot(), @snapshot())
   move.id
 }
 
@@ -365,6 +388,8 @@ pub fn Machine.remove_interrupt(edit self, interrupt: InterruptId) fails Refusal
   claim if succeeds {
     @interrupts.has_only_set((old self).interrupts, interrupt, none)
   }
+
+  claim if succeeds { @has_only_lost_home(old self, :interrupt(interrupt)) }
 
   if not @interrupts.remove(interrupt) { fail :no_such_interrupt }
 }
@@ -388,10 +413,13 @@ pub fn Machine.set_interrupt_cores(edit self, interrupt: InterruptId, take permi
     @interrupts.has_only_set((old self).interrupts, interrupt, permitted)
   }
 
+  claim if succeeds { @has_only_lost_home(old self, :interrupt(interrupt)) }
+
   @check_cores(permitted)
   move = @interrupts.set_permitted(interrupt, permitted) else fail :no_such_interrupt
   @origins = proof_only(@origins.without(:interrupt(interrupt)))
   @log.report(:interrupt(interrupt), move)
+  proof nothing_has_moved((old self).snapshot(), @snapshot())
 }
 
 // Returns none if the interrupt has been removed.

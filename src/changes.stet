@@ -7,6 +7,7 @@ pub fn Machine.remove_core(edit self, core: Int, fault: Fault? = none) -> Outcom
   claim succeeds == (old self).can_begin(:remove, core, fault)
   claim never panics except [too_many_items]
   claim if succeeds and result is :rolled_back(_) { @has_same_places(old self) }
+  claim @has_same_homes(old self)
   claim terminates
   claim if succeeds {
     @has_one_member(core) and @has_ended(old @cores.states, :remove, fault?.stage, result)
@@ -20,7 +21,11 @@ pub fn Machine.remove_core(edit self, core: Int, fault: Fault? = none) -> Outcom
 pub fn Machine.restore_core(edit self, core: Int, fault: Fault? = none) -> Outcome fails Refusal {
   claim succeeds == (old self).can_begin(:restore, core, fault)
   claim never panics except [too_many_items]
-  claim if succeeds and result is :rolled_back(_) { @has_same_places(old self) }
+  claim if succeeds and result is :rolled_back(_) {
+    @has_same_places(old self) and @has_same_homes(old self)
+  }
+
+  claim if succeeds and result == :completed { @has_taken_homes(old self) }
   claim terminates
   claim if succeeds {
     @has_one_member(core) and @has_ended(old @cores.states, :restore, fault?.stage, result)
@@ -34,7 +39,11 @@ pub fn Machine.restore_core(edit self, core: Int, fault: Fault? = none) -> Outco
 pub fn Machine.suspend(edit self, cores: CoreSet, fault: Fault? = none) -> Outcome fails Refusal {
   claim succeeds == (old self).can_start(:suspend, cores, fault)
   claim never panics except [too_many_items]
-  claim if succeeds and result is :rolled_back(_) { @has_same_places(old self) }
+  claim if succeeds and result is :rolled_back(_) {
+    @has_same_places(old self) and @has_same_homes(old self)
+  }
+
+  claim if succeeds and result == :completed { @has_homes_from(old self, cores) }
   claim terminates
   claim if succeeds {
     identical(@cores.members, cores)
@@ -42,7 +51,10 @@ pub fn Machine.suspend(edit self, cores: CoreSet, fault: Fault? = none) -> Outco
   }
 
   @begin_suspend(cores, fault)
-  @finish()
+  spec begun = self
+  outcome = @finish()
+  proof if outcome == :completed { all_have_left(begun, self) }
+  outcome
 }
 
 // Brings back a set of offline cores, and whatever has its home on them, running every step at
@@ -50,7 +62,14 @@ pub fn Machine.suspend(edit self, cores: CoreSet, fault: Fault? = none) -> Outco
 pub fn Machine.resume(edit self, cores: CoreSet, fault: Fault? = none) -> Outcome fails Refusal {
   claim succeeds == (old self).can_start(:resume, cores, fault)
   claim never panics except [too_many_items]
-  claim if succeeds and result is :rolled_back(_) { @has_same_places(old self) }
+  claim if succeeds and result is :rolled_back(_) {
+    @has_same_places(old self) and @has_same_homes(old self)
+  }
+
+  claim if succeeds and result == :completed {
+    @has_brought_home(old self) and @has_taken_homes(old self)
+  }
+
   claim terminates
   claim if succeeds {
     identical(@cores.members, cores)
@@ -114,11 +133,13 @@ fn Machine.start(edit self, goal: Goal, cores: CoreSet, fault: Fault?) fails Ref
   }
 
   prove every item: Item {
-    @cores.change is some(change) and @can_return_to_origin(item, change)
+    @cores.change is some(change) and @snapshot().has_fair_origin(item, change)
+  } by {
+    is_placed_at_rest(old self, item)
   }
 
   @log.push(:began(@cores.lowest, goal))
-  @log_progress(none)
+  log_progress(edit @log, @cores, none)
 }
 
 // Does one batch of the current stage on one core, and returns the outcome if that ends the change.
@@ -129,6 +150,11 @@ pub fn Machine.step(edit self) -> Outcome? fails Refusal {
   claim if succeeds and result is some(:rolled_back(_)) { @is_all_at_origins() }
   claim if old @cores.change is some(change) { @keeps_to_batch(old self, change.stage) }
   claim if succeeds { @is_nearer_its_end(old self) }
+  claim if succeeds { @has_right_homes(old self, result) }
+  claim if succeeds and result == :completed and (old @cores).is_going_to(:resume) {
+    @has_brought_home(old self)
+  }
+
   claim terminates
   claim if succeeds { @follows(old self, (old self).failing_stage(), result) }
 
@@ -150,9 +176,16 @@ fn Machine.finish_turn(edit self, core: Int, stage: Stage) -> Outcome? {
   claim if result is some(:rolled_back(_)) { @is_all_at_origins() }
   claim @log.shows_at_most(old @log, moves: 0, drains: 0)
   claim @is_at_later_turn(old self)
+  claim @has_right_homes(old self, result) and @has_same_places(old self)
+  claim if result == :completed and (old @cores).is_going_to(:resume) {
+    @has_brought_home(old self)
+  }
+
   claim terminates
   claim @follows(old self, (old self).failing_stage(), result)
 
+  spec before = @snapshot()
+  proof is_back_at_origins(before)
   outcome = @cores.finish_turn()
   @homes_seen = 0
   is_open = @cores.states[core] == :online
@@ -166,7 +199,8 @@ fn Machine.finish_turn(edit self, core: Int, stage: Stage) -> Outcome? {
     @interrupts.forget_homes(@cores.members)
   }
 
-  @log_progress(outcome)
+  proof turn_keeps_journal(before, @snapshot())
+  log_progress(edit @log, @cores, outcome)
   outcome
 }
 
@@ -175,12 +209,27 @@ pub fn Machine.finish(edit self) -> Outcome fails Refusal {
   claim succeeds == (old @cores.change is not none)
   claim never panics except [too_many_items]
   claim if succeeds and result is :rolled_back(_) { @is_all_at_origins() }
+  claim if succeeds { @has_right_homes(old self, result) }
+  claim if succeeds and result == :completed and (old @cores).is_going_to(:resume) {
+    @has_brought_home(old self)
+  }
+
   claim terminates
   claim if succeeds { @follows(old self, (old self).failing_stage(), result) }
 
   loop {
     decreases (@stage_rank(), @cores_left(), @backlog())
     invariant identical(self, old self) or @follows(old self, (old self).failing_stage(), none)
+    invariant if @cores.change is some(change)
+        and change.goal == :suspend
+        and change.failed is not none {
+      every item: Item {
+        unless_in(@cores.members, @home_of(item))
+          == unless_in(@cores.members, (old self).home_of(item))
+      }
+    } else {
+      @has_given_homes(old self)
+    }
 
     if @step() is some(outcome) { return outcome }
   }
@@ -253,14 +302,19 @@ fn Machine.move_tasks(edit self, core: Int) -> Bool {
   proved require @is_at(core, :move_tasks)
   claim @has_run_batch(old self, core, :move_tasks, result)
 
+  gives_home = @cores.is_going_to(:suspend)
   for done in 0..@batch_size {
     invariant @is_all_reported() and @can_roll_back()
     invariant @log.shows_at_most(old @log, moves: done, drains: 0)
+    invariant @tasks.has_placed_well((old self).tasks)
+    invariant @tasks.has_cleared((old self).tasks, @cores.members, gives_home)
     invariant @work_left(core, :move_tasks) == (old self).work_left(core, :move_tasks) - done
 
-    move = @tasks.evict_second(core) else break
-    if @is_going_to(:suspend) { @tasks.give_home(move, was_running: false) }
+    spec before = @snapshot()
+    move = @tasks.evict_second(core, gives_home) else break
+    prove @cores.states.get(move.to) == :online and not @cores.members.includes(move.to)
     @journal.push(:task(move))
+    proof move_can_be_undone(before, @snapshot(), :task(move))
     @log.report(:task(move.id), move)
   }
 
@@ -276,8 +330,10 @@ fn Machine.move_timers(edit self, core: Int) -> Bool {
     invariant @log.shows_at_most(old @log, moves: done, drains: 0)
     invariant @work_left(core, :move_timers) == (old self).work_left(core, :move_timers) - done
 
+    spec before = @snapshot()
     (timer, to) = @timers.evict(core) else break
     @journal.push(:timer(timer, u32(core)))
+    proof move_can_be_undone(before, @snapshot(), :timer(timer, u32(core)))
     @log.push(:moved(:timer(timer), core, to))
   }
 
@@ -288,15 +344,20 @@ fn Machine.redirect_interrupts(edit self, core: Int) -> Bool {
   proved require @is_at(core, :redirect_interrupts)
   claim @has_run_batch(old self, core, :redirect_interrupts, result)
 
+  gives_home = @cores.is_going_to(:suspend)
   for done in 0..@batch_size {
     invariant @is_all_reported() and @can_roll_back()
     invariant @log.shows_at_most(old @log, moves: done, drains: 0)
+    invariant @interrupts.has_placed_well((old self).interrupts)
+    invariant @interrupts.has_cleared((old self).interrupts, @cores.members, gives_home)
     invariant @work_left(core, :redirect_interrupts)
       == (old self).work_left(core, :redirect_interrupts) - done
 
-    move = @interrupts.evict_first(core) else break
-    if @is_going_to(:suspend) { @interrupts.give_home(move, was_running: false) }
+    spec before = @snapshot()
+    move = @interrupts.evict_first(core, gives_home, is_running: false) else break
+    prove @cores.states.get(move.to) == :online and not @cores.members.includes(move.to)
     @journal.push(:interrupt(move))
+    proof move_can_be_undone(before, @snapshot(), :interrupt(move))
     @log.report(:interrupt(move.id), move)
   }
 
@@ -312,9 +373,11 @@ fn Machine.final_pause(edit self, core: Int) {
 
   @log.push(:paused(core, @mailboxes[core].size, @tasks.count(core)))
   _ = @drain_calls(core)
-  if @tasks.evict_first(core) is some(move) {
-    if @is_going_to(:suspend) { @tasks.give_home(move, was_running: true) }
+  spec before = @snapshot()
+  if @tasks.evict_first(core, @cores.is_going_to(:suspend), is_running: true) is some(move) {
+    prove @cores.states.get(move.to) == :online and not @cores.members.includes(move.to)
     @journal.push(:task(move))
+    proof move_can_be_undone(before, @snapshot(), :task(move))
     @log.report(:task(move.id), move)
   }
 }
@@ -325,15 +388,15 @@ fn Machine.return_interrupts(edit self, core: Int) -> Bool {
   proved require @is_at(core, :return_interrupts)
   claim @has_run_batch(old self, core, :return_interrupts, result)
 
-  homes = if @is_going_to(:resume) { @interrupts.homes.count(core) } else { 0 }
+  homes = if @cores.is_going_to(:resume) { @interrupts.homes.count(core) } else { 0 }
   has_review = @cores.is_last_turn()
   for done in 0..@batch_size {
     invariant @is_all_reported() and @can_roll_back()
     invariant @log.shows_at_most(old @log, moves: done, drains: 0)
-    invariant @work_left(core, :return_interrupts)
-      == max((old self).work_left(core, :return_interrupts) - done, 0)
+    invariant @is_homecoming_on_track(@interrupts, :return_interrupts)
+    invariant @has_done(old self, core, :return_interrupts, done)
 
-    spec before = self
+    spec before = @snapshot()
     var next: Move<Interrupt>? = none
     if @homes_seen < homes {
       next = @interrupts.bring_home(core, @homes_seen)
@@ -343,9 +406,11 @@ fn Machine.return_interrupts(edit self, core: Int) -> Bool {
     }
 
     if next is some(move) {
-      proof was_at_origin(before, :interrupt(move.id))
       @journal.push(:interrupt(move))
+      proof move_can_be_undone(before, @snapshot(), :interrupt(move))
       @log.report(:interrupt(move.id), move)
+    } else {
+      proof nothing_has_moved(before, @snapshot())
     }
 
     if @homes_seen >= homes and (not has_review or @interrupts.is_reviewed()) { return true }
@@ -358,15 +423,15 @@ fn Machine.return_tasks(edit self, core: Int) -> Bool {
   proved require @is_at(core, :return_tasks)
   claim @has_run_batch(old self, core, :return_tasks, result)
 
-  homes = if @is_going_to(:resume) { @tasks.homes.count(core) } else { 0 }
+  homes = if @cores.is_going_to(:resume) { @tasks.homes.count(core) } else { 0 }
   has_review = @cores.is_last_turn()
   for done in 0..@batch_size {
     invariant @is_all_reported() and @can_roll_back()
     invariant @log.shows_at_most(old @log, moves: done, drains: 0)
-    invariant @work_left(core, :return_tasks)
-      == max((old self).work_left(core, :return_tasks) - done, 0)
+    invariant @is_homecoming_on_track(@tasks, :return_tasks)
+    invariant @has_done(old self, core, :return_tasks, done)
 
-    spec before = self
+    spec before = @snapshot()
     var next: Move<Task>? = none
     if @homes_seen < homes {
       next = @tasks.bring_home(core, @homes_seen)
@@ -376,9 +441,11 @@ fn Machine.return_tasks(edit self, core: Int) -> Bool {
     }
 
     if next is some(move) {
-      proof was_at_origin(before, :task(move.id))
       @journal.push(:task(move))
+      proof move_can_be_undone(before, @snapshot(), :task(move))
       @log.report(:task(move.id), move)
+    } else {
+      proof nothing_has_moved(before, @snapshot())
     }
 
     if @homes_seen >= homes and (not has_review or @tasks.is_reviewed()) { return true }
@@ -387,13 +454,12 @@ fn Machine.return_tasks(edit self, core: Int) -> Bool {
   false
 }
 
-// Whether the change has this goal, and isn't being rolled back.
-fn Machine.is_going_to(self, goal: Goal) -> Bool {
-  @cores.change is some(change) and change.goal == goal and change.failed is none
-}
-
 // Logs the stage that a core has just entered, or else the end of the change.
-fn Machine.log_progress(edit self, outcome: Outcome?) {
-  if @cores.change is some(change) { @log.push(:entered(change.core, change.stage)) }
-  if outcome is some(ending) { @log.push(:ended(@cores.lowest, ending)) }
+fn log_progress(edit log: EventLog, cores: Lifecycle, outcome: Outcome?) {
+  claim log.shows_at_most(old log, moves: 0, drains: 0)
+  claim identical(log.sightings, old log.sightings) and (old log.events).is_prefix_of(log.events)
+  claim every core: Int { log.drained_on(core) == (old log).drained_on(core) }
+
+  if cores.change is some(change) { log.push(:entered(change.core, change.stage)) }
+  if outcome is some(ending) { log.push(:ended(cores.lowest, ending)) }
 }

@@ -74,5 +74,7 @@ pub CoreIter is Iterator {
 // For proofs
 
 pub spec fn CoreSet.includes(self, core: Int) -> Bool {
+  opaque
+
   any run in @runs { run.first <= core <= run.last }
 }

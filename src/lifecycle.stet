@@ -117,6 +117,11 @@ fn Lifecycle.has_online_core_besides(self, members: CoreSet) -> Bool {
   false
 }
 
+// Whether the change has this goal, and isn't being rolled back.
+pub fn Lifecycle.is_going_to(self, goal: Goal) -> Bool {
+  @change is some(change) and change.goal == goal and change.failed is none
+}
+
 // Returns none if the change has several.
 pub fn Lifecycle.only_member(self) -> Int? {
   if @lowest == @highest { @lowest } else { none }

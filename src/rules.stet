@@ -98,6 +98,8 @@ spec fn Machine.has_begun(self, before: Machine, goal: Goal, fault: Fault?) -> B
   @goes_on(before.cores.states, goal, fault?.stage)
     and @log.shows_at_most(before.log, moves: 0, drains: 0)
     and @has_same_places(before)
+    and identical(@tasks, before.tasks)
+    and identical(@interrupts, before.interrupts)
     and every item: Item { @core_of(item) is none or @origin(item) == @core_of(item) }
 }
 
@@ -134,9 +136,10 @@ spec fn Machine.keeps_other_cores(self, before: [CoreState]) -> Bool {
 }
 
 spec fn Machine.follows(self, before: Machine, failing: Stage?, outcome: Outcome?) -> Bool {
-  Change { goal, .. } = before.cores.change else return false
+  Change { goal, failed, .. } = before.cores.change else return false
   identical(@cores.members, before.cores.members) and match outcome {
     none => @goes_on(before.cores.states, goal, failing)
+      and (failed is none or @cores.change?.failed == failed)
     some(ending) => @has_ended(before.cores.states, goal, failing, ending)
   }
 }
@@ -210,7 +213,12 @@ spec fn Machine.work_left(self, core: Int, stage: Stage) -> Int {
 }
 
 spec fn Machine.returns_left<Kind>(self, roster: Roster<Kind>, core: Int) -> Int {
-  homes = if @is_going_to(:resume) { max(roster.homes.given(core) - @homes_seen, 0) } else { 0 }
+  homes = if @cores.is_going_to(:resume) {
+    max(roster.homes.given(core) - @homes_seen, 0)
+  } else {
+    0
+  }
+
   homes + if @cores.is_last_turn() { roster.displaced.unreviewed } else { 0 }
 }
 
@@ -234,8 +242,19 @@ spec fn Machine.has_run_batch(
 ) -> Bool {
   @keeps_change(before)
     and @keeps_to_batch(before, stage)
-    and @work_left(core, stage) == max(before.work_left(core, stage) - @batch_size, 0)
+    and @has_done(before, core, stage, @batch_size)
     and is_done == (@work_left(core, stage) == 0)
+    and @has_given_homes(before)
+}
+
+// A resume may get further, since a displaced item that goes home no longer needs reviewing.
+spec fn Machine.has_done(self, before: Machine, core: Int, stage: Stage, count: Int) -> Bool {
+  left = max(before.work_left(core, stage) - count, 0)
+  if @cores.is_going_to(:resume) {
+    @work_left(core, stage) <= left
+  } else {
+    @work_left(core, stage) == left
+  }
 }
 
 // This falls with each stage, whether or not one fails, and is 0 once the change has ended.
