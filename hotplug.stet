@@ -166,6 +166,20 @@ pub type Machine {
   ] {
     @keeps_change(old self) and @backlog() <= (old self).backlog()
   }
+  // Nothing that's done between steps lets a change move an item a second time.
+  claim every pub method except [
+    begin,
+    begin_suspend,
+    begin_resume,
+    step,
+    finish,
+    remove_core,
+    restore_core,
+    suspend,
+    resume,
+  ] {
+    every item: Item { not @may_move(item) or (old self).may_move(item) }
+  }
   // The batch that steps keep to is the one that the caller chose, and all_cores stays all of them.
   claim every method { @batch_size == old @batch_size }
   claim every core: Int {

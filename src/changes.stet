@@ -44,6 +44,7 @@ pub fn Machine.suspend(edit self, cores: CoreSet, fault: Fault? = none) -> Outco
   }
 
   claim if succeeds and result == :completed { @has_homes_from(old self, cores) }
+  claim if succeeds and result == :completed { @has_moved_nothing_twice(old self) }
   claim terminates
   claim if succeeds {
     identical(@cores.members, cores)
@@ -70,6 +71,7 @@ pub fn Machine.resume(edit self, cores: CoreSet, fault: Fault? = none) -> Outcom
     @has_brought_home(old self) and @has_taken_homes(old self)
   }
 
+  claim if succeeds and result == :completed { @has_moved_nothing_twice(old self) }
   claim terminates
   claim if succeeds {
     identical(@cores.members, cores)
@@ -155,6 +157,8 @@ pub fn Machine.step(edit self) -> Outcome? fails Refusal {
     @has_brought_home(old self)
   }
 
+  claim if succeeds { @has_moved_once(old self) }
+  claim if succeeds { @keeps_order(old self, result) }
   claim terminates
   claim if succeeds { @follows(old self, (old self).failing_stage(), result) }
 
@@ -181,6 +185,7 @@ fn Machine.finish_turn(edit self, core: Int, stage: Stage) -> Outcome? {
     @has_brought_home(old self)
   }
 
+  claim @has_moved_once(old self) and @keeps_order(old self, result)
   claim terminates
   claim @follows(old self, (old self).failing_stage(), result)
 
@@ -214,12 +219,14 @@ pub fn Machine.finish(edit self) -> Outcome fails Refusal {
     @has_brought_home(old self)
   }
 
+  claim if succeeds and result == :completed { @has_moved_once(old self) }
   claim terminates
   claim if succeeds { @follows(old self, (old self).failing_stage(), result) }
 
   loop {
     decreases (@stage_rank(), @cores_left(), @backlog())
     invariant identical(self, old self) or @follows(old self, (old self).failing_stage(), none)
+    invariant @cores.change?.failed is not none or @has_moved_once(old self)
     invariant if @cores.change is some(change)
         and change.goal == :suspend
         and change.failed is not none {
@@ -302,17 +309,20 @@ fn Machine.move_tasks(edit self, core: Int) -> Bool {
   proved require @is_at(core, :move_tasks)
   claim @has_run_batch(old self, core, :move_tasks, result)
 
+  proof members_are_closed(self)
   gives_home = @cores.is_going_to(:suspend)
   for done in 0..@batch_size {
     invariant @is_all_reported() and @can_roll_back()
     invariant @log.shows_at_most(old @log, moves: done, drains: 0)
+    invariant @has_moved_once(old self)
+    invariant @tasks.loads.only_fills_open_cores((old self).tasks.loads)
     invariant @tasks.has_placed_well((old self).tasks)
     invariant @tasks.has_cleared((old self).tasks, @cores.members, gives_home)
     invariant @work_left(core, :move_tasks) == (old self).work_left(core, :move_tasks) - done
 
     spec before = @snapshot()
     move = @tasks.evict_second(core, gives_home) else break
-    prove @cores.states.get(move.to) == :online and not @cores.members.includes(move.to)
+    prove (old self).tasks.loads.accepts(move.to) and not @cores.members.includes(move.to)
     @journal.push(:task(move))
     proof move_can_be_undone(before, @snapshot(), :task(move))
     @log.report(:task(move.id), move)
@@ -328,6 +338,7 @@ fn Machine.move_timers(edit self, core: Int) -> Bool {
   for done in 0..@batch_size {
     invariant @is_all_reported() and @can_roll_back()
     invariant @log.shows_at_most(old @log, moves: done, drains: 0)
+    invariant @has_moved_once(old self)
     invariant @work_left(core, :move_timers) == (old self).work_left(core, :move_timers) - done
 
     spec before = @snapshot()
@@ -344,10 +355,13 @@ fn Machine.redirect_interrupts(edit self, core: Int) -> Bool {
   proved require @is_at(core, :redirect_interrupts)
   claim @has_run_batch(old self, core, :redirect_interrupts, result)
 
+  proof members_are_closed(self)
   gives_home = @cores.is_going_to(:suspend)
   for done in 0..@batch_size {
     invariant @is_all_reported() and @can_roll_back()
     invariant @log.shows_at_most(old @log, moves: done, drains: 0)
+    invariant @has_moved_once(old self)
+    invariant @interrupts.loads.only_fills_open_cores((old self).interrupts.loads)
     invariant @interrupts.has_placed_well((old self).interrupts)
     invariant @interrupts.has_cleared((old self).interrupts, @cores.members, gives_home)
     invariant @work_left(core, :redirect_interrupts)
@@ -355,7 +369,7 @@ fn Machine.redirect_interrupts(edit self, core: Int) -> Bool {
 
     spec before = @snapshot()
     move = @interrupts.evict_first(core, gives_home, is_running: false) else break
-    prove @cores.states.get(move.to) == :online and not @cores.members.includes(move.to)
+    prove (old self).interrupts.loads.accepts(move.to) and not @cores.members.includes(move.to)
     @journal.push(:interrupt(move))
     proof move_can_be_undone(before, @snapshot(), :interrupt(move))
     @log.report(:interrupt(move.id), move)
@@ -371,11 +385,12 @@ fn Machine.final_pause(edit self, core: Int) {
   claim @has_run_batch(old self, core, :power_off, is_done: true)
   claim @mailboxes[core].size == 0 and @tasks.loads.load(core) == 0
 
+  proof members_are_closed(self)
   @log.push(:paused(core, @mailboxes[core].size, @tasks.count(core)))
   _ = @drain_calls(core)
   spec before = @snapshot()
   if @tasks.evict_first(core, @cores.is_going_to(:suspend), is_running: true) is some(move) {
-    prove @cores.states.get(move.to) == :online and not @cores.members.includes(move.to)
+    prove (old self).tasks.loads.accepts(move.to) and not @cores.members.includes(move.to)
     @journal.push(:task(move))
     proof move_can_be_undone(before, @snapshot(), :task(move))
     @log.report(:task(move.id), move)
@@ -393,8 +408,10 @@ fn Machine.return_interrupts(edit self, core: Int) -> Bool {
   for done in 0..@batch_size {
     invariant @is_all_reported() and @can_roll_back()
     invariant @log.shows_at_most(old @log, moves: done, drains: 0)
+    invariant @has_moved_once(old self)
     invariant @is_homecoming_on_track(@interrupts, :return_interrupts)
     invariant @has_done(old self, core, :return_interrupts, done)
+    invariant done == 0 or @work_left(core, :return_interrupts) > 0
 
     spec before = @snapshot()
     var next: Move<Interrupt>? = none
@@ -428,8 +445,10 @@ fn Machine.return_tasks(edit self, core: Int) -> Bool {
   for done in 0..@batch_size {
     invariant @is_all_reported() and @can_roll_back()
     invariant @log.shows_at_most(old @log, moves: done, drains: 0)
+    invariant @has_moved_once(old self)
     invariant @is_homecoming_on_track(@tasks, :return_tasks)
     invariant @has_done(old self, core, :return_tasks, done)
+    invariant done == 0 or @work_left(core, :return_tasks) > 0
 
     spec before = @snapshot()
     var next: Move<Task>? = none

@@ -34,6 +34,10 @@ pub fn EventLog.push(edit self, event: Event) {
     @drained_on(core) == (old self).drained_on(core) + drained_by(event, core)
   }
 
+  claim every item: Item {
+    @moves_of(item) == (old self).moves_of(item) + Int(is_move_of(event, item))
+  }
+
   claim @events == old @events + [event] and identical(@sightings, after(old @sightings, event))
 
   @events.push(event)
@@ -45,6 +49,10 @@ pub fn EventLog.report<Kind>(edit self, item: Item, move: Move<Kind>) {
   proved require @sighting(item) == sighting_on(move.from, move.was_displaced)
   claim @shows_at_most(old self, moves: 1, drains: 0)
   claim every core: Int { @drained_on(core) == (old self).drained_on(core) }
+  claim every other: Item {
+    @moves_of(other) <= (old self).moves_of(other) + Int(other == item)
+  }
+
   claim @has_only_seen(old self, item, sighting_on(move.to, move.is_displaced))
   claim (old @events).is_prefix_of(@events)
   claim if move.is_displaced {
@@ -66,9 +74,19 @@ pub spec fn EventLog.sighting(self, item: Item) -> Sighting? { @sightings.get(it
 pub spec fn EventLog.move_count(self) -> Int { @events.count(event => event is :moved(_, _, _)) }
 pub spec fn EventLog.drain_count(self) -> Int { @events.count(event => event is :drained(_)) }
 
+pub spec fn EventLog.moves_of(self, item: Item) -> Int {
+  @events.count(event => is_move_of(event, item))
+}
+
+spec fn is_move_of(event: Event, item: Item) -> Bool {
+  event is :moved(moved, _, _) and moved == item
+}
+
 // Whether the events since then show at most this many moves and drained calls.
 pub spec fn EventLog.shows_at_most(self, before: EventLog, moves: Int, drains: Int) -> Bool {
-  @move_count() <= before.move_count() + moves and @drain_count() <= before.drain_count() + drains
+  @move_count() <= before.move_count() + moves
+    and @drain_count() <= before.drain_count() + drains
+    and (moves > 0 or every item: Item { @moves_of(item) == before.moves_of(item) })
 }
 
 // The calls that the events show this core to have run, oldest first.

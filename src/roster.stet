@@ -128,6 +128,8 @@ pub fn Roster.set_permitted(edit self, id: Id<Kind>, take permitted: CoreSet) ->
       and (old self).is_start_of(move)
       and @has_placed(old self, move)
       and identical(@find(id)?.permitted, some(permitted))
+      and @find(id) is some(resident)
+      and (@may_place(resident) or (move.to == move.from and not @loads.accepts(move.to)))
       and @home(id) is none
       and @keeps_other_homes(old self, id)
   } else {
@@ -489,6 +491,7 @@ pub spec fn Roster.has_evicted(
   move = evicted else return @keeps_all(before)
   @has_moved(before, move)
     and move.from == core
+    and before.loads.accepts(move.to)
     and @find(move.id)?.can_undo == true
     and @loads.load(core) == before.loads.load(core) - 1
 }
