@@ -1,7 +1,7 @@
 # hotplug
-A kernel state machine that removes and restores the cores of a simulated machine. It moves a core's
-tasks, timers and interrupts in batches, logs where each one went, and rolls back if a stage fails.
-You can make any stage fail. It uses no ports.
+A kernel state machine that removes and restores the cores of a simulated machine, or suspends and
+resumes a set of them. It moves a core's tasks, timers and interrupts in batches, logs where each
+one went, and rolls back if a stage fails. You can make any stage fail. It uses no ports.
 
 Add it to your program with `stet add PATH/TO/THIS/FOLDER kernel/hotplug`.
 
@@ -52,19 +52,59 @@ A rollback reopens or closes the core, undoes the moves newest first (`undo_move
 the opposite direction's remaining stages. If nothing else happened meanwhile, every task, timer and
 interrupt is where it was, in the same order. Calls that were drained stay run.
 
+## Suspending and resuming
+```stet
+import kernel/hotplug { CoreSet, Fault, Machine }
+
+fn main() {
+  var machine = Machine.new(8)
+  for _ in 0..800 { _ = machine.spawn_task(machine.all_cores) }
+  spare = CoreSet.range(1, 8)
+  running = machine.tasks_on(5)[0]
+
+  // This fails after cores 1 to 4 have gone offline, and all eight end up as they were.
+  _ = machine.suspend(spare, Fault { stage: :power_off, core: 5 })
+
+  // Each of 700 tasks moves once, to core 0.
+  if machine.suspend(spare) == :completed and machine.home_of_task(running) == 5 {
+    Console.print("core 0 has {machine.tasks_on(0).size} tasks")
+  }
+
+  if machine.resume(spare) == :completed and machine.tasks_on(5)[0] == running {
+    Console.print("core 5 is running its task again")
+  }
+}
+```
+
+A suspend has a removal's stages, and a resume a restoration's. Each stage is done for every core of
+the set, lowest first, before the next starts, and each core has its own final pause. The log has
+one `began` and one `ended`, which name the lowest core. If a stage fails on any core, the log names
+both, and the whole change rolls back and leaves every home as it was.
+
+When a suspend moves a task or interrupt off a core that it permits, that core becomes its *home*,
+unless it has one. It loses its home when a resume or restoration of that core completes, or when
+it's given permitted cores again. Timers have no home, and stay where they were moved.
+
+A resume moves whatever has its home in the set to the back of that core's queue: first the task
+that was running at the pause, and then the rest in the order that they left. After that, any other
+displaced item that permits a core of the set goes to its permitted core that has the fewest.
+Nothing else moves. Any offline core can be resumed, however it left.
+
 ## Calls
 | For | Methods of `Machine` |
 |-|-|
 | A machine | `new(core_count, batch_size = 32)`, `core_count`, `state_of`, `take_log` |
-| A whole change | `remove_core(core, fault)`, `restore_core(core, fault)` |
-| A batch at a time | `begin(goal, core, fault)`, `step`, `finish`, `change`, `fail_stage` |
-| Tasks | `spawn_task`, `end_task`, `set_task_cores`, `switch_task`, `core_of_task`, `tasks_on` |
+| A whole change | `remove_core(core, fault)`, `restore_core(core, fault)`, `suspend(cores, fault)`, `resume(cores, fault)` |
+| A batch at a time | `begin(goal, core, fault)`, `begin_suspend(cores, fault)`, `begin_resume(cores, fault)`, `step`, `finish`, `fail_stage` |
+| What's under way | `change` for the goal, core and stage, `changing_cores` for the set |
+| Tasks | `spawn_task`, `end_task`, `set_task_cores`, `switch_task`, `core_of_task`, `home_of_task`, `tasks_on` |
 | Timers | `arm_timer`, `cancel_timer`, `fire_timers`, `core_of_timer`, `timers_on` |
-| Interrupts | `add_interrupt`, `remove_interrupt`, `set_interrupt_cores`, `core_of_interrupt`, `interrupts_on` |
+| Interrupts | `add_interrupt`, `remove_interrupt`, `set_interrupt_cores`, `core_of_interrupt`, `home_of_interrupt`, `interrupts_on` |
 | Cross-core calls | `send_call`, `run_calls`, `calls_on` |
 
-The fault is optional. `Fault { stage, after_batches }` fails that stage after so many batches, or at
-its end if it has fewer. A request that can't be met fails with a `Refusal`, such as
+The fault is optional. `Fault { stage, after_batches, core }` fails that stage after so many batches
+on that core, or at its end there if it has fewer. Without a core, it strikes the lowest. Only one
+change can be under way at a time. A request that can't be met fails with a `Refusal`, such as
 `last_online_core`, and changes nothing. The log grows until you take it. You can compare ids and
 key a Map by them, but use an id only with the machine that gave it out.
 
@@ -76,6 +116,12 @@ even if it's the pause. If an item doesn't permit the core that has the fewest, 
 each core that it does permit, which took up to 5 µs for 2,048 of them.
 Restoring a core looks at every displaced task and interrupt, a batch at a time.
 
+A suspend or resume takes time in proportion to cores plus items, apart from that cost of placing
+an item. bench/suspend.stet suspends 4,095 of 4,096 cores that have a million tasks, and resumes
+them. Each way makes 999,755 moves, and took about 0.3 s. A resume looks once at each displaced
+item, and once at each that was given a home in its set, even if it has since lost that or ended.
+Beginning and ending a change each visit every core of its set.
+
 ## What's proved, and what isn't
 These are proved of `Machine`, down through its queues, heaps and counts, whatever you call between
 the steps. An *item* is a task, a timer or an interrupt.
@@ -85,19 +131,27 @@ the steps. An *item* is a task, a timer or an interrupt.
   changes its permitted cores only by the call that asks for that, and a timer keeps its deadline.
   `fire_timers` returns exactly the timers that are due. A pending call stays in its place in line
   until `run_calls` returns it or the log shows it drained, once.
-- **The last online core can't be removed.** Any other can, and any offline core can be restored,
-  unless a change is under way or the fault names a stage that the change doesn't have.
+- **The last online core can't be removed or suspended.** Any set of online cores that leaves
+  another online can go, and any set of offline ones can come back, unless it's empty, a change is
+  under way, or the fault names a stage or core that the change doesn't have.
 - **Items are placed and moved only onto online cores,** and onto a core that they don't permit only
   if none that they permit is online.
 - **What's displaced has a notice, and returns.** Its latest notice names the core that it's on, and
-  it gets a new one if it's given other permitted cores and is still displaced. Once a core's
-  restoration or rollback has ended with it online, nothing that permits it is displaced.
+  it gets a new one if it's given other permitted cores and is still displaced. Once a change or its
+  rollback has ended with a core online, nothing that permits it is displaced.
 - **The log shows every move.** If you know where each item was created, the log tells you where it
   is now, and each `moved` event starts where the last one left it.
 - **A change completes unless a stage is made to fail,** and has then been through every stage, in
-  order. Otherwise it's rolled back, and names that stage. No other core's state changes.
-- **A rollback restores the core's state, and puts each item back on its old core.** That leaves out
-  items that have been created, or given other permitted cores, since the change began.
+  order, and each stage through every core of the set, lowest first. Otherwise it's rolled back, and
+  names that stage. No other core's state changes.
+- **A rollback restores the state of every core, and puts each item back on its old core, with its
+  old home.** That leaves out items that have been created, or given other permitted cores, since
+  the change began.
+- **A change that completes has moved nothing twice.** The log shows it moving only what's on a
+  leaving core, is displaced though it permits an online core, or is away from a home being resumed.
+- **Homes are given and lost just as described above.** A home is a core that its item permits, and
+  between changes it's offline.
+- **Once a resume completes, whatever had its home in the set is on that core.**
 - **A step keeps to its batch.** It logs at most a batch of moves or of drained calls, and the final
   pause at most a batch of calls and one move. The batch size never changes.
 - **Every change ends.** Each step brings it nearer its end, and no call in between sets it back.
@@ -109,18 +163,20 @@ the steps. An *item* is a task, a timer or an interrupt.
 The proofs assume that memory doesn't run out, and that std works as it says.
 
 These are only tested:
-- The order of a core's queues, even after a rollback, and that it's the running task that waits for
-  the pause. The order in which timers are listed and fired.
-- That work goes to the core that has the fewest, and that nothing moves without need.
+- The order of a core's queues, even after a rollback or a resume, and that it's the running task
+  that waits for the pause. The order in which timers are listed and fired.
+- That work goes to the core that has the fewest, and that a rollback, or new permitted cores, move
+  nothing without need.
 - What a rollback does with an item that was created or given other permitted cores meanwhile.
-- Which batch a fault strikes at, which `Refusal` is given, and that an id is never reused.
+- Which core and batch a fault strikes at, which `Refusal` is given, and that an id is never reused.
 - The log's other events, such as `entered` and `paused`.
 - What `CoreSet.iter` yields.
+- How time grows. test/large.sh runs bench/suspend.stet, and a test counts a resume's steps.
 
-The tests fail each stage at each batch, and make refused requests between the steps. They also
-follow random histories on up to 135 cores with a plain model, which learns of moves from the log
-and compares every queue, in order, after each action. test/importer.sh runs them again, with the
-example above, from a project that imports the package.
+The tests fail each stage at each batch on each core of a set, and make refused requests between the
+steps. They also follow random histories on up to 135 cores with a plain model, which learns of
+moves from the log and compares every queue, in order, and every home after each action.
+test/importer.sh runs them again, with the examples above, from a project that imports the package.
 
 `stet prove --list-claims` lists the claims. A program that imports the package proves some of them
 again, which makes its first `stet prove` take about a minute.

@@ -1,5 +1,6 @@
-// A simulated machine whose cores can be taken offline and brought back. Whatever lives on a core
-// is moved away in batches, by ordered stages, and is put back if a stage fails.
+// A simulated machine whose cores can be taken offline and brought back, singly or as a set.
+// Whatever lives on a core is moved away in batches, by ordered stages, and is put back if a stage
+// fails.
 //
 // Cores are numbered from 0. A call that fails with a Refusal changes nothing.
 

@@ -1,6 +1,6 @@
 #!/bin/sh
-# Runs tests/ and README.md's example from another project. Code in this folder is allowed more than
-# an importer is, such as comparing records that have private fields, so passing here isn't enough.
+# Runs tests/ and README.md's examples from another project. Code in this folder is allowed more
+# than an importer is, such as comparing records with private fields, so passing here isn't enough.
 set -eu
 
 package=$PWD
@@ -10,7 +10,12 @@ cd "$project"
 stet new . tool empty
 stet add "$package" kernel/hotplug
 
-sed -n '/^```stet$/,/^```$/ { /^```/!p; }' "$package/README.md" > src/main.stet
+use_example() {
+  awk -v wanted="$1" '/^```/ { inside = /stet/ && ++seen == wanted; next } inside' \
+    "$package/README.md" > src/main.stet
+}
+
+use_example 1
 mkdir tests
 for file in "$package"/tests/*.tests; do
   sed 's|^import hotplug|import kernel/hotplug|' "$file" > "tests/${file##*/}"
@@ -18,3 +23,8 @@ done
 
 stet test
 stet run | grep 'the task is back on core 2'
+
+use_example 2
+stet run > printed
+grep 'core 0 has 800 tasks' printed
+grep 'core 5 is running its task again' printed
