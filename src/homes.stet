@@ -80,7 +80,6 @@ pub fn Homes.forget_cores(edit self, cores: CoreSet) {
   var start = 0
   while cores.first_from(start) is some(core) {
     decreases @leavers.size - start
-    invariant start >= 0 and @leavers.size == old @leavers.size
     invariant every at, leavers in @leavers {
       if at < start and cores.includes(at) {
         leavers.slots.size == 0

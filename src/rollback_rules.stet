@@ -193,21 +193,13 @@ proof fn move_can_be_undone(before: Snapshot, after: Snapshot, entry: JournalEnt
   claim after.can_roll_back()
 
   unfold before.can_roll_back()
-  unfold after.can_roll_back()
   if after.cores.change is some(change) {
     item = item_of(entry)
     prove before.has_fair_origin(item, change) and before.can_return_to_origin(item, change)
+
+    // This is its first move, and a rollback moves nothing that has an origin, except to undo.
     prove before.origin(item) is none
       or (change.failed is none and before.origin(item) == source_of(entry))
-    prove every other: Item { after.has_fair_origin(other, change) } by {
-      prove before.has_fair_origin(other, change)
-      cases other == item
-    }
-
-    prove every other: Item { after.can_return_to_origin(other, change) } by {
-      prove before.can_return_to_origin(other, change)
-      cases other == item
-    }
   }
 }
 
@@ -222,9 +214,6 @@ proof fn nothing_has_moved(before: Snapshot, after: Snapshot) {
   }
 
   claim after.can_roll_back()
-
-  unfold before.can_roll_back()
-  unfold after.can_roll_back()
 }
 
 // The change has gone on to another turn. It leaves nothing in the journal when it stops undoing.
@@ -250,16 +239,6 @@ proof fn turn_keeps_journal(before: Snapshot, after: Snapshot) {
   claim after.can_roll_back()
 
   unfold before.can_roll_back()
-  unfold after.can_roll_back()
-  if before.cores.change is some(was) and after.cores.change is some(now) {
-    prove every core: Int {
-      was_online(after.cores, core, now) == was_online(before.cores, core, was)
-    }
-
-    prove if is_starting(was) { before.journal.size == 0 } by {
-      prove before.journal.size == 0 or before.leads_back(before.journal[0], was)
-    }
-  }
 }
 
 // Nothing is away from its origin before the first move, or once the journal has been undone.
@@ -272,8 +251,6 @@ proof fn is_back_at_origins(snapshot: Snapshot) {
       }
     }
   }
-
-  unfold snapshot.can_roll_back()
 }
 
 // The newest entry has been taken off the journal. Its item has gone back, unless it couldn't.
@@ -302,8 +279,6 @@ proof fn newest_entry_leads_back(snapshot: Snapshot) {
       and is_well_formed(entry)
       and (entry is not :timer(_, _) or snapshot.cores.states.get(source_of(entry)) == :online)
   }
-
-  unfold snapshot.can_roll_back()
 }
 
 proof fn rest_can_be_undone(before: Snapshot, after: Snapshot, entry: JournalEntry) {
@@ -311,24 +286,10 @@ proof fn rest_can_be_undone(before: Snapshot, after: Snapshot, entry: JournalEnt
   claim after.can_roll_back()
 
   unfold before.can_roll_back()
-  unfold after.can_roll_back()
   if after.cores.change is some(change) {
-    item = item_of(entry)
+    // By now, the same cores are online as when the change began.
     prove every core: Int {
       was_online(after.cores, core, change) == (after.cores.states.get(core) == :online)
-    }
-
-    prove before.journal[after.journal.size] == entry
-    prove before.leads_back(entry, change)
-    prove before.has_fair_origin(item, change) and before.can_return_to_origin(item, change)
-    prove every other: Item { after.has_fair_origin(other, change) } by {
-      prove before.has_fair_origin(other, change)
-      cases other == item
-    }
-
-    prove every other: Item { after.can_return_to_origin(other, change) } by {
-      prove before.can_return_to_origin(other, change)
-      cases other == item
     }
   }
 }
