@@ -179,4 +179,4 @@ moves from the log and compares every queue, in order, and every home after each
 test/importer.sh runs them again, with the examples above, from a project that imports the package.
 
 `stet prove --list-claims` lists the claims. A program that imports the package proves some of them
-again, which makes its first `stet prove` take about a minute.
+again, which makes its first `stet prove` take about two minutes.
