@@ -1,14 +1,15 @@
 # Notes
 
 ## Open questions
-- **When does a failed suspend take back the homes that it gave?** When its rollback ends. The
-  ticket says both that a rollback takes no home and that an item goes back with the home that it
-  had, so it's read as leaving every home as it was before the change. Each could go with its move.
-- **When does a resume move the displaced items that have no home in its set?** After all that do
-  have one, in the turn of its highest core, so those batches count on that core. Moved earlier,
-  they would be ahead of the task that was running, on cores that only look empty.
-- **Is a core of a suspend leaving before its own turn to close?** No. Like a core whose removal has
-  only begun, it's online and takes placements until then. Nothing is moved before all have closed.
+- **Does a failed suspend bring back a faulty core that it had already turned off?** Yes. The ticket
+  says that a faulty core stays offline once it has gone, but rule 5 says that every core ends up as
+  it was, and that's kept. The core keeps its mark, and stays off once a change to it completes.
+- **What if a core is marked while it's being restored or resumed?** If it's still offline or
+  closed, its next turn (`power_on` or `allow_placements`) fails, and the whole change rolls back.
+  If it's already online, the change goes on, since marking turns nothing off. That could fail too.
+- **Does a rollback give back a home on a core that was marked during the change?** No. Rule 5 is
+  read as undoing what the change did, and not what a caller did meanwhile, as with new permitted
+  cores. Otherwise the item would wait for ever for a core that's faulty and offline.
 
 ## Rules that must always hold
 1. An offline core owns no task, timer, interrupt or pending call.
@@ -25,6 +26,8 @@
 9. A request that's refused changes nothing.
 10. A suspend or resume that completes has moved nothing twice.
 11. Once a resume completes, nothing has been left away from a home in its set.
+12. No restoration or resume brings a faulty core back.
+13. A core is faulty only if a caller marked it, and it never loses the mark.
 
 ## Other rules
 - Draining a call runs it, so a rollback doesn't put it back.
@@ -56,3 +59,10 @@
   Such an item was placed there between steps, and is moved off like any other that was.
 - A set that's refused is blamed on its highest missing core, or its lowest that's in the wrong
   state. A suspend of every online core is blamed on the highest.
+- A failed suspend takes back the homes that it gave when its rollback ends, and not move by move.
+- A resume moves the displaced items that have no home in its set after all that do have one, in the
+  turn of its highest core, so those batches count on that core.
+- A core of a suspend is online, and takes placements, until its own turn to close. Nothing is moved
+  before all have closed.
+- A suspend gives homes on a faulty core as on any other, and they last until that core's final
+  pause ends.
