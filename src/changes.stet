@@ -249,6 +249,22 @@ pub fn Machine.state_of(self, core: Int) -> CoreState fails Refusal {
   @cores.state_of(core)
 }
 
+// Marks a core as faulty, for good. That moves nothing and turns nothing off.
+pub fn Machine.mark_faulty(edit self, core: Int) fails Refusal {
+  claim never panics
+
+  if @is_faulty(core) { return }
+  @cores.mark_faulty(core)
+  @log.push(:marked_faulty(core))
+}
+
+pub fn Machine.is_faulty(self, core: Int) -> Bool fails Refusal {
+  claim never panics
+
+  @check_core(core)
+  @cores.faulty[core]
+}
+
 // Returns the change that's under way, with the core and stage that the next step will work on.
 pub fn Machine.change(self) -> Change? {
   claim never panics

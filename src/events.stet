@@ -24,6 +24,7 @@ pub type Event =
   | paused(core: Int, calls: Int, tasks: Int)  // What was left for the final pause.
   | failed(core: Int, stage: Stage)  // The stages after this are the rollback.
   | ended(core: Int, outcome: Outcome)
+  | marked_faulty(core: Int)
 
 pub Item is Shown {
   fn text(self) -> Text {
@@ -50,6 +51,7 @@ pub Event is Shown {
       :failed(core, stage) => "core {core}: {stage.name} failed"
       :ended(core, :completed) => "core {core}: completed"
       :ended(core, :rolled_back(_)) => "core {core}: rolled back"
+      :marked_faulty(core) => "core {core}: marked as faulty"
     }
   }
 }

@@ -14,6 +14,7 @@ pub type Outcome = completed | rolled_back(Stage)
 
 pub type Lifecycle {
   pub readonly states: List<CoreState>,
+  pub readonly faulty: List<Bool>,  // Whether a caller has marked each core.
   pub readonly change: Change?,
   // The rest are about the latest change.
   pub readonly members: CoreSet = CoreSet.of([]),
@@ -47,12 +48,14 @@ pub fn Lifecycle.new(core_count: Size) -> Lifecycle {
   claim every state in result.states { state == :online }
 
   states = List.filled(core_count, CoreState.online)
-  Lifecycle { states, change: none }
+  Lifecycle { states, faulty: List.filled(core_count, false), change: none }
 }
 
 pub fn Lifecycle.state_of(self, core: Int) -> CoreState fails Refusal {
   @states.get(core) else fail :no_such_core(core)
 }
+
+pub fn Lifecycle.mark_faulty(edit self, core: Int) { @faulty[core] = true }
 
 pub fn Lifecycle.begin(edit self, members: CoreSet, goal: Goal) fails Refusal {
   claim never panics

@@ -40,6 +40,7 @@ pub fn count_homes(machine: Machine) -> Int {
 
 pub data CoreView {
   state: CoreState,
+  is_faulty: Bool,
   tasks: List<TaskId>,
   timers: List<TimerId>,
   interrupts: List<InterruptId>,
@@ -49,6 +50,7 @@ pub data CoreView {
 pub fn view(machine: Machine) -> List<CoreView> {
   List.filled_by(machine.core_count(), core => CoreView {
     state: machine.state_of(core),
+    is_faulty: machine.is_faulty(core),
     tasks: machine.tasks_on(core),
     timers: machine.timers_on(core),
     interrupts: machine.interrupts_on(core),
