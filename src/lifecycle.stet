@@ -78,8 +78,9 @@ pub fn Lifecycle.begin(edit self, members: CoreSet, goal: Goal) fails Refusal {
       if @first_that_is(:offline, members) is some(core) { fail :already_offline(core) }
       if not @has_online_core_besides(members) { fail :last_online_core(highest) }
     }
-    :restore | :resume => if @first_that_is(:online, members) is some(core) {
-      fail :already_online(core)
+    :restore | :resume => {
+      if @first_that_is(:online, members) is some(core) { fail :already_online(core) }
+      if @first_faulty(members) is some(core) { fail :core_faulty(core) }
     }
   }
 
@@ -106,6 +107,16 @@ fn Lifecycle.first_that_is(self, state: CoreState, among: CoreSet) -> Int? {
     invariant every seen in 0..start { not among.includes(seen) or @states.get(seen) != state }
 
     if @states[core] == state { return core }
+    start = core + 1
+  }
+
+  none
+}
+
+fn Lifecycle.first_faulty(self, among: CoreSet) -> Int? {
+  var start = 0
+  while among.first_from(start) is some(core) {
+    if @faulty[core] { return core }
     start = core + 1
   }
 

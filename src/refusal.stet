@@ -17,6 +17,7 @@ pub type Refusal =
   | already_rolling_back
   | unreachable_fault
   | fault_outside_change(Int)
+  | core_faulty(Int)
 
 pub Refusal is Shown {
   fn text(self) -> Text {
@@ -37,6 +38,7 @@ pub Refusal is Shown {
       :already_rolling_back => "the change is already being rolled back"
       :unreachable_fault => "the fault names a stage that this change doesn't have"
       :fault_outside_change(core) => "the fault names core {core}, which isn't in this change"
+      :core_faulty(core) => "core {core} is faulty"
     }
   }
 }

@@ -1,4 +1,4 @@
-import hotplug { Event, Machine }
+import hotplug { CoreSet, Event, Fault, Machine }
 import ./helpers { busy_machine, view }
 
 test "a mark is logged once, and is on just that core" {
@@ -12,6 +12,7 @@ test "a mark is logged once, and is on just that core" {
   expect marked.map(core => core.is_faulty) == [false, false, true, false]
 
   machine.mark_faulty(2)
+  expect machine.restore_core(2) fails :core_faulty(2)
   for missing in [4, -1] {
     expect machine.mark_faulty(missing) fails :no_such_core(named) and named == missing
     expect machine.is_faulty(missing) fails :no_such_core(named) and named == missing
@@ -28,6 +29,7 @@ test "a faulty core takes placements until it's removed" {
   expect machine.restore_core(1) fails :already_online(1)
 
   expect machine.remove_core(1) == :completed and machine.core_of_task(tasks[1]) == 0
+  expect machine.restore_core(1) fails :core_faulty(1)
 }
 
 test "marking a busy core changes nothing else" {
@@ -37,4 +39,34 @@ test "marking a busy core changes nothing else" {
   machine.mark_faulty(1)
   expect view(machine) == expected and machine.calls_on(1).size == 5
   expect machine.take_log() == [:marked_faulty(1)]
+}
+
+test "every way of bringing back a faulty core is refused, and names the lowest" {
+  var machine = Machine.new(5)
+  cores = CoreSet.range(2, 5)
+  _ = machine.suspend(CoreSet.range(1, 5))
+  for core in [4, 3, 1] { machine.mark_faulty(core) }
+  _ = machine.take_log()
+  before = view(machine)
+
+  expect machine.resume(cores) fails :core_faulty(3)
+  expect machine.begin_resume(cores, Fault { stage: :power_on }) fails :core_faulty(3)
+  expect machine.begin(:restore, 4) fails :core_faulty(4)
+  expect machine.begin(:resume, 4) fails :core_faulty(4)
+  expect machine.change() is none and machine.take_log() == [] and view(machine) == before
+  expect "{hotplug.Refusal.core_faulty(3)}" == "core 3 is faulty"
+}
+
+test "any other refusal comes before a faulty core's" {
+  var machine = Machine.new(4)
+  _ = machine.remove_core(1)
+  machine.mark_faulty(1)
+  expect machine.resume(CoreSet.of([1, 2])) fails :already_online(2)
+  expect machine.resume(CoreSet.of([1, 4])) fails :no_such_core(4)
+  expect machine.restore_core(1, Fault { stage: :power_off }) fails :unreachable_fault
+  expect machine.restore_core(1, Fault { stage: :power_on, core: 2 }) fails :fault_outside_change(2)
+  expect machine.remove_core(1) fails :already_offline(1)
+  expect machine.send_call(from: 0, to: 1) fails :core_offline(1)
+  machine.begin(:remove, 2)
+  expect machine.restore_core(1) fails :change_under_way
 }
