@@ -163,7 +163,7 @@ pub fn Machine.step(edit self) -> Outcome? fails Refusal {
   claim if succeeds { @follows(old self, (old self).failing_stage(), result) }
 
   Change { core, stage, .. } = @cores.change else fail :no_change_under_way
-  if @is_fault_due(core, stage) { return @fail_stage() }
+  if @is_fault_due(core, stage) or @cores.is_turn_barred() { return @fail_stage() }
   is_done = @run_batch(core, stage)
   @count_batch(core, stage, is_last: is_done)
   if @is_fault_due(core, stage) { return @fail_stage() }
@@ -249,7 +249,8 @@ pub fn Machine.state_of(self, core: Int) -> CoreState fails Refusal {
   @cores.state_of(core)
 }
 
-// Marks a core as faulty, for good. That moves nothing and turns nothing off.
+// Marks a core as faulty, for good. That moves nothing and turns nothing off, but no restoration
+// or resume will bring it online. One that's under way, and has yet to, fails at its next turn.
 pub fn Machine.mark_faulty(edit self, core: Int) fails Refusal {
   claim never panics
 

@@ -136,6 +136,15 @@ pub fn Lifecycle.is_going_to(self, goal: Goal) -> Bool {
   @change is some(change) and change.goal == goal and change.failed is none
 }
 
+// Whether this turn would bring back a core that has been marked since its change began. A rollback
+// may still reopen one, since a change that fails has to leave every core as it was.
+pub fn Lifecycle.is_turn_barred(self) -> Bool {
+  @change is some(change)
+    and change.failed is none
+    and change.stage is :power_on | :allow_placements
+    and @faulty[change.core]
+}
+
 // Returns none if the change has several.
 pub fn Lifecycle.only_member(self) -> Int? {
   if @lowest == @highest { @lowest } else { none }

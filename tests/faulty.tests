@@ -1,5 +1,5 @@
 import hotplug { CoreSet, Event, Fault, Machine }
-import ./helpers { busy_machine, view }
+import ./helpers { busy_machine, step_to, view }
 
 test "a mark is logged once, and is on just that core" {
   var machine = Machine.new(4)
@@ -69,4 +69,57 @@ test "any other refusal comes before a faulty core's" {
   expect machine.send_call(from: 0, to: 1) fails :core_offline(1)
   machine.begin(:remove, 2)
   expect machine.restore_core(1) fails :change_under_way
+}
+
+test "a restoration fails if its core is marked before it's online" {
+  stage: hotplug.Stage = each(:power_on, :allow_placements)
+  var machine = busy_machine()
+  _ = machine.remove_core(1)
+  machine.begin(:restore, 1, each(none, Fault { stage: :return_tasks }))
+  step_to(edit machine, stage)
+  _ = machine.take_log()
+  machine.mark_faulty(1)
+  expect machine.take_log() == [:marked_faulty(1)]
+
+  expect machine.finish() == :rolled_back(stage) and machine.state_of(1) == :offline
+  expect machine.take_log()[0] == :failed(1, stage)
+}
+
+test "whenever a core of a resume is marked, it ends up online only if it already was" {
+  var machine = busy_machine()
+  cores = CoreSet.of([1, 2])
+  _ = machine.suspend(cores)
+  machine.begin_resume(cores)
+  for _ in 0..each(0..20) {
+    if machine.step() is not none { return }
+  }
+
+  var unmarked = copy machine
+  core = each(1, 2)
+  state = machine.state_of(core)
+  machine.mark_faulty(core)
+  if state == :online {
+    expect machine.finish() == :completed and unmarked.finish() == :completed
+    unmarked.mark_faulty(core)
+    expect view(machine) == view(unmarked)
+    return
+  }
+
+  var outcome: hotplug.Outcome? = none
+  while outcome is none {
+    outcome = machine.step()
+    expect machine.state_of(core) == state or machine.state_of(core) == :offline
+  }
+
+  expect outcome == :rolled_back(if state == :offline { :power_on } else { :allow_placements })
+  expect view(machine).map(each => each.state) == [:online, :offline, :offline]
+}
+
+test "a failed suspend leaves a faulty core as it was, even one that had gone offline" {
+  var machine = busy_machine()
+  machine.mark_faulty(1)
+  before = view(machine)
+  machine.begin_suspend(CoreSet.of([1, 2]), Fault { stage: :power_off, core: 2 })
+  while machine.state_of(1) != :offline { _ = machine.step() }
+  expect machine.finish() == :rolled_back(:power_off) and view(machine) == before
 }
