@@ -199,9 +199,13 @@ fn Machine.finish_turn(edit self, core: Int, stage: Stage) -> Outcome? {
   @interrupts.set_open(core, is_open, proof_only(@cores.members))
 
   // A core that's back is nobody's home. That also takes back the homes that a failed suspend gave.
+  // Nor is a faulty core anybody's home once it's offline.
   if outcome is not none and is_open {
     @tasks.forget_homes(@cores.members)
     @interrupts.forget_homes(@cores.members)
+  } else if stage == :power_off and @cores.faulty[core] {
+    @tasks.forget_homes(CoreSet.range(core, core + 1))
+    @interrupts.forget_homes(CoreSet.range(core, core + 1))
   }
 
   proof turn_keeps_journal(before, @snapshot())
@@ -257,6 +261,10 @@ pub fn Machine.mark_faulty(edit self, core: Int) fails Refusal {
   if @is_faulty(core) { return }
   @cores.mark_faulty(core)
   @log.push(:marked_faulty(core))
+  if @cores.states[core] == :offline {
+    @tasks.forget_homes(CoreSet.range(core, core + 1))
+    @interrupts.forget_homes(CoreSet.range(core, core + 1))
+  }
 }
 
 pub fn Machine.is_faulty(self, core: Int) -> Bool fails Refusal {

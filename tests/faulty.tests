@@ -1,5 +1,5 @@
 import hotplug { CoreSet, Event, Fault, Machine }
-import ./helpers { busy_machine, step_to, view }
+import ./helpers { busy_machine, count_homes, item_events, step_to, view }
 
 test "a mark is logged once, and is on just that core" {
   var machine = Machine.new(4)
@@ -122,4 +122,96 @@ test "a failed suspend leaves a faulty core as it was, even one that had gone of
   machine.begin_suspend(CoreSet.of([1, 2]), Fault { stage: :power_off, core: 2 })
   while machine.state_of(1) != :offline { _ = machine.step() }
   expect machine.finish() == :rolled_back(:power_off) and view(machine) == before
+}
+
+test "marking a suspended core takes its homes, and the others can still resume" {
+  var machine = Machine.new(8)
+  for _ in 0..800 { _ = machine.spawn_task(machine.all_cores) }
+  at_first = view(machine)
+  _ = machine.suspend(CoreSet.range(1, 8))
+  queue = machine.tasks_on(0)
+  _ = machine.take_log()
+
+  machine.mark_faulty(5)
+  machine.mark_faulty(3)
+  expect item_events(edit machine) == [] and machine.tasks_on(0) == queue
+  expect (at_first[3].tasks + at_first[5].tasks).all(task => machine.home_of_task(task) is none)
+  expect count_homes(machine) == 500
+
+  expect machine.resume(CoreSet.range(1, 8)) fails :core_faulty(3)
+  expect view(machine)[1..].all(core => core.state == :offline)
+
+  sound: List<Size> = [1, 2, 4, 6, 7]
+  expect machine.resume(CoreSet.of(sound)) == :completed
+  expect item_events(edit machine).count(event => event is :moved(_, _, _)) == 500
+  expect sound.all(core => machine.tasks_on(core) == at_first[core].tasks)
+  expect machine.tasks_on(0).size == 300
+}
+
+test "a later suspend gives a new home to what lost its own" {
+  var machine = Machine.new(3)
+  [a, b, c] =
+    List.filled_by(3, _ => machine.spawn_task(machine.all_cores)) else panic("there are three")
+  _ = machine.suspend(CoreSet.of([0]))
+  expect machine.core_of_task(a) == 1 and machine.home_of_task(a) == 0
+  machine.mark_faulty(0)
+  expect machine.home_of_task(a) is none
+
+  _ = machine.suspend(CoreSet.of([1]))
+  expect machine.tasks_on(2) == [c, a, b]
+  expect machine.home_of_task(a) == 1 and machine.home_of_task(b) == 1
+  _ = machine.resume(CoreSet.of([1]))
+  expect machine.tasks_on(1) == [b, a]
+}
+
+test "a faulty core that's suspended is no home, but may still be permitted" {
+  var machine = Machine.new(4)
+  t = machine.spawn_task(CoreSet.of([2]))
+  machine.mark_faulty(2)
+  expect machine.suspend(CoreSet.of([2])) == :completed and machine.home_of_task(t) is none
+  expect item_events(edit machine) == [:moved(:task(t), 2, 0), :displaced(:task(t), 0)]
+
+  machine.set_task_cores(t, CoreSet.of([2, 3]))
+  expect item_events(edit machine) == [:moved(:task(t), 0, 3), :regained(:task(t), 3)]
+  u = machine.spawn_task(CoreSet.of([2]))
+  expect machine.core_of_task(u) == 0 and item_events(edit machine) == [:displaced(:task(u), 0)]
+}
+
+test "whenever a core of a suspend is marked, it's a home until it's offline" {
+  var machine = busy_machine()
+  machine.begin_suspend(CoreSet.of([1, 2]))
+  for _ in 0..each(0..28) {
+    if machine.step() is not none { break }
+  }
+
+  var unmarked = copy machine
+  machine.mark_faulty(1)
+  loop {
+    is_offline = machine.state_of(1) == :offline
+    usual = view(unmarked).flat_map(core => core.homes)
+    expect view(machine).flat_map(core => core.homes)
+      == usual.map(home => if is_offline and home == 1 { none } else { home })
+    if machine.change() is none { break }
+    expect machine.step() == unmarked.step()
+  }
+
+  expect count_homes(machine) == 10 and count_homes(unmarked) == 20
+}
+
+test "a failed resume leaves no home on a core that was marked meanwhile" {
+  var machine = busy_machine()
+  cores = CoreSet.of([1, 2])
+  core = each(1, 2)
+  _ = machine.suspend(cores)
+  var never_resumed = copy machine
+  never_resumed.mark_faulty(core)
+
+  machine.begin_resume(cores, Fault { stage: :return_tasks, after_batches: 9, core: 2 })
+  for _ in 0..each(0..40) {
+    if machine.step() is not none { return }
+  }
+
+  machine.mark_faulty(core)
+  expect machine.finish() is :rolled_back(_)
+  expect view(machine) == view(never_resumed) and count_homes(machine) == 10
 }
