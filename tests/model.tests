@@ -23,6 +23,7 @@ type Model {
   online: List<Size>,         // As of the start of the current action.
   entries: List<Entry> = [],  // Each core's tasks and interrupts are in the order of its queues.
   calls: List<Call> = [],
+  faulty: Set<Int> = Set(),
   departures: List<Departure> = [],
   owed_notice: Event? = none,   // What the log has to say next.
   homecomers: List<Item> = [],  // Whatever has a home, in the order of going there.
@@ -115,6 +116,14 @@ fn Model.give_home(edit self, item: Item, was_running: Bool) {
   entry.home = entry.core
   @homecomers.retain(other => other != item)
   @homecomers.insert(if was_running { 0 } else { @homecomers.size }, item)
+}
+
+// Not even a rollback gives these homes back.
+fn Model.take_homes_on(edit self, core: Int) {
+  for edit entry in @entries {
+    if entry.home == core { entry.home = none }
+    if entry.home_after_rollback == core { entry.home_after_rollback = none }
+  }
 }
 
 fn Model.move_to_back(edit self, item: Item, to: Int, change: Change?) {
@@ -221,6 +230,7 @@ fn Model.compare(self, machine: Machine) {
     expect tasks == @queue("task", core) and interrupts == @queue("interrupt", core)
     expect timers == @queue("timer", core).sorted_by(timer => @firing_order(timer))
     expect calls == @calls.filter(call => call.to == core)
+    expect machine.is_faulty(core) == @faulty.has(core)
     if machine.state_of(core) == :offline {
       expect (tasks + timers + interrupts).is_empty() and calls.is_empty()
     }
@@ -253,6 +263,7 @@ type Trial {
   model: Model,
   rng: Rng,
   favorites: List<Size>,
+  has_marks: Bool,
   // The current change's, with its core and the batches that its stage has left.
   fault: Fault? = none,
 }
@@ -363,6 +374,15 @@ fn Trial.run_calls(edit self) {
   @model.calls.retain(call => call.to != core)
 }
 
+// It favors the cores of the latest change.
+fn Trial.mark_faulty(edit self) {
+  other = @some_core()
+  core = if @rng.below(3) == 0 { other } else { @rng.choice(@model.members) else other }
+  @machine.mark_faulty(core)
+  expected: List<Event> = if @model.faulty.add(core) { [:marked_faulty(core)] } else { [] }
+  expect @follow_log() == expected
+}
+
 // A third of the changes are to one core. Half are given a fault.
 fn Trial.begin_change(edit self) {
   core = @some_core()
@@ -386,6 +406,8 @@ fn Trial.begin_change(edit self) {
     expect @request(goal, members, fault) fails :change_under_way
   } else if @model.online == members {
     expect @request(goal, members, fault) fails :last_online_core(last) and last == members.last()
+  } else if not is_online and members.first_where(each => @model.faulty.has(each)) is some(lowest) {
+    expect @request(goal, members, fault) fails :core_faulty(named) and named == lowest
   } else {
     @request(goal, members, fault)
     @fault = fault.map(each => Fault { ..each, core: each.core else members[0] })
@@ -450,6 +472,10 @@ fn Trial.step(edit self, change: Change) {
   stage = change.stage
   undone = if stage == :undo_moves { @model.undo_batch(@machine.batch_size) } else { [] }
   pause = @pause_of_step(change)
+  would_bring_back_faulty = change.failed is none
+    and change.goal is :restore | :resume
+    and @model.faulty.has(change.core)
+    and not @model.online.has(change.core)
   outcome = @machine.step()
   events = @follow_log(change)
 
@@ -461,8 +487,12 @@ fn Trial.step(edit self, change: Change) {
   expect moves.size <= if stage == :power_off { 1 } else { @machine.batch_size }
   expect events.count(event => event is :drained(_)) <= @machine.batch_size
 
-  // A stage fails only if it has the fault, and then it neither ends nor runs an extra batch.
-  if has_failed {
+  // A stage fails only to keep a faulty core off, or if it has the fault, and then it neither ends
+  // nor runs an extra batch.
+  if would_bring_back_faulty {
+    expect has_failed
+    @fault = none
+  } else if has_failed {
     expect @fault.take() is some(fault) and (fault.stage, fault.core) == (stage, change.core)
   } else if edit @fault is some(fault) and fault.stage == stage and fault.core == change.core {
     expect fault.after_batches > 1 and @machine.change() == change
@@ -490,6 +520,11 @@ fn Trial.follow_log(edit self, change: Change? = none) -> List<Event> {
 }
 
 fn Trial.act_and_check(edit self, now: Int) {
+  if @has_marks and @rng.below(150) == 0 {
+    @mark_faulty()
+    @check()
+  }
+
   // A larger set takes more steps, so it gets more of them.
   match @rng.below(31 + 17 * max(@model.members.size, 1)) {
     0..=6 => @add_item(now)
@@ -504,19 +539,27 @@ fn Trial.act_and_check(edit self, now: Int) {
     else => if @machine.change() is some(change) { @step(change) } else { @begin_change() }
   }
 
+  @check()
+}
+
+fn Trial.check(edit self) {
   expect @follow_log().all(event => event is :displaced(_, _))
+  for core in @model.faulty.keys() {
+    if @machine.state_of(core) == :offline { @model.take_homes_on(core) }
+  }
+
   @model.online = @model.cores.filter(core => @machine.state_of(core) == :online)
   @model.compare(@machine)
 }
 
-fn run_history(edit rng: Rng, core_count: CoreCount) {
+fn run_history(edit rng: Rng, core_count: CoreCount, has_marks: Bool = false) {
   cores: List<Size> = List.filled_by(core_count, core => core)
   var favorites = copy cores
   rng.shuffle(edit favorites)
   favorites.truncate(5)
 
   machine = Machine.new(core_count, batch_size: 1 + rng.below(3))
-  var trial = Trial { machine, model: Model { cores, online: cores }, rng, favorites }
+  var trial = Trial { machine, model: Model { cores, online: cores }, rng, favorites, has_marks }
   for now in 0..1000 { trial.act_and_check(now) }
 }
 
@@ -531,4 +574,12 @@ test "they hold on larger machines too" (seed: u64) {
   var rng = random.new(seed)
   core_count = 6 + rng.below(if rng.below(4) == 0 { 130 } else { 12 })
   run_history(edit rng, core_count)
+}
+
+// Marks use cores up, so the histories above have none.
+test "they hold while cores are marked as faulty" (seed: u64) {
+  set_time_limit(120s)
+  var rng = random.new(seed)
+  core_count = 1 + rng.below(8)
+  run_history(edit rng, core_count, has_marks: true)
 }

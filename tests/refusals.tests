@@ -29,6 +29,7 @@ fn pester(edit machine: Machine) {
   expect machine.arm_timer(3, deadline: 0) fails :no_such_core(3)
   expect machine.send_call(from: 3, to: 0) fails :no_such_core(3)
   expect machine.run_calls(3) fails :no_such_core(3)
+  expect machine.mark_faulty(3) fails :no_such_core(3)
 }
 
 test "a change goes the same way whatever is refused between its steps" {
