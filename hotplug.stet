@@ -17,7 +17,7 @@ import ./src/lifecycle { Lifecycle }
 import ./src/limits { next_number, too_many_items, too_many_numbers }
 import ./src/loads { Loads }
 import ./src/refusal
-import ./src/roster { Move, Resident, Roster }
+import ./src/roster { Move, Resident, Roster, home_on_leaving }
 import ./src/stages { basis }
 import ./src/timers { Timers }
 
@@ -89,8 +89,17 @@ pub type Machine {
   claim @has_homes_away(@tasks) and @has_homes_away(@interrupts)
   claim @is_homecoming_on_track(@tasks, :return_tasks)
   claim @is_homecoming_on_track(@interrupts, :return_interrupts)
+  claim if @cores.is_going_to(:suspend) {
+    is_outside_if_homed(@tasks, @cores.members) and is_outside_if_homed(@interrupts, @cores.members)
+  }
+  // Nothing waits for a core that's faulty and offline.
+  claim @has_no_retired_home(@tasks) and @has_no_retired_home(@interrupts)
+  // Only a caller marks a core, no mark is lost, and no restoration or resume brings one back.
+  claim every method except [mark_faulty] { @cores.faulty == old @cores.faulty }
+  claim every method { @cores.keeps_faulty_off(old @cores) }
   // Only these change a home, and each says how.
   claim every pub method except [
+    mark_faulty,
     end_task,
     set_task_cores,
     remove_interrupt,
@@ -153,7 +162,9 @@ pub type Machine {
     @has_placed_well(old self)
   }
   // Each step brings a change nearer its end, and nothing that's done between steps sets it back.
+  // mark_faulty claims that for itself.
   claim every pub method except [
+    mark_faulty,
     begin,
     begin_suspend,
     begin_resume,
@@ -197,6 +208,7 @@ pub fn Machine.new(core_count: CoreCount, batch_size: BatchSize = 32) -> Machine
   claim result.cores.states.size == core_count and result.batch_size == batch_size
   claim result.cores.change is none and every state in result.cores.states { state == :online }
   claim every item: Item { result.core_of(item) is none }
+  claim every core: Int { not result.cores.is_faulty(core) }
 
   Machine {
     cores: Lifecycle.new(core_count),
@@ -294,7 +306,8 @@ pub fn Machine.core_of_task(self, task: TaskId) -> Int? {
 }
 
 // Returns the core that a suspend moved this task off, and that a resume will bring it back to. A
-// task has no home once that core is back, or it's given permitted cores again, or it has ended.
+// task has no home once that core is back, or is faulty and offline. Nor has one that has since
+// been given permitted cores again, or has ended.
 pub fn Machine.home_of_task(self, task: TaskId) -> Int? {
   claim never panics
   claim result == @home_of(:task(task))

@@ -159,6 +159,7 @@ pub fn Machine.step(edit self) -> Outcome? fails Refusal {
 
   claim if succeeds { @has_moved_once(old self) }
   claim if succeeds { @keeps_order(old self, result) }
+  claim (old @cores.change)?.failed is not none or @cores.keeps_retired(old @cores)
   claim terminates
   claim if succeeds { @follows(old self, (old self).failing_stage(), result) }
 
@@ -173,7 +174,7 @@ pub fn Machine.step(edit self) -> Outcome? fails Refusal {
 // Ends a stage on one core, once its work there is done.
 fn Machine.finish_turn(edit self, core: Int, stage: Stage) -> Outcome? {
   proved require @is_at(core, stage) and not @has_fault_at(core, stage)
-  proved require @work_left(core, stage) == 0
+  proved require @work_left(core, stage) == 0 and not @cores.is_turn_barred()
   proved require stage != :power_off
     or (@mailboxes[core].size == 0 and @tasks.loads.load(core) == 0)
   claim never panics
@@ -186,6 +187,7 @@ fn Machine.finish_turn(edit self, core: Int, stage: Stage) -> Outcome? {
   }
 
   claim @has_moved_once(old self) and @keeps_order(old self, result)
+  claim (old @cores.change)?.failed is not none or @cores.keeps_retired(old @cores)
   claim terminates
   claim @follows(old self, (old self).failing_stage(), result)
 
@@ -231,18 +233,13 @@ pub fn Machine.finish(edit self) -> Outcome fails Refusal {
     decreases (@stage_rank(), @cores_left(), @backlog())
     invariant identical(self, old self) or @follows(old self, (old self).failing_stage(), none)
     invariant @cores.change?.failed is not none or @has_moved_once(old self)
-    invariant if @cores.change is some(change)
-        and change.goal == :suspend
-        and change.failed is not none {
-      every item: Item {
-        unless_in(@cores.members, @home_of(item))
-          == unless_in(@cores.members, (old self).home_of(item))
-      }
-    } else {
-      @has_given_homes(old self)
-    }
+    invariant @cores.faulty == old @cores.faulty and @cores.keeps_faulty_off(old @cores)
+    invariant @has_right_homes_so_far(old self)
 
-    if @step() is some(outcome) { return outcome }
+    spec before = self
+    ending = @step()
+    proof homes_follow_step(old self, before, self, ending)
+    if ending is some(outcome) { return outcome }
   }
 }
 
@@ -257,18 +254,32 @@ pub fn Machine.state_of(self, core: Int) -> CoreState fails Refusal {
 // or resume will bring it online. One that's under way, and has yet to, fails at its next turn.
 pub fn Machine.mark_faulty(edit self, core: Int) fails Refusal {
   claim never panics
+  claim succeeds == @has_core(core)
+  claim if succeeds { @cores.has_only_marked(old @cores, core) }
+  claim if succeeds and not (old @cores).is_faulty(core) {
+    @log.events == old @log.events + [:marked_faulty(core)]
+  } else {
+    identical(self, old self)
+  }
+
+  claim @has_same_places(old self) and @has_only_lost_retired_homes(old self)
+  claim @fault == old @fault and @backlog() <= (old self).backlog()
 
   if @is_faulty(core) { return }
+  spec before = @snapshot()
   @cores.mark_faulty(core)
   @log.push(:marked_faulty(core))
   if @cores.states[core] == :offline {
     @tasks.forget_homes(CoreSet.range(core, core + 1))
     @interrupts.forget_homes(CoreSet.range(core, core + 1))
   }
+
+  proof if @cores.change is not none { turn_keeps_journal(before, @snapshot()) }
 }
 
 pub fn Machine.is_faulty(self, core: Int) -> Bool fails Refusal {
   claim never panics
+  claim if @has_core(core) { succeeds and result == @cores.is_faulty(core) } else { fails }
 
   @check_core(core)
   @cores.faulty[core]

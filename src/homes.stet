@@ -76,6 +76,7 @@ pub fn Homes.forget_cores(edit self, cores: CoreSet) {
   claim terminates
   claim @core_count() == (old self).core_count()
   claim every slot: u32 { @home(slot) == unless_in(cores, (old self).home(slot)) }
+  claim @keeps_other_cores(old self, cores)
 
   var start = 0
   while cores.first_from(start) is some(core) {
@@ -115,6 +116,13 @@ pub spec fn Homes.keeps_others(self, before: Homes, slot: u32) -> Bool {
   identical(@leavers, before.leavers) and every other: u32 {
     other == slot or @places.get(other) == before.places.get(other)
   }
+}
+
+// These cores' lists are empty, and every other's order of coming home is as it was.
+pub spec fn Homes.keeps_other_cores(self, before: Homes, cores: CoreSet) -> Bool {
+  (every core: Int {
+    @given(core) == if cores.includes(core) { 0 } else { before.given(core) }
+  }) and every slot: u32 { @home(slot) is none or @rank(slot) == before.rank(slot) }
 }
 
 pub spec fn unless_in(cores: CoreSet, home: Int?) -> Int? {

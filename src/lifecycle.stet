@@ -1,7 +1,8 @@
 // The state machine itself: each core's state, and how far the current change has got. It knows
 // nothing of what lives on the cores.
 //
-// A change has a set of cores, its *members*. A *turn* is one stage on one member.
+// A change has a set of cores, its *members*. A *turn* is one stage on one member. A core that's
+// both faulty and offline is *retired*.
 import ./core_set { CoreSet }
 import ./refusal { Refusal }
 import ./stages { CoreState, Goal, Stage, basis }
@@ -25,6 +26,7 @@ pub type Lifecycle {
   // The stages that have been finished, oldest first.
   pub readonly finished: ProofOnly<List<Stage>> = proof_only([]),
 }
+  claim @faulty.size == @states.size
   // Some core is online, apart from any that's changing, so work always has somewhere to go.
   claim any core in 0..@states.size { @states[core] == :online and not @is_changing(core) }
   // No core is left half way.
@@ -46,6 +48,7 @@ pub fn Lifecycle.new(core_count: Size) -> Lifecycle {
   require core_count >= 1
   claim result.states.size == core_count and result.change is none
   claim every state in result.states { state == :online }
+  claim every core: Int { not result.is_faulty(core) }
 
   states = List.filled(core_count, CoreState.online)
   Lifecycle { states, faulty: List.filled(core_count, false), change: none }
@@ -55,13 +58,20 @@ pub fn Lifecycle.state_of(self, core: Int) -> CoreState fails Refusal {
   @states.get(core) else fail :no_such_core(core)
 }
 
-pub fn Lifecycle.mark_faulty(edit self, core: Int) { @faulty[core] = true }
+pub fn Lifecycle.mark_faulty(edit self, core: Int) {
+  proved require 0 <= core < @states.size
+  claim never panics
+  claim @has_only_marked(old self, core)
+
+  @faulty[core] = true
+}
 
 pub fn Lifecycle.begin(edit self, members: CoreSet, goal: Goal) fails Refusal {
   claim never panics
   claim terminates
   claim succeeds == (old self).can_begin(members, goal)
-  claim @states == old @states
+  claim @states == old @states and @faulty == old @faulty
+  claim if succeeds { @barred_stage() is none }
   claim if fails { identical(self, old self) }
   claim if succeeds {
     @change == Change { core: @lowest, goal, stage: stages.first_stage(goal) }
@@ -114,8 +124,19 @@ fn Lifecycle.first_that_is(self, state: CoreState, among: CoreSet) -> Int? {
 }
 
 fn Lifecycle.first_faulty(self, among: CoreSet) -> Int? {
+  proved require every core: Int { not among.includes(core) or 0 <= core < @states.size }
+  claim never panics
+  claim terminates
+  claim if result is some(core) { among.includes(core) and @is_faulty(core) }
+  claim if result is none {
+    every core: Int { not among.includes(core) or not @is_faulty(core) }
+  }
+
   var start = 0
   while among.first_from(start) is some(core) {
+    decreases @states.size - start
+    invariant every seen in 0..start { not among.includes(seen) or not @is_faulty(seen) }
+
     if @faulty[core] { return core }
     start = core + 1
   }
@@ -164,6 +185,11 @@ fn Lifecycle.last_core(self, change: Change) -> Int {
 pub fn Lifecycle.finish_turn(edit self) -> Outcome? {
   require @change is not none
   claim never panics
+  claim @faulty == old @faulty
+  claim if not (old self).is_turn_barred() {
+    @keeps_faulty_off(old self) and @barred_stage() == (old self).barred_stage()
+  }
+
   claim if old @change is some(change) {
     @follows(change, old self, result)
       and @states == (old @states).with_item_at(change.core, (old self).state_after(change))
@@ -194,6 +220,7 @@ pub fn Lifecycle.finish_turn(edit self) -> Outcome? {
 // Starts the rollback, or returns the outcome if there's nothing to roll back.
 pub fn Lifecycle.fail_stage(edit self) -> Outcome? {
   require @change is some(current) and current.failed is none
+  claim @faulty == old @faulty
   claim if old @change is some(change) {
     @follows(Change { ..change, failed: change.stage }, old self, result) and @states == old @states
   }
@@ -210,12 +237,57 @@ pub spec fn Lifecycle.is_changing(self, core: Int) -> Bool {
   @change is not none and @members.includes(core)
 }
 
+pub spec fn Lifecycle.is_faulty(self, core: Int) -> Bool { @faulty.get(core) == true }
+
+pub spec fn Lifecycle.is_retired(self, core: Int) -> Bool {
+  @is_faulty(core) and @states.get(core) == :offline
+}
+
+pub spec fn Lifecycle.keeps_retired(self, before: Lifecycle) -> Bool {
+  every core: Int { not before.is_retired(core) or @is_retired(core) }
+}
+
+pub spec fn Lifecycle.has_only_marked(self, before: Lifecycle, core: Int) -> Bool {
+  identical(self, Lifecycle { ..before, faulty: @faulty }) and every other: Int {
+    @is_faulty(other) == (other == core or before.is_faulty(other))
+  }
+}
+
+// No faulty core has got any nearer to being online. That leaves out the cores of a removal or
+// suspend that was under way, since its rollback has to leave them as they were.
+pub spec fn Lifecycle.keeps_faulty_off(self, before: Lifecycle) -> Bool {
+  every core: Int {
+    not before.is_faulty(core)
+      or @states.get(core) == before.states.get(core)
+      or @states.get(core) == :offline
+      or (@states.get(core) == :closed and before.states.get(core) == :online)
+      or (before.members.includes(core) and before.change?.goal is some(:remove | :suspend))
+  }
+}
+
+// The first stage that would bring back a faulty member, and so has to fail.
+pub spec fn Lifecycle.barred_stage(self) -> Stage? {
+  opaque
+
+  if not @is_going_to(:restore) and not @is_going_to(:resume) { return none }
+  if @has_faulty_member(:offline) { return :power_on }
+  if @has_faulty_member(:closed) { :allow_placements } else { none }
+}
+
+spec fn Lifecycle.has_faulty_member(self, state: CoreState) -> Bool {
+  any core: Int {
+    @members.includes(core) and @is_faulty(core) and @states.get(core) == state
+  }
+}
+
 pub spec fn Lifecycle.can_begin(self, members: CoreSet, goal: Goal) -> Bool {
   @change is none
     and (any core: Int { members.includes(core) })
     and (every core: Int {
       not members.includes(core) or @states.get(core) == start_of(goal)
     })
+    and (basis(goal) == :remove
+      or every core: Int { not members.includes(core) or not @is_faulty(core) })
     and any other in 0..@states.size { not members.includes(other) and @states[other] == :online }
 }
 

@@ -266,6 +266,7 @@ pub fn Roster.forget_homes(edit self, cores: CoreSet) {
   proved require @is_valid() and @loads.has_all(cores)
   claim identical(self, Roster { ..old self, homes: @homes })
   claim every id: Id<Kind> { @home(id) == unless_in(cores, (old self).home(id)) }
+  claim @homes.keeps_other_cores(old @homes, cores)
 
   @homes.forget_cores(cores)
 }
@@ -532,7 +533,7 @@ pub spec fn Roster.has_cleared(
   }
 }
 
-spec fn home_on_leaving(resident: Resident, home: Int?, gives_home: Bool) -> Int? {
+pub spec fn home_on_leaving(resident: Resident, home: Int?, gives_home: Bool) -> Int? {
   if home is none and gives_home and resident.permitted.includes(resident.core) {
     Int(resident.core)
   } else {

@@ -85,6 +85,7 @@ spec fn Machine.takes_calls(self, core: Int) -> Bool {
 spec fn Machine.can_begin(self, goal: Goal, core: Int, fault: Fault?) -> Bool {
   @cores.change is none
     and @cores.states.get(core) == lifecycle.start_of(goal)
+    and (basis(goal) == :remove or not @cores.is_faulty(core))
     and (any other in 0..@cores.states.size { other != core and @cores.states[other] == :online })
     and (if fault is some(planned) {
       planned.stage.goal == basis(goal) and (planned.core else core) == core
@@ -115,8 +116,11 @@ spec fn Machine.has_begun(self, before: Machine, goal: Goal, fault: Fault?) -> B
 
 // How a change ends
 
-// The stage that has failed, or that the fault will fail.
-spec fn Machine.failing_stage(self) -> Stage? { @cores.change?.failed else @fault?.stage }
+// The stage that has failed, or else the first that the fault or a faulty core will fail.
+spec fn Machine.failing_stage(self) -> Stage? {
+  if @cores.change?.failed is some(stage) { return stage }
+  if @fault?.stage == :power_on { :power_on } else { @cores.barred_stage() else @fault?.stage }
+}
 
 // The change that was under way has ended: at its goal, through every stage in order, if no stage
 // was failing, and otherwise back at its start. No other core's state has changed.
