@@ -164,6 +164,7 @@ pub fn Machine.step(edit self) -> Outcome? fails Refusal {
   claim if succeeds { @follows(old self, (old self).failing_stage(), result) }
 
   Change { core, stage, .. } = @cores.change else fail :no_change_under_way
+  proof lifecycle.barred_stage_is_ahead(@cores)  // This spares the prover a long search.
   if @is_fault_due(core, stage) or @cores.is_turn_barred() { return @fail_stage() }
   is_done = @run_batch(core, stage)
   @count_batch(core, stage, is_last: is_done)
@@ -233,8 +234,7 @@ pub fn Machine.finish(edit self) -> Outcome fails Refusal {
     decreases (@stage_rank(), @cores_left(), @backlog())
     invariant identical(self, old self) or @follows(old self, (old self).failing_stage(), none)
     invariant @cores.change?.failed is not none or @has_moved_once(old self)
-    invariant @cores.faulty == old @cores.faulty and @cores.keeps_faulty_off(old @cores)
-    invariant @has_right_homes_so_far(old self)
+    invariant @has_right_homes_so_far(old self)  // This is what homes_follow_step carries forward.
 
     spec before = self
     ending = @step()

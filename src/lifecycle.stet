@@ -274,6 +274,14 @@ pub spec fn Lifecycle.barred_stage(self) -> Stage? {
   if @has_faulty_member(:closed) { :allow_placements } else { none }
 }
 
+// A change is never past its barred stage, and no other stage has a barred turn.
+pub proof fn barred_stage_is_ahead(cores: Lifecycle) {
+  claim if cores.is_turn_barred() { cores.barred_stage() == cores.change?.stage }
+  claim if cores.barred_stage() is some(barred) {
+    cores.change?.stage == barred or cores.change?.stage == :power_on
+  }
+}
+
 spec fn Lifecycle.has_faulty_member(self, state: CoreState) -> Bool {
   any core: Int {
     @members.includes(core) and @is_faulty(core) and @states.get(core) == state
