@@ -1,7 +1,8 @@
 # hotplug
 A kernel state machine that removes and restores the cores of a simulated machine, or suspends and
 resumes a set of them. It moves a core's tasks, timers and interrupts in batches, logs where each
-one went, and rolls back if a stage fails. You can make any stage fail. It uses no ports.
+one went, and rolls back if a stage fails. You can make any stage fail, and mark a core as faulty so
+that it stays off. It uses no ports.
 
 Add it to your program with `stet add PATH/TO/THIS/FOLDER kernel/hotplug`.
 
@@ -82,13 +83,44 @@ one `began` and one `ended`, which name the lowest core. If a stage fails on any
 both, and the whole change rolls back and leaves every home as it was.
 
 When a suspend moves a task or interrupt off a core that it permits, that core becomes its *home*,
-unless it has one. It loses its home when a resume or restoration of that core completes, or when
-it's given permitted cores again. Timers have no home, and stay where they were moved.
+unless it has one. It loses its home when a resume or restoration of that core completes, when that
+core is both faulty and offline, or when it's given permitted cores again. Timers have no home, and
+stay where they were moved.
 
 A resume moves whatever has its home in the set to the back of that core's queue: first the task
 that was running at the pause, and then the rest in the order that they left. After that, any other
 displaced item that permits a core of the set goes to its permitted core that has the fewest.
-Nothing else moves. Any offline core can be resumed, however it left.
+Nothing else moves. Any offline core that isn't faulty can be resumed, however it left.
+
+## Faulty cores
+```stet
+import kernel/hotplug { CoreSet, Machine }
+
+fn main() {
+  var machine = Machine.new(8)
+  machine.mark_faulty(3)
+  _ = machine.suspend(CoreSet.range(1, 8))
+
+  // This prints "core 3 is faulty", and all seven stay offline.
+  _ = machine.resume(CoreSet.range(1, 8)) catch refusal { Console.print("{refusal}") }
+  _ = machine.resume(CoreSet.of([1, 2, 4, 5, 6, 7]))
+}
+```
+
+`mark_faulty` marks a core for good, whether it's online or not, and `is_faulty` asks. The log shows
+`marked_faulty` once, and marking that core again does nothing. Marking moves nothing and turns
+nothing off, so a faulty core works and takes placements until it's removed or suspended.
+
+Once it's offline, restoring it is refused with `core_faulty`, and so is the whole of a resume that
+names it. That names the lowest such core, and is given only if no other refusal applies. The core
+is then no item's home, so a later suspend can give those items new ones. A set of permitted cores
+may still name it.
+
+A core can be marked between the steps of a change:
+- If it's being restored or resumed, and isn't online yet, its next turn fails (`power_on` or
+  `allow_placements`), and the whole change rolls back. If it's already online, the change goes on.
+- A removal or suspend that fails still leaves all its cores online, whenever they were marked. So
+  its rollback turns a faulty core back on, if that same suspend had turned it off.
 
 ## Calls
 | For | Methods of `Machine` |
@@ -97,6 +129,7 @@ Nothing else moves. Any offline core can be resumed, however it left.
 | A whole change | `remove_core(core, fault)`, `restore_core(core, fault)`, `suspend(cores, fault)`, `resume(cores, fault)` |
 | A batch at a time | `begin(goal, core, fault)`, `begin_suspend(cores, fault)`, `begin_resume(cores, fault)`, `step`, `finish`, `fail_stage` |
 | What's under way | `change` for the goal, core and stage, `changing_cores` for the set |
+| Faulty cores | `mark_faulty(core)`, `is_faulty(core)` |
 | Tasks | `spawn_task`, `end_task`, `set_task_cores`, `switch_task`, `core_of_task`, `home_of_task`, `tasks_on` |
 | Timers | `arm_timer`, `cancel_timer`, `fire_timers`, `core_of_timer`, `timers_on` |
 | Interrupts | `add_interrupt`, `remove_interrupt`, `set_interrupt_cores`, `core_of_interrupt`, `home_of_interrupt`, `interrupts_on` |
@@ -120,7 +153,7 @@ A suspend or resume takes time in proportion to cores plus items, apart from tha
 an item. bench/suspend.stet suspends 4,095 of 4,096 cores that have a million tasks, and resumes
 them. Each way makes 999,755 moves, and took about 0.3 s. A resume looks once at each displaced
 item, and once at each that was given a home in its set, even if it has since lost that or ended.
-Beginning and ending a change each visit every core of its set.
+Beginning and ending a change each visit every core of its set. Marking a core visits no item.
 
 ## What's proved, and what isn't
 These are proved of `Machine`, down through its queues, heaps and counts, whatever you call between
@@ -132,8 +165,12 @@ the steps. An *item* is a task, a timer or an interrupt.
   `fire_timers` returns exactly the timers that are due. A pending call stays in its place in line
   until `run_calls` returns it or the log shows it drained, once.
 - **The last online core can't be removed or suspended.** Any set of online cores that leaves
-  another online can go, and any set of offline ones can come back, unless it's empty, a change is
-  under way, or the fault names a stage or core that the change doesn't have.
+  another online can go, and any set of offline ones with none faulty can come back, unless it's
+  empty, a change is under way, or the fault names a stage or core that the change doesn't have.
+- **No restoration or resume brings a faulty core back.** One that names it is refused, and one
+  that's under way when it's marked takes it no nearer to being online.
+- **A core is faulty only if it was marked, and never loses the mark.** Its first marking logs one
+  event, and a second changes nothing. Neither moves an item or changes a core's state.
 - **Items are placed and moved only onto online cores,** and onto a core that they don't permit only
   if none that they permit is online.
 - **What's displaced has a notice, and returns.** Its latest notice names the core that it's on, and
@@ -141,16 +178,16 @@ the steps. An *item* is a task, a timer or an interrupt.
   rollback has ended with a core online, nothing that permits it is displaced.
 - **The log shows every move.** If you know where each item was created, the log tells you where it
   is now, and each `moved` event starts where the last one left it.
-- **A change completes unless a stage is made to fail,** and has then been through every stage, in
-  order, and each stage through every core of the set, lowest first. Otherwise it's rolled back, and
-  names that stage. No other core's state changes.
+- **A change completes unless a stage is made to fail, or would bring back a faulty core,** and has
+  then been through every stage, in order, and each stage through every core of the set, lowest
+  first. Otherwise it's rolled back, and names that stage. No other core's state changes.
 - **A rollback restores the state of every core, and puts each item back on its old core, with its
   old home.** That leaves out items that have been created, or given other permitted cores, since
-  the change began.
+  the change began, and homes on cores that have been marked since.
 - **A change that completes has moved nothing twice.** The log shows it moving only what's on a
   leaving core, is displaced though it permits an online core, or is away from a home being resumed.
 - **Homes are given and lost just as described above.** A home is a core that its item permits, and
-  between changes it's offline.
+  between changes it's offline. It's never both faulty and offline.
 - **Once a resume completes, whatever had its home in the set is on that core.**
 - **A step keeps to its batch.** It logs at most a batch of moves or of drained calls, and the final
   pause at most a batch of calls and one move. The batch size never changes.
@@ -175,7 +212,8 @@ These are only tested:
 
 The tests fail each stage at each batch on each core of a set, and make refused requests between the
 steps. They also follow random histories on up to 135 cores with a plain model, which learns of
-moves from the log and compares every queue, in order, and every home after each action.
+moves from the log and compares every queue, in order, and every home after each action. Some of
+those histories, on up to 8 cores, mark cores as they go.
 test/importer.sh runs them again, with the examples above, from a project that imports the package.
 
 `stet prove --list-claims` lists the claims. A program that imports the package proves some of them

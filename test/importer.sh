@@ -28,3 +28,6 @@ use_example 2
 stet run > printed
 grep 'core 0 has 800 tasks' printed
 grep 'core 5 is running its task again' printed
+
+use_example 3
+stet run | grep 'core 3 is faulty'
