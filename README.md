@@ -157,18 +157,21 @@ Beginning and ending a change each visit every core of its set. Marking a core v
 
 ## What's proved, and what isn't
 These are proved of `Machine`, down through its queues, heaps and counts, whatever you call between
-the steps. An *item* is a task, a timer or an interrupt.
+the steps. An *item* is a task, a timer or an interrupt, and a *change* is a removal, restoration,
+suspend or resume.
 
 - **An offline core owns nothing:** no item and no pending call.
 - **Nothing is lost or duplicated.** Each item is listed once, on one core. It comes, goes, or
   changes its permitted cores only by the call that asks for that, and a timer keeps its deadline.
   `fire_timers` returns exactly the timers that are due. A pending call stays in its place in line
   until `run_calls` returns it or the log shows it drained, once.
-- **The last online core can't be removed or suspended.** Any set of online cores that leaves
-  another online can go, and any set of offline ones with none faulty can come back, unless it's
-  empty, a change is under way, or the fault names a stage or core that the change doesn't have.
-- **No restoration or resume brings a faulty core back.** One that names it is refused, and one
-  that's under way when it's marked takes it no nearer to being online.
+- **The last online core can't be removed or suspended.**
+- **Other changes are accepted.** Online cores can go if another stays online, and offline cores can
+  come back if none of them is faulty. But a change is refused if its set is empty, another is under
+  way, or its fault names a stage or core that it doesn't have.
+- **No restoration or resume brings a faulty core back.** One that names it is refused. If the
+  core is marked during one, it comes no nearer to being online, though it may be online already.
+  A failed suspend *can* bring one back, since its rollback turns all its cores on again.
 - **A core is faulty only if it was marked, and never loses the mark.** Its first marking logs one
   event, and a second changes nothing. Neither moves an item or changes a core's state.
 - **Items are placed and moved only onto online cores,** and onto a core that they don't permit only
@@ -178,17 +181,18 @@ the steps. An *item* is a task, a timer or an interrupt.
   rollback has ended with a core online, nothing that permits it is displaced.
 - **The log shows every move.** If you know where each item was created, the log tells you where it
   is now, and each `moved` event starts where the last one left it.
-- **A change completes unless a stage is made to fail, or would bring back a faulty core,** and has
-  then been through every stage, in order, and each stage through every core of the set, lowest
-  first. Otherwise it's rolled back, and names that stage. No other core's state changes.
+- **A change completes unless a stage is made to fail, or would bring back a faulty core.** If that
+  happens, it's rolled back, and its outcome names the stage. No core outside its set changes state.
+- **A change that completes has done every stage, in order,** on each of its cores, lowest first.
 - **A rollback restores the state of every core, and puts each item back on its old core, with its
-  old home.** That leaves out items that have been created, or given other permitted cores, since
-  the change began, and homes on cores that have been marked since.
-- **A change that completes has moved nothing twice.** The log shows it moving only what's on a
-  leaving core, is displaced though it permits an online core, or is away from a home being resumed.
+  old home.** That doesn't cover an item that was created during the change, or had its permitted
+  cores set then, even to the same ones. Nor does it cover a home on a core that was marked then.
+- **A change that completes has moved nothing twice.** It moves an item only to get it off a leaving
+  core, to return it to a core that it permits if it's displaced, or to bring it home in a resume.
 - **Homes are given and lost just as described above.** A home is a core that its item permits, and
   between changes it's offline. It's never both faulty and offline.
-- **Once a resume completes, whatever had its home in the set is on that core.**
+- **Once a resume completes, each item whose home was in the set is on that core,** unless it lost
+  that home during the resume.
 - **A step keeps to its batch.** It logs at most a batch of moves or of drained calls, and the final
   pause at most a batch of calls and one move. The batch size never changes.
 - **Every change ends.** Each step brings it nearer its end, and no call in between sets it back.
@@ -204,9 +208,10 @@ These are only tested:
   that waits for the pause. The order in which timers are listed and fired.
 - That work goes to the core that has the fewest, and that a rollback, or new permitted cores, move
   nothing without need.
-- What a rollback does with an item that was created or given other permitted cores meanwhile.
+- That a timer is armed on the core that you name, if that's online.
+- What a rollback does with an item that was created, or had its permitted cores set, meanwhile.
 - Which core and batch a fault strikes at, which `Refusal` is given, and that an id is never reused.
-- The log's other events, such as `entered` and `paused`.
+- The log's other events, such as `entered`, `paused`, `failed` and `ended`.
 - What `CoreSet.iter` yields.
 - How time grows. test/large.sh runs bench/suspend.stet, and a test counts a resume's steps.
 
