@@ -66,3 +66,88 @@ Each of these was seen. None is counted as a bug, since the notes allow it or no
 6. **Bringing cores back singly costs cores times displaced items,** as README.md implies. With the
    bug's input and the permitted cores as a range, 2,047 resumes of one core each took 29 s.
 7. **A suspend of all 8 cores is refused with "core 7 is the last one online",** while all 8 are.
+
+## 2027-01-08, second review, at 291964e
+Two bugs, one of speed and one of memory. No wrong answer, lost item or panic was found. The code is
+the same as in the review above, whose bug is still open.
+
+### What was tried
+This review looked where the first didn't, always from a project that imports the package.
+- 30,000 random histories on 1 to 7 cores, taken a step at a time, with 3.6 million other calls
+  made between the steps. They had faults, marks, stale ids, bad requests, tied and extreme
+  deadlines, and batches from 1 to the largest Int. After each call, a separate model compared the
+  answer or refusal, the log's exact text, and every queue, home, timer and pending call. It took
+  from the log only which timer or displaced item moves next, and how many steps a return takes.
+  The machine always agreed.
+- Time and memory in long use: a ticking clock, work that passes from core to core, ten million
+  items coming and going, and calls between the steps of changes to a million tasks and timers.
+- `stet prove` and `stet release` of README.md's second example. Both passed, the first in 107 s.
+
+### Bug: every `fire_timers` takes time in proportion to the cores, even if nothing is due
+**Input.** 4,096 cores have 10,000 timers, and a clock runs for ten seconds in microsecond ticks.
+
+```stet
+cores = 4096
+var machine = Machine.new(cores)
+for i in 0..10_000 { _ = machine.arm_timer(i % cores, deadline: i * 1000) }
+for now in 0..10_000_000 { _ = machine.fire_timers(now) }
+```
+
+**The right answer** is those 10,000 timers, in a second or so. The machine has no clock and can't
+say when its next timer is due, so a caller has to poll it or track the deadlines itself. README.md
+times machines of this size, and its Speed section names no such cost.
+
+**What it did.** It fired them all, and took 72 s.
+
+| Cores | 8 | 256 | 1,024 | 4,096 |
+|-|-|-|-|-|
+| Time | 0.2 s | 4.4 s | 19 s | 72 s |
+
+Skipping the idle ticks isn't enough. A million timers with distinct deadlines, fired one to a call,
+took 0.3 s on 8 cores, 20 s on 4,096 and 72 s on 16,384, where a single call fired them all in
+0.2 s. Offline cores count too: with one core of 4,096 online and no timer, a million calls took
+6 s.
+
+### Bug: a core keeps the memory for the most timers or calls that it ever held, even when offline
+**Input.** One core is awake at a time, and 100,000 timers pass from each to the next.
+
+```stet
+cores = 4096
+var machine = Machine.new(cores)
+_ = machine.suspend(CoreSet.range(1, cores))
+for i in 0..100_000 { _ = machine.arm_timer(0, deadline: i) }
+for core in 1..cores {
+  _ = machine.restore_core(core)
+  _ = machine.remove_core(core - 1)
+  _ = machine.take_log()
+}
+```
+
+**The right answer** is some tens of megabytes. There are never more than 100,000 timers, the log is
+taken each time, and README.md names only the log as something that grows. With tasks in place of
+the timers, 1,024 cores needed under 15 MB.
+
+**What it did.** It kept every timer, and its peak memory was 8.2 GB.
+
+| Cores | 8 | 256 | 1,024 | 4,096 |
+|-|-|-|-|-|
+| Peak memory | 24 MB | 520 MB | 2.1 GB | 8.2 GB |
+
+A million timers took 3.4 GB on just 256 cores. Nothing was run until memory gave out. Calls do the
+same: sending 100,000 to each of 1,024 cores in turn, and running them before the next, took 3.2 GB.
+
+### For the owner to decide
+Each of these was seen. None is counted as a bug, since the notes allow it or no rule covers it.
+
+1. **A rollback can put the last task of a queue ahead of the running one, on a core outside the
+   change.** On 2 cores, remove core 1, and spawn tasks 1 to 4 permitting {0} and task 5 permitting
+   {1}. Begin to restore core 1 with a fault after one batch of `return_tasks`, step until it
+   fails, end task 4 and finish. Core 0 has 5, 1, 2, 3, though task 1 was running and never left.
+2. **The comment on `send_call` says to try again after a step, but that may never succeed.** On 3
+   cores with batches of 1, begin to suspend {1, 2}, step to `move_tasks`, and send core 2 a call.
+   A second is refused as `mailbox_full` before each of the 8 steps left, and then as
+   `core_offline`.
+3. **Removing cores singly from the lowest up costs the square of their number.** Removing all but
+   one of 65,536 empty cores took 2.7 s upward, and 0.05 s downward.
+4. **An importer can't compare or print a `CoreSet`,** so `machine.changing_cores() == cores`
+   doesn't compile. Comparing `iter().list()` works. Nor can it print an id or a `Fired` directly.
