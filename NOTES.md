@@ -1,15 +1,7 @@
 # Notes
 
 ## Open questions
-- **Does a failed suspend bring back a faulty core that it had already turned off?** Yes. The ticket
-  says that a faulty core stays offline once it has gone, but rule 5 says that every core ends up as
-  it was, and that's kept. The core keeps its mark, and stays off once a change to it completes.
-- **What if a core is marked while it's being restored or resumed?** If it's still offline or
-  closed, its next turn (`power_on` or `allow_placements`) fails, and the whole change rolls back.
-  If it's already online, the change goes on, since marking turns nothing off. That could fail too.
-- **Does a rollback give back a home on a core that was marked during the change?** No. Rule 5 is
-  read as undoing what the change did, and not what a caller did meanwhile, as with new permitted
-  cores. Otherwise the item would wait for ever for a core that's faulty and offline.
+None.
 
 ## Rules that must always hold
 1. An offline core owns no task, timer, interrupt or pending call.
@@ -66,3 +58,8 @@
   before all have closed.
 - A suspend gives homes on a faulty core as on any other, and they last until that core's final
   pause ends.
+- A failed suspend brings back a faulty core that it had already turned off. The core keeps its
+  mark, and stays off once a change to it completes.
+- If a core is marked while it's being restored or resumed, and is still offline or closed, its next
+  turn fails and the whole change rolls back. If it's already online, the change goes on.
+- A rollback doesn't give back a home on a core that was marked during the change.
