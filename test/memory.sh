@@ -14,3 +14,26 @@ expect_under_100_mb() {
 
 expect_under_100_mb relay 'the last core has 100,000 timers'
 expect_under_100_mb bursts 'every timer and call came back once'
+
+# These hold as much at first as they ever do, so the peak shouldn't rise by more than the
+# allocator's slack.
+failures=0
+expect_level() {
+  "$folder/memory" "$1" "$2" > "$folder/printed"
+  first=$(sed -n 's/^at first: \(.*\) MB$/\1/p' "$folder/printed")
+  peak=$(sed -n 's/^peak: \(.*\) MB$/\1/p' "$folder/printed")
+  if ! [ "$peak" -le $((first + 8)) ]; then
+    echo "$1, $2: memory grew from $first MB to $peak MB"
+    failures=$((failures + 1))
+  fi
+}
+
+for work in tasks interrupts timers calls; do
+  for change in no_change removal failed_removal suspend suspend_and_resume; do
+    expect_level $work $change
+  done
+done
+
+expect_level tasks own_sets
+expect_level interrupts own_sets
+[ $failures -eq 0 ]
