@@ -12,6 +12,7 @@ import ./src/arena { Id }
 import ./src/core_set
 import ./src/event_log { EventLog, Sighting }
 import ./src/events
+import ./src/high_water { HighWater }
 import ./src/homes { unless_in }
 import ./src/lifecycle { Lifecycle }
 import ./src/limits { next_number, too_many_items, too_many_numbers }
@@ -52,6 +53,7 @@ pub type Machine {
   timers: Timers,
   interrupts: Roster<Interrupt>,
   mailboxes: List<Deque<Call>>,
+  mailbox_high_waters: List<HighWater>,
   calls_sent: Int = 0,
   log: EventLog = EventLog.new(),
   journal: List<JournalEntry> = [],  // What the latest change has moved, oldest first.
@@ -65,7 +67,7 @@ pub type Machine {
   pub readonly all_cores: CoreSet,
 }
   claim @tasks.is_valid() and @timers.is_valid() and @interrupts.is_valid()
-  claim @mailboxes.size == @cores.states.size
+  claim @mailboxes.size == @cores.states.size and @mailbox_high_waters.size == @mailboxes.size
   // Work is placed on open cores, and those are exactly the ones that are online.
   claim is_open_where_online(@tasks.loads, @cores.states)
   claim is_open_where_online(@timers.loads, @cores.states)
@@ -216,6 +218,7 @@ pub fn Machine.new(core_count: CoreCount, batch_size: BatchSize = 32) -> Machine
     timers: Timers.new(core_count),
     interrupts: Roster.new(core_count),
     mailboxes: List.filled(core_count, Deque<Call>()),
+    mailbox_high_waters: List.filled(core_count, HighWater.new()),
     batch_size,
     all_cores: CoreSet.range(0, core_count),
   }
@@ -518,6 +521,7 @@ pub fn Machine.run_calls(edit self, core: Int) -> List<Call> fails Refusal {
 
   calls = @calls_on(core)
   @mailboxes[core].clear()
+  trim(edit @mailboxes[core], edit @mailbox_high_waters[core], had: calls.size)
   calls
 }
 
@@ -531,6 +535,14 @@ pub fn Machine.calls_on(self, core: Int) -> List<Call> fails Refusal {
 }
 
 // Helpers
+
+// Call this after calls have left a mailbox.
+fn trim(edit mailbox: Deque<Call>, edit high_water: HighWater, had: Size) {
+  claim never panics
+  claim mailbox.size == old mailbox.size and identical(mailbox.items(), old mailbox.items())
+
+  if high_water.has_ebbed(from: had, to: mailbox.size) { mailbox.shrink_to_fit() }
+}
 
 fn Machine.check_core(self, core: Int) fails Refusal { _ = @cores.state_of(core) }
 

@@ -326,8 +326,14 @@ fn Machine.run_batch(edit self, core: Int, stage: Stage) -> Bool {
 fn Machine.drain_calls(edit self, core: Int) -> Bool {
   proved require 0 <= core < @mailboxes.size
   claim @has_run_batch(old self, core, :drain_calls, result)
-  claim identical(self, Machine { ..old self, log: @log, mailboxes: @mailboxes })
+  claim identical(self, Machine {
+    ..old self,
+    log: @log,
+    mailboxes: @mailboxes,
+    mailbox_high_waters: @mailbox_high_waters,
+  })
 
+  had = @mailboxes[core].size
   for done in 0..@batch_size {
     invariant @log.shows_at_most(old @log, moves: 0, drains: done)
     invariant @mailboxes.size == old @mailboxes.size
@@ -337,6 +343,7 @@ fn Machine.drain_calls(edit self, core: Int) -> Bool {
     @log.push(:drained(call))
   }
 
+  trim(edit @mailboxes[core], edit @mailbox_high_waters[core], had)
   @mailboxes[core].is_empty()
 }
 

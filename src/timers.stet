@@ -2,6 +2,7 @@
 // can be canceled or moved without a search.
 import ./arena { Arena, Id }
 import ./events { Timer }
+import ./high_water { HighWater }
 import ./limits { too_many_items }
 import ./loads { CoreCount, Loads }
 
@@ -12,7 +13,13 @@ type Place { core: u32, position: u32 }
 type Entry { deadline: Int, slot: u32 }
 
 // is_valid isn't a claim on the type, since a timer that's being moved is briefly in no heap.
-pub type Timers { places: Arena<Place>, heaps: List<List<Entry>>, pub readonly loads: Loads }
+pub type Timers {
+  places: Arena<Place>,
+  heaps: List<List<Entry>>,
+  high_waters: List<HighWater>,
+  pub readonly loads: Loads,
+}
+  claim @high_waters.size == @heaps.size
   claim every pub method { @is_valid() }
   claim every pub method except [set_open] { @loads.only_fills_open_cores((old self).loads) }
 
@@ -21,7 +28,12 @@ pub fn Timers.new(core_count: CoreCount) -> Timers {
   claim every core in 0..core_count { result.loads.accepts(core) }
   claim every id: Id<Timer> { result.find(id) is none }
 
-  Timers { places: Arena.new(), heaps: List.filled(core_count, []), loads: Loads.new(core_count) }
+  Timers {
+    places: Arena.new(),
+    heaps: List.filled(core_count, []),
+    high_waters: List.filled(core_count, HighWater.new()),
+    loads: Loads.new(core_count),
+  }
 }
 
 pub fn Timers.count(self, core: Int) -> Size { @heaps[core].size }
@@ -179,6 +191,7 @@ fn Timers.pull(edit self, slot: u32) -> Entry {
   edit heap = @heaps[core]
   entry = heap.swap_remove(position)
   if position < heap.size { settle(edit heap, edit @places, position) }
+  if @high_waters[core].has_ebbed(from: heap.size + 1, to: heap.size) { heap.shrink_to_fit() }
   entry
 }
 
