@@ -1,8 +1,9 @@
 // Remembers the core that each of an arena's slots calls home, and the order that they left it in.
 import ./core_set { CoreSet }
+import ./leavers { Leaver, Leavers }
+import ./limits { too_many_items }
 
-type Leavers { slots: List<u32> = [], ends_with_running: Bool = false }
-type Place { core: Int, position: Size }
+type Place { core: Int, position: u32 }
 
 // A slot has a home only while its place and that core's list point to each other. So dropping a
 // list takes all of a core's homes at once, and no step has to visit more than a batch of them.
@@ -11,7 +12,7 @@ pub type Homes { leavers: List<Leavers>, places: List<Place?> = [] }
 pub fn Homes.new(core_count: Size) -> Homes {
   claim result.core_count() == core_count and every slot: u32 { result.home(slot) is none }
 
-  Homes { leavers: List.filled(core_count, Leavers {}) }
+  Homes { leavers: List.filled(core_count, Leavers.new()) }
 }
 
 pub fn Homes.of(self, slot: u32) -> Int? {
@@ -19,11 +20,11 @@ pub fn Homes.of(self, slot: u32) -> Int? {
   claim result == @home(slot)
 
   place = try (try @places.get(slot))
-  if (try @leavers.get(place.core)).slots.get(place.position) == slot { place.core } else { none }
+  if (try @leavers.get(place.core)).slot_at(place.position) == slot { place.core } else { none }
 }
 
 // How many slots have been given this home, including any that have since lost it.
-pub fn Homes.count(self, core: Int) -> Size { @leavers[core].slots.size }
+pub fn Homes.count(self, core: Int) -> Size { @leavers[core].given }
 
 // Returns the slot that has this rank in the order of coming home, unless it has lost its home. The
 // task that was running is first, and the rest are in the order that they left.
@@ -36,38 +37,40 @@ pub fn Homes.at_rank(self, core: Int, rank: Int) -> u32? {
 
   leavers = @leavers[core]
   position = if not leavers.ends_with_running {
-    rank
+    u32(rank)
   } else if rank == 0 {
-    leavers.slots.size - 1
+    leavers.given - 1
   } else {
-    rank - 1
+    u32(rank - 1)
   }
 
-  slot = leavers.slots[position]
+  slot = try leavers.slot_at(position)
   if (try @places.get(slot)) == Place { core, position } { slot } else { none }
 }
 
 // The task that was running is the last to leave its core.
 pub fn Homes.give(edit self, slot: u32, core: Int, was_running: Bool) {
   proved require 0 <= core < @core_count()
-  claim never panics
+  claim never panics except [too_many_items]
   claim @core_count() == (old self).core_count()
   claim every other: u32 {
     @home(other) == if other == slot { core } else { (old self).home(other) }
   }
 
-  edit leavers = @leavers[core]
   @places.grow_to(Int(slot) + 1, none)
-  @places[slot] = Place { core, position: leavers.slots.size }
-  leavers.slots.push(slot)
-  leavers.ends_with_running = was_running
+  @places[slot] = Place { core, position: @leavers[core].push(slot, was_running) }
 }
 
 pub fn Homes.forget(edit self, slot: u32) {
   claim never panics
   claim @home(slot) is none and @keeps_others(old self, slot)
 
-  if slot < @places.size { @places[slot] = none }
+  core = @of(slot) else return
+  @places[slot] = none
+  places = @places
+  @leavers[core].count_loss(
+    leaver => places.get(leaver.slot) == some(Place { core, position: leaver.position })
+  )
 }
 
 pub fn Homes.forget_cores(edit self, cores: CoreSet) {
@@ -83,13 +86,13 @@ pub fn Homes.forget_cores(edit self, cores: CoreSet) {
     decreases @leavers.size - start
     invariant every at, leavers in @leavers {
       if at < start and cores.includes(at) {
-        leavers.slots.size == 0
+        leavers.given == 0
       } else {
         identical(leavers, (old @leavers)[at])
       }
     }
 
-    @leavers[core] = Leavers {}
+    @leavers[core] = Leavers.new()
     start = core + 1
   }
 }
@@ -99,11 +102,11 @@ pub fn Homes.forget_cores(edit self, cores: CoreSet) {
 pub spec fn Homes.core_count(self) -> Int { @leavers.size }
 
 pub spec fn Homes.home(self, slot: u32) -> Int? {
-  place = try (try @places.get(slot))
-  if (try @leavers.get(place.core)).slots.get(place.position) == slot { place.core } else { none }
+  Place { core, position } = try (try @places.get(slot))
+  if (try @leavers.get(core)).has(Leaver { position, slot }) { core } else { none }
 }
 
-pub spec fn Homes.given(self, core: Int) -> Int { @leavers.get(core)?.slots.size else 0 }
+pub spec fn Homes.given(self, core: Int) -> Int { @leavers.get(core)?.given else 0 }
 
 pub spec fn Homes.rank(self, slot: u32) -> Int {
   place = @places.get(slot) else return 0
@@ -113,9 +116,11 @@ pub spec fn Homes.rank(self, slot: u32) -> Int {
 }
 
 pub spec fn Homes.keeps_others(self, before: Homes, slot: u32) -> Bool {
-  identical(@leavers, before.leavers) and every other: u32 {
-    other == slot or @places.get(other) == before.places.get(other)
-  }
+  @core_count() == before.core_count()
+    and (every core: Int { @given(core) == before.given(core) })
+    and every other: u32 {
+      other == slot or (@home(other) == before.home(other) and @rank(other) == before.rank(other))
+    }
 }
 
 // These cores' lists are empty, and every other's order of coming home is as it was.

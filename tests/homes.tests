@@ -71,3 +71,22 @@ test "a rollback gives no home, even to what it moves off a core" {
   _ = machine.add_interrupt(CoreSet.of([1]))
   expect machine.finish() == :rolled_back(:return_tasks) and count_homes(machine) == 0
 }
+
+test "losing most of a core's homes doesn't change which batch brings each of the rest home" {
+  var machine = Machine.new(2, batch_size: 4)
+  tasks = List.filled_by(40, _ => machine.spawn_task(CoreSet.of([1])))
+  _ = machine.suspend(CoreSet.of([1]))
+  machine.begin_resume(CoreSet.of([1]))
+  step_to(edit machine, :return_tasks)
+
+  // These go while the resume is under way, and after its first batch.
+  _ = machine.step()
+  for at in 4..40 {
+    if at % 10 != 0 { machine.end_task(tasks[at]) }
+  }
+
+  var arrived = List<Size>()
+  while machine.step() is none { arrived.push(machine.tasks_on(1).size - 4) }
+  expect arrived == [0, 1, 1, 1, 2, 2, 3, 3]
+  expect machine.tasks_on(1) == tasks[..4] + [tasks[10], tasks[20], tasks[30]]
+}
