@@ -34,6 +34,7 @@ pub type Roster<Kind> {
   pub readonly loads: Loads,
   pub readonly displaced: WaitingList,
   pub readonly homes: Homes,
+  no_cores: CoreSet = CoreSet.of([]),
   // The cores that the latest review is for.
   pub readonly opening: ProofOnly<CoreSet> = proof_only(CoreSet.of([])),
 }
@@ -116,6 +117,7 @@ pub fn Roster.remove(edit self, id: Id<Kind>) -> Bool {
   @loads.add(@residents.at(slot).core, -1)
   if @residents.at(slot).is_displaced { @displaced.remove(slot) }
   @homes.forget(slot)
+  @residents.at(slot).permitted = @no_cores  // A vacant slot would keep the old set in memory.
   @residents.remove(slot)
   true
 }
