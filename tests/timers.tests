@@ -1,4 +1,4 @@
-import hotplug { Fired, Machine }
+import hotplug { CoreSet, Fault, Fired, Machine }
 import random
 
 test "a timer fires once, when its deadline comes" {
@@ -31,5 +31,28 @@ test "the heaps agree with a plain list" (seed: u64) {
 
     expect machine.fire_timers(now) == pending.filter(timer => timer.deadline == now)
     pending.retain(timer => timer.deadline > now)
+  }
+}
+
+test "just what's due fires, on its core, after any step of a change or its rollback" {
+  var machine = Machine.new(5, batch_size: 2)
+  deadlines = [Int.max_value(), 3, Int.min_value(), -1, 3, 0, 7]
+  timers = List.filled_by(14, at => machine.arm_timer(at % 4 + 1, deadlines[at % 7]))
+  machine.begin_suspend(CoreSet.of([1, 2, 4]), each(none, Fault { stage: :power_off, core: 2 }))
+  for _ in 0..each(0..40) {
+    if machine.step() is not none { break }
+  }
+
+  for now in [each(Int.min_value(), 3), 6, Int.max_value(), Int.max_value()] {
+    var due = List<Fired>()
+    for at, timer in timers {
+      deadline = deadlines[at % 7]
+      if machine.core_of_timer(timer) is some(core) and deadline <= now {
+        due.push(Fired { timer, deadline, core })
+      }
+    }
+
+    expect machine.fire_timers(now) == due.sorted_by(fired => fired.deadline)
+    if machine.change() is not none { _ = machine.step() }
   }
 }
