@@ -2,6 +2,7 @@
 // least, and of those, the one with the lowest number.
 import ./core_set { CoreSet, Run }
 import ./limits { too_many_items }
+import ./tournament { has_winner, holds_winner, root_is_least, set_leaf }
 
 // A core's number is stored in 32 bits.
 pub type CoreCount = Int where 1 <= it < 1 << 32
@@ -10,8 +11,7 @@ pub type CoreCount = Int where 1 <= it < 1 << 32
 // rank is the core to pick.
 const closed_rank = u64.max_value()
 
-// ranks is a tournament tree. Core c's leaf is at counts.size + c, node n holds the lower of nodes
-// 2n and 2n + 1, and node 1 is the root.
+// ranks is a tournament tree, in which core c's leaf is at counts.size + c.
 pub type Loads { counts: List<u32>, ranks: List<u64> }
   claim 1 <= @counts.size < 1 << 32 and @ranks.size == 2 * @counts.size
   claim every core, count in @counts {
@@ -65,29 +65,6 @@ pub fn Loads.add(edit self, core: Int, difference: Int) {
   }
 
   @counts[core] = count
-}
-
-fn set_leaf(edit ranks: [u64], leaf: Int, leaf_rank: u64) {
-  proved require ranks.size % 2 == 0 and 1 <= ranks.size / 2 <= leaf < ranks.size
-  proved require every node in 1..ranks.size / 2 { holds_winner(ranks, node) }
-  claim every node in 1..ranks.size / 2 { holds_winner(ranks, node) }
-  claim every other in ranks.size / 2..ranks.size {
-    ranks[other] == if other == leaf { leaf_rank } else { (old ranks)[other] }
-  }
-
-  var node = leaf, rank = leaf_rank
-  ranks[node] = rank
-  while node > 1 {
-    decreases node
-    invariant 1 <= node < ranks.size and ranks[node] == rank
-    invariant every other in 1..ranks.size / 2 { other == node / 2 or holds_winner(ranks, other) }
-
-    // Flipping the low bit gives the sibling.
-    prove (node ^ 1) == if node % 2 == 0 { node + 1 } else { node - 1 }
-    rank = min(rank, ranks[node ^ 1])
-    node /= 2
-    ranks[node] = rank
-  }
 }
 
 pub fn Loads.lightest(self) -> Int {
@@ -209,31 +186,4 @@ pub spec fn Loads.only_fills_open_cores(self, before: Loads) -> Bool {
 
 pub spec fn Loads.is_no_worse(self, core: Int, other: Int) -> Bool {
   @load(core) < @load(other) or (@load(core) == @load(other) and core <= other)
-}
-
-spec fn holds_winner(ranks: [u64], node: Int) -> Bool {
-  1 <= node
-    and 2 * node + 1 < ranks.size
-    and ranks[node] == min(ranks[2 * node], ranks[2 * node + 1])
-}
-
-proof fn root_is_least(ranks: [u64], node: Int) {
-  require ranks.size % 2 == 0, 1 <= node < ranks.size
-  require every parent in 1..ranks.size / 2 { holds_winner(ranks, parent) }
-  decreases node
-  claim ranks[1] <= ranks[node]
-
-  if node > 1 { root_is_least(ranks, node / 2) }
-}
-
-proof fn has_winner(ranks: [u64], node: Int) {
-  require ranks.size % 2 == 0, 1 <= node < ranks.size
-  require every parent in 1..ranks.size / 2 { holds_winner(ranks, parent) }
-  decreases ranks.size - node
-  claim any leaf in ranks.size / 2..ranks.size { ranks[leaf] == ranks[node] }
-
-  if node < ranks.size / 2 {
-    has_winner(ranks, 2 * node)
-    has_winner(ranks, 2 * node + 1)
-  }
 }
