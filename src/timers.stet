@@ -1,5 +1,6 @@
 // Keeps each core's timers in a binary heap, earliest first. Every timer knows its position, so it
 // can be canceled or moved without a search.
+import ./alarms { Alarms }
 import ./arena { Arena, Id }
 import ./events { Timer }
 import ./high_water { HighWater }
@@ -17,6 +18,7 @@ pub type Timers {
   places: Arena<Place>,
   heaps: List<List<Entry>>,
   high_waters: List<HighWater>,
+  alarms: Alarms,
   pub readonly loads: Loads,
 }
   claim @high_waters.size == @heaps.size
@@ -32,6 +34,7 @@ pub fn Timers.new(core_count: CoreCount) -> Timers {
     places: Arena.new(),
     heaps: List.filled(core_count, []),
     high_waters: List.filled(core_count, HighWater.new()),
+    alarms: Alarms.new(core_count),
     loads: Loads.new(core_count),
   }
 }
@@ -91,28 +94,23 @@ pub fn Timers.fire(edit self, now: Int) -> List<Fired> {
   }
 
   var fired = List<Fired>()
-  for core in 0..@heaps.size {
-    // Nothing that's due is left on the cores that are done.
-    invariant every id: Id<Timer> {
-      if @find(id) is some(armed) and armed.core < core { armed.deadline > now }
-    }
+  while @alarms.first_due(now) is some(core) {
+    invariant @has_fired(old self, fired) and every timer in fired { timer.deadline <= now }
 
+    // Finishing a core while its heap is in the cache is faster than going by deadline.
     while @heaps[core].first() is some(first) and first.deadline <= now {
       invariant @has_fired(old self, fired) and every timer in fired { timer.deadline <= now }
-      invariant every id: Id<Timer> {
-        if @find(id) is some(armed) and armed.core < core { armed.deadline > now }
-      }
 
       timer = @id_at(first.slot)
       fired.push(Fired { timer, deadline: first.deadline, core })
       _ = @cancel(timer)
     }
+  }
 
-    prove every at in 0..@heaps[core].size {
-      @heaps[core][0].deadline <= @heaps[core][at].deadline
-    } by {
-      first_is_earliest(@heaps[core], at)
-    }
+  prove every id: Id<Timer> {
+    if @find(id) is some(armed) { armed.deadline > now }
+  } by {
+    if @places.find(id) is some(place) { first_is_earliest(@heaps[place.core], place.position) }
   }
 
   fired.sort_by(each => (each.deadline, each.timer.number))
@@ -175,6 +173,7 @@ fn Timers.push(edit self, core: Int, entry: Entry) {
   edit heap = @heaps[core]
   heap.push(entry)
   settle(edit heap, edit @places, heap.size - 1)
+  @alarms.set(core, heap[0].deadline)
 }
 
 // Takes a timer out of its core's heap.
@@ -191,6 +190,7 @@ fn Timers.pull(edit self, slot: u32) -> Entry {
   edit heap = @heaps[core]
   entry = heap.swap_remove(position)
   if position < heap.size { settle(edit heap, edit @places, position) }
+  @alarms.set(core, heap.first()?.deadline)
   if @high_waters[core].has_ebbed(from: heap.size + 1, to: heap.size) { heap.shrink_to_fit() }
   entry
 }
@@ -277,11 +277,19 @@ spec fn Timers.is_valid_but(self, pulled: u32) -> Bool {
 }
 
 spec fn Timers.has_valid_heaps(self) -> Bool {
-  @heaps.size == @loads.core_count() and @loads.has_open_core() and every core, heap in @heaps {
-    heap.size == @loads.load(core) and is_ordered(heap) and every at, entry in heap {
-      @places.get(entry.slot) is some(place) and place.core == core and place.position == at
+  @heaps.size == @loads.core_count()
+    and @loads.has_open_core()
+    and @has_alarms_set()
+    and every core, heap in @heaps {
+      heap.size == @loads.load(core) and is_ordered(heap) and every at, entry in heap {
+        @places.get(entry.slot) is some(place) and place.core == core and place.position == at
+      }
     }
-  }
+}
+
+spec fn Timers.has_alarms_set(self) -> Bool {
+  @alarms.core_count == @heaps.size
+    and every core, heap in @heaps { @alarms.deadline(core) == heap.first()?.deadline }
 }
 
 pub spec fn Timers.keeps_all(self, before: Timers) -> Bool {
