@@ -1,6 +1,7 @@
 // Times changes that look at many displaced items and move none. test/resume.sh checks what it
 // prints.
-import hotplug { CoreSet, Machine }
+import hotplug { CoreSet, Fault, Machine }
+import random
 
 const core_count = 4096
 const item_count = 100_000
@@ -31,6 +32,90 @@ fn wake_lower_half(gap: Int) {
   Console.print("{verdict}: 32 resumes, with permitted cores {gap} apart, in {elapsed}")
 }
 
+// How the cores that items wait for lie among the ones that change.
+type Layout = halves | alternating | scattered
+
+// Returns the cores that items wait for, and the others. Core 0 is in neither.
+fn divide(layout: Layout) -> (List<Size>, List<Size>) {
+  var awaited = List<Size>(), others = List<Size>(), rng = random.new(1)
+  for core in 1..core_count {
+    is_awaited = match layout {
+      :halves => core >= core_count / 2
+      :alternating => core % 2 == 0
+      :scattered => rng.below(2) == 0
+    }
+
+    if is_awaited { awaited.push(core) } else { others.push(core) }
+  }
+
+  (awaited, others)
+}
+
+// Only core 0 is online, and its tasks and interrupts take these sets in turn.
+fn waiting_for(sets: [CoreSet]) -> Machine {
+  var machine = Machine.new(core_count)
+  _ = machine.suspend(CoreSet.range(1, core_count))
+  for at in 0..item_count / 2 {
+    _ = machine.spawn_task(sets[at % sets.size])
+    _ = machine.add_interrupt(sets[at % sets.size])
+  }
+
+  machine
+}
+
+// These are the changes that look at what's displaced.
+type Change = resume | failed_resume | failed_suspend
+
+// It takes the best of several tries, since other programs may be running.
+fn time_change(edit machine: Machine, change: Change, cores: CoreSet) -> Duration {
+  var best = 1h
+  for _ in 0..3 {
+    if change == :failed_suspend { _ = machine.resume(cores) }
+    start = Clock.monotonic()
+    _ = match change {
+      :resume => machine.resume(cores)
+      :failed_resume => machine.resume(cores, Fault {
+        stage: :return_tasks,
+        after_batches: item_count,
+        core: cores.last(),
+      })
+      :failed_suspend => machine.suspend(cores, Fault { stage: :drain_calls })
+    }
+
+    best = min(best, Clock.monotonic() - start)
+    if change != :failed_resume { _ = machine.suspend(cores) }
+  }
+
+  best
+}
+
+// Items that wait for these sets have to cost about as much as if they waited for a single core.
+fn compare_with_one_core(title: Str, sets: [CoreSet], awaited: [Size], others: [Size]) {
+  var machine = waiting_for(sets), plain = waiting_for([CoreSet.of(awaited[..1])])
+  for count in [1, 2, 64, others.size] {
+    cores = CoreSet.of(others.last_items(count))
+    for change in Change.all {
+      elapsed = time_change(edit machine, change, cores)
+      limit = time_change(edit plain, change, cores) * 8 + 20ms
+      verdict = if elapsed < limit and not has_moved(edit machine) { "ok" } else { "FAILED" }
+      Console.print("{verdict}: {title}: {change.name} of {count} in {elapsed}, against {limit}")
+    }
+  }
+}
+
 fn main() {
+  for layout in Layout.all {
+    (awaited, others) = divide(layout)
+    for count in [1, 50] {
+      lists = List.filled_by(count, skipped => CoreSet.of(awaited[skipped..]))
+      compare_with_one_core("{count} {layout.name}", lists, awaited, others)
+    }
+  }
+
+  (upper, lower) = divide(:halves)
+  ranges =
+    List.filled_by(item_count / 2, at => CoreSet.range(upper[at % 250], core_count - at / 250))
+  compare_with_one_core("a range each", ranges, upper, lower)
+
   for gap in [1, 2] { wake_lower_half(gap) }
 }
