@@ -4,9 +4,7 @@
 // No machine has checked the numbers yet, so a set's memory mustn't depend on how high they are, as
 // a bit set's would.
 pub type CoreSet { internal readonly runs: Frozen<List<Run>> }
-  claim every j in 0..@runs.size {
-    @runs[j].first <= @runs[j].last and every i in 0..j { @runs[i].last < @runs[j].first }
-  }
+  claim are_in_order(@runs)
 
 // The cores from first to last, including both.
 internal data Run { first: Size, last: Size }
@@ -16,9 +14,22 @@ pub fn CoreSet.of(cores: [Size]) -> CoreSet {
     result.includes(core) == any listed in cores { listed == core }
   }
 
-  var sorted = cores.sorted()
-  sorted.dedup()
-  CoreSet { runs: Frozen.of(sorted.map(core => Run { first: core, last: core })) }
+  var runs = List<Run>()
+  sorted = cores.sorted()
+  for done, core in sorted {
+    invariant are_in_order(runs) and runs.last()?.last == sorted.get(done - 1)
+    invariant every other: Int {
+      covers(runs, other) == any listed in sorted[..done] { listed == other }
+    }
+
+    if edit runs.last() is some(run) and core <= run.last + 1 {
+      run.last = core
+    } else {
+      runs.push(Run { first: core, last: core })
+    }
+  }
+
+  CoreSet { runs: Frozen.of(runs) }
 }
 
 // The cores from start up to, but not including, end.
@@ -76,5 +87,15 @@ pub CoreIter is Iterator {
 pub spec fn CoreSet.includes(self, core: Int) -> Bool {
   opaque
 
-  any run in @runs { run.first <= core <= run.last }
+  covers(@runs, core)
+}
+
+spec fn covers(runs: [Run], core: Int) -> Bool {
+  any run in runs { run.first <= core <= run.last }
+}
+
+spec fn are_in_order(runs: [Run]) -> Bool {
+  every j in 0..runs.size {
+    runs[j].first <= runs[j].last and every i in 0..j { runs[i].last < runs[j].first }
+  }
 }
