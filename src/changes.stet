@@ -197,9 +197,9 @@ fn Machine.finish_turn(edit self, core: Int, stage: Stage) -> Outcome? {
   outcome = @cores.finish_turn()
   @homes_seen = 0
   is_open = @cores.states[core] == :online
-  @tasks.set_open(core, is_open, proof_only(@cores.members))
+  @tasks.set_open(core, is_open, @cores.members)
   @timers.set_open(core, is_open)
-  @interrupts.set_open(core, is_open, proof_only(@cores.members))
+  @interrupts.set_open(core, is_open, @cores.members)
 
   // A core that's back is nobody's home. That also takes back the homes that a failed suspend gave.
   // Nor is a faulty core anybody's home once it's offline.

@@ -1,10 +1,15 @@
+import splitmix
+
 // The cores that a task or an interrupt is permitted to use. Copies share their memory, so make a
 // set once and give it to as many tasks as you like.
 //
 // No machine has checked the numbers yet, so a set's memory mustn't depend on how high they are, as
 // a bit set's would.
-pub type CoreSet { internal readonly runs: Frozen<List<Run>> }
-  claim are_in_order(@runs)
+pub type CoreSet { internal readonly shape: Frozen<Shape> }
+  claim are_in_order(@shape.runs)
+
+// Sets that have the same cores have the same fingerprint, and others almost never do.
+internal data Shape { fingerprint: u64, runs: List<Run> }
 
 // The cores from first to last, including both.
 internal data Run { first: Size, last: Size }
@@ -29,7 +34,7 @@ pub fn CoreSet.of(cores: [Size]) -> CoreSet {
     }
   }
 
-  CoreSet { runs: Frozen.of(runs) }
+  CoreSet { shape: shape_of(runs) }
 }
 
 // The cores from start up to, but not including, end.
@@ -38,7 +43,18 @@ pub fn CoreSet.range(start: Size, end: Size) -> CoreSet {
   claim every core: Int { result.includes(core) == (start <= core < end) }
 
   runs: List<Run> = if start < end { [Run { first: start, last: end - 1 }] } else { [] }
-  CoreSet { runs: Frozen.of(runs) }
+  CoreSet { shape: shape_of(runs) }
+}
+
+fn shape_of(take runs: List<Run>) -> Frozen<Shape> {
+  claim result.runs == runs
+
+  var fingerprint: u64 = 0
+  for run in runs {
+    fingerprint = splitmix.mix(fingerprint +% u64(run.first)) +% u64(run.last)
+  }
+
+  Frozen.of(Shape { fingerprint, runs })
 }
 
 pub fn CoreSet.has(self, core: Int) -> Bool {
@@ -56,7 +72,7 @@ pub fn CoreSet.first_from(self, start: Int) -> Size? {
     if core >= start and @includes(core) { result is some(first) and first <= core }
   }
 
-  run = try @runs.get(@runs.partition_point(each => each.last < start))
+  run = try @shape.runs.get(@shape.runs.partition_point(each => each.last < start))
   max(run.first, start)
 }
 
@@ -66,7 +82,52 @@ pub fn CoreSet.last(self) -> Size? {
     if @includes(core) { result is some(last) and core <= last }
   }
 
-  @runs.last()?.last
+  @shape.runs.last()?.last
+}
+
+// Whether any core is in both. It skips to the next run of whichever set is behind, so it takes
+// about two searches for each run of the one that has fewer.
+internal fn CoreSet.meets(self, other: CoreSet) -> Bool {
+  claim never panics
+  claim terminates
+  claim result == @shares_core(other)
+
+  ours = @shape.runs
+  theirs = other.shape.runs
+  var our_at = 0, their_at = 0
+  while ours.get(our_at) is some(our) and theirs.get(their_at) is some(their) {
+    decreases ours.size - our_at + theirs.size - their_at
+    invariant 0 <= our_at <= ours.size and 0 <= their_at <= theirs.size
+    invariant every i in 0..ours.size {
+      every j in 0..theirs.size {
+        (i >= our_at and j >= their_at)
+          or ours[i].last < theirs[j].first
+          or theirs[j].last < ours[i].first
+      }
+    }
+
+    if our.last < their.first {
+      our_at = first_reaching(ours, our_at + 1, their.first)
+    } else if their.last < our.first {
+      their_at = first_reaching(theirs, their_at + 1, our.first)
+    } else {
+      prove @includes(max(our.first, their.first)) and other.includes(max(our.first, their.first))
+      return true
+    }
+  }
+
+  false
+}
+
+// Returns the position of the first run from start on that doesn't end below this core.
+fn first_reaching(runs: [Run], start: Int, core: Int) -> Int {
+  proved require are_in_order(runs) and 0 <= start <= runs.size
+  claim never panics
+  claim start <= result <= runs.size and every at in start..result { runs[at].last < core }
+
+  // Where two sets alternate, it's the very next.
+  if start == runs.size or runs[start].last >= core { return start }
+  runs.partition_point(run => run.last < core)
 }
 
 // Yields the cores in rising order.
@@ -87,7 +148,11 @@ pub CoreIter is Iterator {
 pub spec fn CoreSet.includes(self, core: Int) -> Bool {
   opaque
 
-  covers(@runs, core)
+  covers(@shape.runs, core)
+}
+
+internal spec fn CoreSet.shares_core(self, other: CoreSet) -> Bool {
+  any core: Int { @includes(core) and other.includes(core) }
 }
 
 spec fn covers(runs: [Run], core: Int) -> Bool {

@@ -98,12 +98,12 @@ pub fn Loads.lightest_of(self, permitted: CoreSet) -> Int? {
   if permitted.has(lightest) { return lightest }
 
   var best = closed_rank
-  for done, run in permitted.runs {
+  for done, run in permitted.shape.runs {
     invariant best == closed_rank or any seen in 0..@counts.size {
       permitted.includes(seen) and best == @ranks[@counts.size + seen]
     }
 
-    invariant every earlier in permitted.runs[..done] {
+    invariant every earlier in permitted.shape.runs[..done] {
       every seen in earlier.first..=earlier.last { best <= @ranks[@counts.size + seen] }
     }
 

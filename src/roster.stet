@@ -6,6 +6,7 @@ import ./core_set { CoreSet }
 import ./homes { Homes, unless_in }
 import ./limits { too_many_items }
 import ./loads { CoreCount, Loads }
+import ./opening { Opening }
 import ./queues { Queues }
 import ./waiting_list { WaitingList }
 
@@ -36,13 +37,13 @@ pub type Roster<Kind> {
   pub readonly homes: Homes,
   no_cores: CoreSet = CoreSet.of([]),
   // The cores that the latest review is for.
-  pub readonly opening: ProofOnly<CoreSet> = proof_only(CoreSet.of([])),
+  pub readonly opening: Opening = Opening.new(CoreSet.of([])),
 }
   claim every pub method { @is_valid() }
   // Nothing else opens or closes a core, adds to a closed one, or makes a review longer.
   claim every pub method except [set_open] {
     @loads.only_fills_open_cores((old self).loads)
-      and identical(@opening, old @opening)
+      and identical(@opening.cores, old @opening.cores)
       and @displaced.unreviewed <= old @displaced.unreviewed
   }
   claim every pub method except [remove, set_permitted, evict_first, evict_second, forget_homes] {
@@ -160,25 +161,26 @@ pub fn Roster.rotate(edit self, core: Int) -> Id<Kind>? {
 
 // Opening a core starts a review of the displaced residents, since any of them may permit it.
 // `among` has the cores that open with it, and share that review.
-pub fn Roster.set_open(edit self, core: Int, is_open: Bool, among: ProofOnly<CoreSet>) {
+pub fn Roster.set_open(edit self, core: Int, is_open: Bool, among: CoreSet) {
   spec is_opening = is_open and not (old self).loads.accepts(core)
 
   proved require @is_valid() and 0 <= core < @loads.core_count()
   proved require is_open or @loads.has_open_core_besides(core)
   proved require if is_opening {
-    among.includes(core) and (@is_settled() or identical(@opening, among))
+    among.includes(core) and (@is_settled() or identical(@opening.cores, among))
   }
 
   claim @keeps_all(old self) and @loads.has_set_open((old self).loads, core, is_open)
   claim if is_opening {
-    identical(@opening, among)
+    identical(@opening.cores, among)
   } else {
-    identical(@opening, old @opening) and @displaced.unreviewed == old @displaced.unreviewed
+    identical(@opening.cores, old @opening.cores)
+      and @displaced.unreviewed == old @displaced.unreviewed
   }
 
   if is_open and not @loads.is_open(core) {
     @displaced.start_review()
-    @opening = among
+    @opening = Opening.new(among)
   }
 
   @loads.set_open(core, is_open)
@@ -187,18 +189,19 @@ pub fn Roster.set_open(edit self, core: Int, is_open: Bool, among: ProofOnly<Cor
 pub fn Roster.is_reviewed(self) -> Bool { @displaced.is_reviewed() }
 
 // Looks at one displaced resident, and moves it to the best core that it permits, if one is open.
-// If just one core has opened, passing it saves a search of the permitted cores.
+// Only an opening core can be, so the permitted cores are searched only if the resident will move.
+// If just one core has opened, passing it saves even that.
 pub fn Roster.review_next(edit self, only_opened: Int?) -> Move<Kind>? {
   proved require @is_valid()
   proved require if only_opened is some(only) {
-    @loads.accepts(only) and every core: Int { @opening.includes(core) == (core == only) }
+    @loads.accepts(only) and every core: Int { @opening.cores.includes(core) == (core == only) }
   }
 
   claim never panics except [too_many_items]
   claim @displaced.unreviewed == max(old @displaced.unreviewed - 1, 0)
   claim if result is some(move) {
     @has_moved(old self, move)
-      and @opening.includes(move.to)
+      and @opening.cores.includes(move.to)
       and move.was_displaced
       and not move.is_displaced
       and @find(move.id)?.can_undo == true
@@ -212,7 +215,7 @@ pub fn Roster.review_next(edit self, only_opened: Int?) -> Move<Kind>? {
   permitted = @residents.at(slot).permitted
   to = try match only_opened {
     some(only) => if permitted.has(only) { some(only) } else { none }
-    none => @loads.lightest_of(permitted)
+    none => if @opening.meets(permitted) { @loads.lightest_of(permitted) } else { none }
   }
 
   move = @move(slot, u32(to), can_undo: true)
@@ -400,7 +403,7 @@ spec fn Roster.is_slot_valid(self, slot: u32) -> Bool {
     and resident.is_displaced == @displaced.has(slot)
     and every core in 0..@loads.core_count() {
       if resident.is_displaced and @loads.accepts(core) and resident.permitted.includes(core) {
-        @opening.includes(core) and @displaced.awaits_review(slot)
+        @opening.cores.includes(core) and @displaced.awaits_review(slot)
       }
     }
 }
@@ -418,7 +421,7 @@ spec fn Roster.is_listed_as_marked(self, slot: u32) -> Bool {
 // Whether no review has anything left to return.
 pub spec fn Roster.is_settled(self) -> Bool {
   @displaced.unreviewed == 0
-    or every core: Int { not (@opening.includes(core) and @loads.accepts(core)) }
+    or every core: Int { not (@opening.cores.includes(core) and @loads.accepts(core)) }
 }
 
 pub spec fn Roster.keeps_all(self, before: Roster<Kind>) -> Bool {

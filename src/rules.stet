@@ -215,7 +215,7 @@ spec fn is_review_on_track<Kind>(roster: Roster<Kind>, cores: Lifecycle, last: S
     or (stage == :allow_placements and core != cores.lowest)
     or (stage == :stop_placements and failed is not none)
   if not has_opened { return roster.is_settled() }
-  identical(roster.opening, cores.members)
+  identical(roster.opening.cores, cores.members)
     and (stage != :return_tasks or stage == last or roster.is_settled())
 }
 
