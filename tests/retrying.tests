@@ -1,5 +1,7 @@
 // A change that fails and is tried again has to give the same result as one that never failed.
-import hotplug { CoreSet, Fault, Machine }
+import hotplug { CoreSet, Fault, Goal, Machine, Stage }
+import random { Rng }
+import ./helpers { view }
 
 fn tasks_on(machine: Machine, core: Int) -> List<Int> {
   machine.tasks_on(core).map(task => task.number)
@@ -42,4 +44,80 @@ test "nor does a restoration that fails part way through the displaced tasks" {
   expect machine.restore_core(2, fault) == :rolled_back(:return_tasks)
   expect machine.restore_core(2) == :completed
   expect tasks_on(machine, 2) == [1, 3, 4] and tasks_on(machine, 0) == [2]
+}
+
+fn some_cores(edit rng: Rng, among: [Size]) -> CoreSet {
+  CoreSet.of(List.filled_by(1 + rng.below(3), _ => among[rng.below(among.size)]))
+}
+
+// Begins any kind of change to any cores, unless it's refused.
+fn begin_some_change(edit machine: Machine, edit rng: Rng, has_fault: Bool) {
+  all = machine.all_cores.iter().list()
+  core = rng.below(all.size)
+  state = machine.state_of(core)
+  cores = some_cores(edit rng, all.filter(other => machine.state_of(other) == state))
+  goal: Goal = if state == :online { :remove } else { :restore }
+  is_set = rng.below(3) > 0
+
+  stages = Stage.all.filter(stage => stage.goal == goal)
+  planned = Fault {
+    stage: stages[max(rng.below(stages.size), rng.below(stages.size))],
+    after_batches: rng.below(8),
+    core: if is_set { rng.choice(cores.iter().list()) else core } else { core },
+  }
+
+  fault = if has_fault { some(planned) } else { none }
+  {
+    if not is_set {
+      machine.begin(goal, core, fault)
+    } else if goal == :remove {
+      machine.begin_suspend(cores, fault)
+    } else {
+      machine.begin_resume(cores, fault)
+    }
+  } catch _ {}
+}
+
+// There are no timers or calls, since a failed change may leave them otherwise.
+fn act(edit machine: Machine, edit rng: Rng) {
+  permitted = some_cores(edit rng, machine.all_cores.iter().list())
+  core = rng.below(machine.core_count())
+  task = rng.choice(machine.tasks_on(core))
+  interrupt = rng.choice(machine.interrupts_on(core))
+  match rng.below(40) {
+    0..=3 => _ = machine.spawn_task(permitted)
+    4..=7 => _ = machine.add_interrupt(permitted)
+    8 => if task is some(id) { machine.end_task(id) }
+    9 => if interrupt is some(id) { machine.remove_interrupt(id) }
+    10 | 11 => if task is some(id) { machine.set_task_cores(id, permitted) }
+    12 | 13 => if interrupt is some(id) { machine.set_interrupt_cores(id, permitted) }
+    14 | 15 => _ = machine.switch_task(core)
+    16 => if rng.below(20) == 0 { machine.mark_faulty(core) }
+    17..=22 => if machine.change() is not none { _ = machine.finish() }
+    else => if machine.change() is none {
+      begin_some_change(edit machine, edit rng, has_fault: rng.below(4) == 0)
+    } else {
+      _ = machine.step()
+    }
+  }
+}
+
+test "no change that's rolled back makes a difference to a task or interrupt, however late" (
+  seed: u64,
+) {
+  var rng = random.new(seed), faults = random.new(~seed)
+  var clean = Machine.new(2 + rng.below(5), batch_size: 1 + rng.below(4))
+  var troubled = copy clean
+  for _ in 0..400 {
+    if troubled.change() is none and faults.below(2) == 0 {
+      begin_some_change(edit troubled, edit faults, has_fault: true)
+      if troubled.change() is not none { expect troubled.finish() is :rolled_back(_) }
+      _ = troubled.take_log()
+    }
+
+    var same = copy rng
+    act(edit clean, edit rng)
+    act(edit troubled, edit same)
+    expect view(troubled) == view(clean) and troubled.take_log() == clean.take_log()
+  }
 }
