@@ -126,6 +126,31 @@ pub fn Queues.remove(edit self, slot: u32) {
   @homes = proof_only(@homes.without(slot))
 }
 
+// Sends all that's ahead of this slot to the back of its queue, in constant time.
+pub fn Queues.rotate_to(edit self, queue: Int, slot: u32) {
+  proved require @home(slot) == queue
+  claim never panics except [too_many_items]
+  claim @has_rotated(old self, queue, (old self).position(slot), slot)
+
+  spec at = @position(slot)
+  spec slots = @items(queue)
+  prove is_link(@links, @queue_count, queue, slots, 0)
+  prove is_link(@links, @queue_count, queue, slots, at)
+  prove is_link(@links, @queue_count, queue, slots, slots.size)
+  sentinel = u32(queue)
+  node = @node_of(slot)
+  ahead = @links[node].previous
+  if ahead == sentinel { return }
+
+  Link { previous: last, next: first } = @links[sentinel]
+  @links[last].next = first
+  @links[first].previous = last
+  @links[ahead].next = sentinel
+  @links[node].previous = sentinel
+  @links[sentinel] = Link { previous: ahead, next: node }
+  @members = proof_only(@members.with_item_at(queue, slots[at..] + slots[..at]))
+}
+
 // Puts a slot after the node `previous`. spot tells the proof where that is.
 fn Queues.link(edit self, previous: u32, slot: u32, spot: ProofOnly<Spot>) {
   claim never panics except [too_many_items]
@@ -182,6 +207,14 @@ pub spec fn Queues.has_removed(self, before: Queues, queue: Int, at: Int, slot: 
   slots.get(at) == slot
     and @items(queue) == slots.without(at)
     and @home(slot) is none
+    and @keeps_others(before, queue, slot)
+}
+
+pub spec fn Queues.has_rotated(self, before: Queues, queue: Int, at: Int, slot: u32) -> Bool {
+  slots = before.items(queue)
+  slots.get(at) == slot
+    and @items(queue) == slots[at..] + slots[..at]
+    and @home(slot) == queue
     and @keeps_others(before, queue, slot)
 }
 

@@ -12,3 +12,13 @@ test "slots join and leave at any position" {
   queues.push_back(1, slot)
   expect queues.list(0) == rest and queues.list(1) == [slot]
 }
+
+test "a queue can be rotated to any of its slots" {
+  var queues = Queues.new(2)
+  slots: List<u32> = [4, 0, 2]
+  for slot in slots { queues.push_back(1, slot) }
+  at = each(0..3)
+  queues.rotate_to(1, slots[at])
+  queues.push_back(1, 7)
+  expect queues.list(1) == slots[at..] + slots[..at] + [7] and queues.before(slots[at]) is none
+}

@@ -23,7 +23,8 @@ pub data Move<Kind> {
   id: Id<Kind>,
   from: u32,
   to: u32,
-  was_behind: Id<Kind>? = none,  // Its neighbor in the queue that it left.
+  was_behind: Id<Kind>? = none,     // Its neighbor in the queue that it left.
+  waited_behind: Id<Kind>? = none,  // Its neighbor in the waiting list, if it left that.
   was_displaced: Bool,
   is_displaced: Bool,
 }
@@ -40,11 +41,13 @@ pub type Roster<Kind> {
   pub readonly opening: Opening = Opening.new(CoreSet.of([])),
 }
   claim every pub method { @is_valid() }
-  // Nothing else opens or closes a core, adds to a closed one, or makes a review longer.
+  // Nothing else opens or closes a core, or adds to a closed one.
   claim every pub method except [set_open] {
-    @loads.only_fills_open_cores((old self).loads)
-      and identical(@opening.cores, old @opening.cores)
-      and @displaced.unreviewed <= old @displaced.unreviewed
+    @loads.only_fills_open_cores((old self).loads) and identical(@opening.cores, old @opening.cores)
+  }
+  // Nothing else makes a review longer.
+  claim every pub method except [set_open, undo] {
+    @displaced.unreviewed <= old @displaced.unreviewed
   }
   claim every pub method except [remove, set_permitted, evict_first, evict_second, forget_homes] {
     identical(@homes, old @homes)
@@ -160,7 +163,8 @@ pub fn Roster.rotate(edit self, core: Int) -> Id<Kind>? {
 }
 
 // Opening a core starts a review of the displaced residents, since any of them may permit it.
-// `among` has the cores that open with it, and share that review.
+// `among` has the cores that open with it, and share that review. If closing a core cuts a review
+// short, that goes back to its start, so that the next sees the residents in the same order.
 pub fn Roster.set_open(edit self, core: Int, is_open: Bool, among: CoreSet) {
   spec is_opening = is_open and not (old self).loads.accepts(core)
 
@@ -175,12 +179,15 @@ pub fn Roster.set_open(edit self, core: Int, is_open: Bool, among: CoreSet) {
     identical(@opening.cores, among)
   } else {
     identical(@opening.cores, old @opening.cores)
-      and @displaced.unreviewed == old @displaced.unreviewed
+      and (@displaced.unreviewed == old @displaced.unreviewed
+        or (not is_open and (old self).loads.accepts(core) and old @displaced.unreviewed > 0))
   }
 
   if is_open and not @loads.is_open(core) {
     @displaced.start_review()
     @opening = Opening.new(among)
+  } else if not is_open and @loads.is_open(core) and not @is_reviewed() {
+    @displaced.start_review()
   }
 
   @loads.set_open(core, is_open)
@@ -276,8 +283,9 @@ pub fn Roster.forget_homes(edit self, cores: CoreSet) {
   @homes.forget_cores(cores)
 }
 
-// Puts a resident back where it was. Returns none, and leaves it alone, if it has since gone, moved
-// again, or been given permitted cores that rule that out, or if that core is now closed.
+// Puts a resident back where it was, in its queue and among the displaced. Returns none, and leaves
+// it alone, if it has since gone, moved again, or been given permitted cores that rule that out, or
+// if that core is now closed.
 pub fn Roster.undo(edit self, move: Move<Kind>) -> Move<Kind>? {
   proved require @is_valid() and move.from < @loads.core_count() and move.was_behind != move.id
   claim never panics except [too_many_items]
@@ -303,7 +311,15 @@ pub fn Roster.undo(edit self, move: Move<Kind>) -> Move<Kind>? {
     @queues.push_front(move.from, slot)
   }
 
-  @reassign(slot, move.from, can_undo: false)
+  waited_behind = @waiting_slot(move.waited_behind)
+  back = @reassign(slot, move.from, can_undo: false)
+  if back.is_displaced and not back.was_displaced { @displaced.put_behind(slot, waited_behind) }
+  back
+}
+
+fn Roster.waiting_slot(self, id: Id<Kind>?) -> u32? {
+  slot = try @residents.slot_of(try id)
+  if @residents.at(slot).is_displaced { slot } else { none }
 }
 
 fn Roster.slot_on(self, core: u32, id: Id<Kind>) -> u32? {
@@ -362,9 +378,14 @@ fn Roster.settle(edit self, slot: u32, from: u32) -> Move<Kind> {
   edit resident = @residents.at(slot)
   is_displaced = not resident.permitted.has(resident.core)
   was_displaced = replace(edit resident.is_displaced, is_displaced)
+  var move = Move { id, from, to: resident.core, was_displaced, is_displaced }
   if is_displaced and not was_displaced { @displaced.add(slot) }
-  if was_displaced and not is_displaced { @displaced.remove(slot) }
-  Move { id, from, to: resident.core, was_displaced, is_displaced }
+  if was_displaced and not is_displaced {
+    move.waited_behind = @displaced.ahead_of(slot).map(ahead => @id_at(ahead))
+    @displaced.remove(slot)
+  }
+
+  move
 }
 
 // For proofs
