@@ -1,4 +1,4 @@
-import hotplug { CoreSet, Fault, Goal, Machine }
+import hotplug { CoreSet, Fault, Goal, Machine, Refusal }
 import ./helpers { busy_machine, view }
 
 // Makes every request that's refused while a change is under way.
@@ -55,4 +55,23 @@ test "a change goes the same way whatever is refused between its steps" {
 test "a core below 0 can't be changed" {
   var machine = Machine.new(2)
   expect machine.begin(each(Goal.all), -1) fails :no_such_core(-1)
+}
+
+// Returns the words that a request is refused with.
+fn refusal_of(request: fn() fails Refusal) -> Text {
+  request() catch refusal { return "{refusal}" }
+  "it wasn't refused"
+}
+
+test "the refusals around a suspend say what's so" {
+  var machine = Machine.new(8)
+  expect refusal_of(() => machine.begin_suspend(CoreSet.range(0, 8)))
+    == "core 7 can't go, as that would leave no core online"
+  expect refusal_of(() => { _ = machine.step() }) == "no change is under way"
+
+  machine.begin_suspend(CoreSet.range(1, 8))
+  expect refusal_of(() => { _ = machine.remove_core(0) }) == "another change is already under way"
+  _ = machine.finish()
+  expect refusal_of(() => { _ = machine.remove_core(0) })
+    == "core 0 can't go, as that would leave no core online"
 }
