@@ -75,3 +75,27 @@ test "the refusals around a suspend say what's so" {
   expect refusal_of(() => { _ = machine.remove_core(0) })
     == "core 0 can't go, as that would leave no core online"
 }
+
+test "every kind of change is refused in words that are true of it" {
+  var machine = Machine.new(2)
+  goal = each(Goal.all)
+  is_leaving = goal is :remove | :suspend
+  if not is_leaving { _ = machine.remove_core(1) }
+  fault = Fault { stage: if is_leaving { :power_off } else { :return_tasks } }
+  machine.begin(goal, 1, each(none, fault))
+  while machine.change() is not none {
+    for other in Goal.all {
+      expect refusal_of(() => machine.begin(other, 0)) == "another change is already under way"
+    }
+
+    _ = machine.step()
+  }
+
+  expect refusal_of(() => { _ = machine.step() }) == "no change is under way"
+  expect refusal_of(() => { _ = machine.finish() }) == "no change is under way"
+  expect refusal_of(() => { _ = machine.fail_stage() }) == "no change is under way"
+
+  online = machine.all_cores.iter().filter(core => machine.state_of(core) == :online)
+  expect refusal_of(() => machine.begin_suspend(CoreSet.of(online)))
+    == "core {online[online.size - 1]} can't go, as that would leave no core online"
+}
