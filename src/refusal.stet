@@ -32,9 +32,9 @@ pub Refusal is Shown {
       :mailbox_full(core) => "core {core} is closed and already has a whole batch of calls"
       :already_offline(core) => "core {core} is already offline"
       :already_online(core) => "core {core} is already online"
-      :last_online_core(core) => "core {core} is the last one online"
-      :change_under_way => "a core is already being removed or restored"
-      :no_change_under_way => "no core is being removed or restored"
+      :last_online_core(core) => "core {core} can't go, as that would leave no core online"
+      :change_under_way => "another change is already under way"
+      :no_change_under_way => "no change is under way"
       :already_rolling_back => "the change is already being rolled back"
       :unreachable_fault => "the fault names a stage that this change doesn't have"
       :fault_outside_change(core) => "the fault names core {core}, which isn't in this change"
