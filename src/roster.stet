@@ -436,7 +436,9 @@ spec fn Roster.can_reassign(self, slot: u32, to: u32) -> Bool {
 }
 
 spec fn Roster.is_listed_as_marked(self, slot: u32) -> Bool {
-  @residents.get(slot)?.is_displaced == @displaced.has(slot)
+  @residents.get(slot)?.is_displaced == @displaced.has(slot) and every other: u32 {
+    not @displaced.has(other) or @residents.get(other) is not none
+  }
 }
 
 // Whether no review has anything left to return.
