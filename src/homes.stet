@@ -1,6 +1,6 @@
 // Remembers the core that each of an arena's slots calls home, and the order that they left it in.
 import ./core_set { CoreSet }
-import ./leavers { Leaver, Leavers }
+import ./leavers { Leavers }
 import ./limits { too_many_items }
 
 type Place { core: Int, position: u32 }
@@ -65,12 +65,9 @@ pub fn Homes.forget(edit self, slot: u32) {
   claim never panics
   claim @home(slot) is none and @keeps_others(old self, slot)
 
-  core = @of(slot) else return
-  @places[slot] = none
-  places = @places
-  @leavers[core].count_loss(
-    leaver => places.get(leaver.slot) == some(Place { core, position: leaver.position })
-  )
+  if @of(slot) is some(core) and @places[slot] is some(place) {
+    @leavers[core].forget(place.position)
+  }
 }
 
 pub fn Homes.forget_cores(edit self, cores: CoreSet) {
@@ -103,7 +100,7 @@ pub spec fn Homes.core_count(self) -> Int { @leavers.size }
 
 pub spec fn Homes.home(self, slot: u32) -> Int? {
   Place { core, position } = try (try @places.get(slot))
-  if (try @leavers.get(core)).has(Leaver { position, slot }) { core } else { none }
+  if (try @leavers.get(core)).has(position, slot) { core } else { none }
 }
 
 pub spec fn Homes.given(self, core: Int) -> Int { @leavers.get(core)?.given else 0 }

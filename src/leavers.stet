@@ -1,7 +1,8 @@
 // The slots that were given one core as their home, numbered in the order that they left it.
 import ./limits { too_many_items }
 
-pub data Leaver { position: u32, slot: u32 }
+// slot is none once it has lost the home.
+type Leaver { position: u32, slot: u32? }
 
 // Those that have lost the home can be dropped from `listed`. The rest keep their positions, so
 // that doesn't change what each batch of a resume moves.
@@ -24,20 +25,20 @@ pub fn Leavers.new() -> Leavers {
 
 pub fn Leavers.slot_at(self, position: u32) -> u32? {
   claim never panics
-  claim every slot: u32 { (result == slot) == @has(Leaver { position, slot }) }
+  claim every slot: u32 { (result == slot) == @has(position, slot) }
 
-  // There's no need to search unless an earlier one was dropped.
-  if @listed.get(position) is some(leaver) and leaver.position == position { return leaver.slot }
-  leaver = try @listed.get(@listed.partition_point(each => each.position < position))
-  if leaver.position == position { leaver.slot } else { none }
+  @listed[try @index_of(position)].slot
 }
 
 // Returns the slot's position.
 pub fn Leavers.push(edit self, slot: u32, was_running: Bool) -> u32 {
   claim never panics except [too_many_items]
   claim result == old @given and @given == result + 1
-  claim every leaver: Leaver {
-    @has(leaver) == ((old self).has(leaver) or leaver == Leaver { position: result, slot })
+  claim every position: u32 {
+    every other: u32 {
+      @has(position, other)
+        == ((old self).has(position, other) or (position == result and other == slot))
+    }
   }
 
   position = @given
@@ -47,29 +48,45 @@ pub fn Leavers.push(edit self, slot: u32, was_running: Bool) -> u32 {
   position
 }
 
-// Notes that one has lost the home. Once half have, it keeps only those that still have it.
-pub fn Leavers.count_loss(edit self, has_home: pure fn(Leaver) -> Bool) {
+// Once half have lost the home, they're dropped.
+pub fn Leavers.forget(edit self, position: u32) {
+  claim never panics
   claim @given == old @given and @ends_with_running == old @ends_with_running
-  claim every leaver: Leaver {
-    @has(leaver) == (old self).has(leaver) or not (@has(leaver) or has_home(leaver))
+  claim every other: u32 {
+    every slot: u32 {
+      @has(other, slot) == (other != position and (old self).has(other, slot))
+    }
   }
 
+  at = @index_of(position) else return
+  @listed[at].slot = none
   if @lost < @listed.size / 2 {
     @lost += 1
     return
   }
 
-  @listed.retain(has_home)
+  @listed.retain(leaver => leaver.slot is not none)
   @listed.shrink_to_fit()
   @lost = 0
 }
 
+fn Leavers.index_of(self, position: u32) -> Int? {
+  claim never panics
+  claim if result is some(at) { 0 <= at < @listed.size }
+  claim every at, leaver in @listed { (result == at) == (leaver.position == position) }
+
+  // There's no need to search unless an earlier one was dropped.
+  if @listed.get(position)?.position == position { return Int(position) }
+  at = @listed.partition_point(leaver => leaver.position < position)
+  if @listed.get(at)?.position == position { at } else { none }
+}
+
 // For proofs
 
-pub spec fn Leavers.has(self, leaver: Leaver) -> Bool {
+pub spec fn Leavers.has(self, position: u32, slot: u32) -> Bool {
   opaque
 
-  claim if result { leaver.position < @given }
+  claim if result { position < @given }
 
-  @listed.has(leaver)
+  @listed.has(Leaver { position, slot })
 }
