@@ -8,7 +8,7 @@ const only_queue = 0
 // are at the front, and there are at most `unreviewed` of them.
 pub type WaitingList {
   queues: Queues,
-  size: Size = 0,
+  pub readonly size: Size = 0,
   pub readonly unreviewed: Size = 0,
   // While a review is part way through, the first of the slots that it has sent to the back.
   first_seen: u32? = none,
@@ -36,6 +36,7 @@ pub fn WaitingList.remove(edit self, slot: u32) {
   proved require @has(slot)
   claim never panics except [too_many_items]
   claim not @has(slot) and @keeps_others(old self, slot)
+  claim @unreviewed == min(old @unreviewed, old @size - 1)
 
   if @first_seen == slot { @first_seen = @queues.after(slot) }
   @queues.remove(slot)
@@ -88,6 +89,7 @@ pub fn WaitingList.review_next(edit self) -> u32? {
       and @has(slot)
       and @keeps_others(old self, slot)
       and @unreviewed == old @unreviewed - 1
+      and @unreviewed < @size
   } else {
     @unreviewed == 0 and identical(self, old self)
   }
