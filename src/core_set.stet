@@ -97,7 +97,6 @@ internal fn CoreSet.meets(self, other: CoreSet) -> Bool {
   var our_at = 0, their_at = 0
   while ours.get(our_at) is some(our) and theirs.get(their_at) is some(their) {
     decreases ours.size - our_at + theirs.size - their_at
-    invariant 0 <= our_at <= ours.size and 0 <= their_at <= theirs.size
     invariant every i in 0..ours.size {
       every j in 0..theirs.size {
         (i >= our_at and j >= their_at)
