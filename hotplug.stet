@@ -357,6 +357,9 @@ pub fn Machine.cancel_timer(edit self, timer: TimerId) fails Refusal {
   claim @core_of_timer(timer) is none and @timers.keeps_others((old self).timers, timer)
 
   if not @timers.cancel(timer) { fail :no_such_timer }
+
+  // This spares the prover a long search.
+  proof nothing_has_moved((old self).snapshot(), @snapshot())
 }
 
 // Removes and returns every timer that's due, by deadline and then in the order they were armed.

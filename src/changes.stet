@@ -371,6 +371,10 @@ fn Machine.move_tasks(edit self, core: Int) -> Bool {
     @log.report(:task(move.id), move)
   }
 
+  // These spare the prover a long search.
+  prove @tasks.has_cleared((old self).tasks, @cores.members, gives_home)
+  prove @has_given_homes(old self)
+  prove @has_moved_once(old self)
   @tasks.count(core) <= 1
 }
 
@@ -418,6 +422,10 @@ fn Machine.redirect_interrupts(edit self, core: Int) -> Bool {
     @log.report(:interrupt(move.id), move)
   }
 
+  // These spare the prover a long search.
+  prove @interrupts.has_cleared((old self).interrupts, @cores.members, gives_home)
+  prove @has_given_homes(old self)
+  prove @has_moved_once(old self)
   @interrupts.count(core) == 0
 }
 

@@ -203,14 +203,15 @@ proof fn move_can_be_undone(before: Snapshot, after: Snapshot, entry: JournalEnt
   }
 }
 
-// An item that has no origin is no concern of a rollback's.
+// An item that has gone, or has no origin, is no concern of a rollback's.
 proof fn nothing_has_moved(before: Snapshot, after: Snapshot) {
   require before.can_roll_back(),
     after.journal == before.journal,
     identical(after.cores, before.cores)
   require every item: Item {
     after.origin(item) is none
-      or (after.origin(item) == before.origin(item) and after.keeps(before, item))
+      or (after.origin(item) == before.origin(item)
+        and (after.core_of(item) is none or after.keeps(before, item)))
   }
 
   claim after.can_roll_back()
