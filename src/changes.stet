@@ -375,6 +375,7 @@ fn Machine.move_tasks(edit self, core: Int) -> Bool {
   prove @tasks.has_cleared((old self).tasks, @cores.members, gives_home)
   prove @has_given_homes(old self)
   prove @has_moved_once(old self)
+  prove @has_done(old self, core, :move_tasks, @batch_size)
   @tasks.count(core) <= 1
 }
 
@@ -426,6 +427,7 @@ fn Machine.redirect_interrupts(edit self, core: Int) -> Bool {
   prove @interrupts.has_cleared((old self).interrupts, @cores.members, gives_home)
   prove @has_given_homes(old self)
   prove @has_moved_once(old self)
+  prove @has_done(old self, core, :redirect_interrupts, @batch_size)
   @interrupts.count(core) == 0
 }
 
