@@ -20,6 +20,10 @@ None.
 11. Once a resume completes, nothing has been left away from a home in its set.
 12. No restoration or resume brings a faulty core back.
 13. A core is faulty only if a caller marked it, and it never loses the mark.
+14. A change that's rolled back, with nothing done between its steps, makes no difference to which
+    core any task or interrupt goes to later, or to its place in that queue.
+15. Firing returns exactly the timers that are due, each with the core that it's on, even between
+    the steps of a change or its rollback.
 
 ## Other rules
 - Draining a call runs it, so a rollback doesn't put it back.
@@ -63,3 +67,5 @@ None.
 - If a core is marked while it's being restored or resumed, and is still offline or closed, its next
   turn fails and the whole change rolls back. If it's already online, the change goes on.
 - A rollback doesn't give back a home on a core that was marked during the change.
+- Displaced items return in the order that they became displaced, unless a resume brings them home.
+  What's done between the steps of a change can alter that order, even if it's then rolled back.

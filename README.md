@@ -51,7 +51,8 @@ core, and the log has a `displaced` notice, followed by `regained` once it's bac
 
 A rollback reopens or closes the core, undoes the moves newest first (`undo_moves`), and ends with
 the opposite direction's remaining stages. If nothing else happened meanwhile, every task, timer and
-interrupt is where it was, in the same order. Calls that were drained stay run.
+interrupt is where it was, in the same order, and tasks and interrupts will later go just where they
+would have if the change had never been tried. Calls that were drained stay run.
 
 ## Suspending and resuming
 ```stet
@@ -142,18 +143,40 @@ change can be under way at a time. A request that can't be met fails with a `Ref
 key a Map by them, but use an id only with the machine that gave it out.
 
 ## Speed
-bench/main.stet removes a core that has a million tasks and a million timers. On one x86-64 machine,
-a move took about 40 ns with 4 cores and 75 ns with 4,096, and the final pause took under 10 µs. A
-batch bounds a step's items and not its time: one that needs fresh memory can take milliseconds,
-even if it's the pause. If an item doesn't permit the core that has the fewest, placing it looks at
-each core that it does permit, which took up to 5 µs for 2,048 of them.
-Restoring a core looks at every displaced task and interrupt, a batch at a time.
+The times here are from one x86-64 machine.
 
-A suspend or resume takes time in proportion to cores plus items, apart from that cost of placing
-an item. bench/suspend.stet suspends 4,095 of 4,096 cores that have a million tasks, and resumes
-them. Each way makes 999,755 moves, and took about 0.3 s. A resume looks once at each displaced
-item, and once at each that was given a home in its set, even if it has since lost that or ended.
-Beginning and ending a change each visit every core of its set. Marking a core visits no item.
+**Moving.** bench/main.stet removes a core that has a million tasks and a million timers. A move
+took about 80 ns with 4 cores and 150 ns with 4,096, and the final pause took under 10 µs. A batch
+bounds a step's items and not its time: one that needs fresh memory, or gives some back, can take
+milliseconds, even if it's the pause. Restoring a core looks at every displaced task and interrupt,
+a batch at a time.
+
+A suspend or resume takes time in proportion to cores plus items, and so does its rollback.
+bench/suspend.stet suspends 4,095 of 4,096 cores that have a million tasks, and resumes them. Each
+way makes 999,755 moves, and took about 0.3 s. A resume looks once at each displaced item, which
+took 15 to 50 ns, and once at each that was given a home in its set, even if it has since lost that
+or ended. Beginning and ending a change each visit every core of its set. Marking a core visits no
+item. A list of cores costs the same as a range that has the same cores.
+
+Two things cost more than that:
+- **Placing or moving an item that doesn't permit the core that has the fewest** looks at each core
+  that it does permit. For 2,048 of them, that took 0.2 µs if they were next to each other, and 8 µs
+  if none were.
+- **A scattered set of permitted cores in a resume of scattered cores,** or in the rollback of a
+  suspend of them. *Scattered* means in more than four runs of adjacent cores. Comparing the two
+  takes time in proportion to their runs, which was 12 µs for alternate cores of 4,096. That's done
+  once for all the displaced items that share a `CoreSet`, but sets that were made separately can
+  cost it for each item, even if they're equal. So make a set once, and reuse it.
+
+**Firing timers.** A call of `fire_timers` with nothing due takes the same time on any machine,
+about 10 ns. Otherwise each timer that fires takes time in proportion to the logarithm of the timers
+and the cores. On 4,096 cores, bench/ticks.stet runs ten million ticks with 10,000 timers in 0.1 s,
+and fires a million timers, one to a tick, in 0.7 s.
+
+**Memory.** Apart from the log, memory follows the number of cores plus the most that the whole
+machine has held at once, counting items, their sets of permitted cores, and calls. A core gives up
+its spare room as work leaves it, so now and then ending or firing an item copies what the core
+still has. bench/memory.stet passes 100,000 timers along 256 cores in 14 MB.
 
 ## What's proved, and what isn't
 These are proved of `Machine`, down through its queues, heaps and counts, whatever you call between
@@ -206,20 +229,24 @@ The proofs assume that memory doesn't run out, and that std works as it says.
 These are only tested:
 - The order of a core's queues, even after a rollback or a resume, and that it's the running task
   that waits for the pause. The order in which timers are listed and fired.
+- That a change which was rolled back makes no difference to where tasks and interrupts go later.
 - That work goes to the core that has the fewest, and that a rollback, or new permitted cores, move
   nothing without need.
 - That a timer is armed on the core that you name, if that's online.
 - What a rollback does with an item that was created, or had its permitted cores set, meanwhile.
-- Which core and batch a fault strikes at, which `Refusal` is given, and that an id is never reused.
+- Which core and batch a fault strikes at, which `Refusal` is given and in what words, and that an
+  id is never reused.
 - The log's other events, such as `entered`, `paused`, `failed` and `ended`.
 - What `CoreSet.iter` yields.
-- How time grows. test/large.sh runs bench/suspend.stet, and a test counts a resume's steps.
+- How time and memory grow. The scripts in test/ run the programs in bench/ that measure suspends,
+  resumes, ticks and memory, and a test counts a resume's steps.
 
 The tests fail each stage at each batch on each core of a set, and make refused requests between the
 steps. They also follow random histories on up to 135 cores with a plain model, which learns of
 moves from the log and compares every queue, in order, and every home after each action. Some of
-those histories, on up to 8 cores, mark cores as they go.
+those histories, on up to 8 cores, mark cores as they go. Others run on two machines, of which
+one also suffers failed changes, and the two have to stay the same.
 test/importer.sh runs them again, with the examples above, from a project that imports the package.
 
 `stet prove --list-claims` lists the claims. A program that imports the package proves some of them
-again, which makes its first `stet prove` take about two minutes.
+again, which makes its first `stet prove` take two or three minutes.
