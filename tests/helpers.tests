@@ -29,6 +29,19 @@ pub fn step_to(edit machine: Machine, stage: Stage) {
   while machine.change()?.stage != stage { _ = machine.step() }
 }
 
+// These three return the numbers of what a core has, in order.
+pub fn task_numbers(machine: Machine, core: Int) -> List<Int> {
+  machine.tasks_on(core).map(task => task.number)
+}
+
+pub fn timer_numbers(machine: Machine, core: Int) -> List<Int> {
+  machine.timers_on(core).map(timer => timer.number)
+}
+
+pub fn interrupt_numbers(machine: Machine, core: Int) -> List<Int> {
+  machine.interrupts_on(core).map(interrupt => interrupt.number)
+}
+
 // Takes the log, and returns just what it says about tasks, timers and interrupts.
 pub fn item_events(edit machine: Machine) -> List<Event> {
   machine.take_log().filter(event => event is :moved(_, _, _) | :displaced(_, _) | :regained(_, _))

@@ -1,10 +1,11 @@
 import hotplug { CoreSet, Machine }
+import ./helpers { task_numbers }
 
 test "a task goes to the permitted core that has the fewest" {
   var machine = Machine.new(3)
   for _ in 0..4 { _ = machine.spawn_task(machine.all_cores) }
   picky = machine.spawn_task(CoreSet.of([0, 2]))
-  expect machine.tasks_on(0).map(task => task.number) == [1, 4]
+  expect task_numbers(machine, 0) == [1, 4]
   expect machine.core_of_task(picky) == 2
 }
 

@@ -1,5 +1,5 @@
 import hotplug { CoreSet, Machine }
-import ./helpers { busy_machine, item_events, step_to }
+import ./helpers { busy_machine, item_events, step_to, task_numbers }
 
 test "a removed core owns nothing, and the others share what it had" {
   var machine = busy_machine()
@@ -8,8 +8,8 @@ test "a removed core owns nothing, and the others share what it had" {
   expect machine.tasks_on(1) == [] and machine.timers_on(1) == []
   expect machine.interrupts_on(1) == [] and machine.calls_on(1) == []
 
-  expect machine.tasks_on(0).map(task => task.number) == [1, 4, 7, 10, 13, 5, 11, 2]
-  expect machine.tasks_on(2).map(task => task.number) == [3, 6, 9, 12, 15, 8, 14]
+  expect task_numbers(machine, 0) == [1, 4, 7, 10, 13, 5, 11, 2]
+  expect task_numbers(machine, 2) == [3, 6, 9, 12, 15, 8, 14]
   expect (machine.timers_on(0).size, machine.timers_on(2).size) == (8, 7)
   expect (machine.interrupts_on(0).size, machine.interrupts_on(2).size) == (8, 7)
   drained = machine.take_log().filter(event => event is :drained(_))

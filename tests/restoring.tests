@@ -1,12 +1,12 @@
 import hotplug { CoreSet, Machine }
-import ./helpers { busy_machine, item_events, step_to }
+import ./helpers { busy_machine, interrupt_numbers, item_events, step_to, task_numbers }
 
 test "only what was displaced returns to a restored core" {
   var machine = busy_machine()
   _ = machine.remove_core(1)
   expect machine.restore_core(1) == :completed and machine.state_of(1) == :online
-  expect machine.tasks_on(1).map(task => task.number) == [14, 2]
-  expect machine.interrupts_on(1).map(interrupt => interrupt.number) == [2, 14]
+  expect task_numbers(machine, 1) == [14, 2]
+  expect interrupt_numbers(machine, 1) == [2, 14]
   expect machine.timers_on(1) == []
   fresh = machine.spawn_task(machine.all_cores)
   expect machine.core_of_task(fresh) == 1

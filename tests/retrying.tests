@@ -1,15 +1,7 @@
 // A change that fails and is tried again has to give the same result as one that never failed.
 import hotplug { CoreSet, Fault, Goal, Machine, Stage }
 import random { Rng }
-import ./helpers { view }
-
-fn tasks_on(machine: Machine, core: Int) -> List<Int> {
-  machine.tasks_on(core).map(task => task.number)
-}
-
-fn interrupts_on(machine: Machine, core: Int) -> List<Int> {
-  machine.interrupts_on(core).map(interrupt => interrupt.number)
-}
+import ./helpers { interrupt_numbers, task_numbers, view }
 
 test "a failed restoration doesn't reverse the next" {
   var machine = Machine.new(2)
@@ -18,7 +10,7 @@ test "a failed restoration doesn't reverse the next" {
 
   fault = Fault { stage: :return_tasks, after_batches: 1 }
   expect machine.restore_core(1, fault) == :rolled_back(:return_tasks)
-  expect machine.restore_core(1) == :completed and tasks_on(machine, 1) == [2, 3, 4, 1]
+  expect machine.restore_core(1) == :completed and task_numbers(machine, 1) == [2, 3, 4, 1]
 }
 
 test "a failed resume doesn't send anything to another core in the next" {
@@ -31,8 +23,8 @@ test "a failed resume doesn't send anything to another core in the next" {
   fault = Fault { stage: :return_tasks, after_batches: 1, core: 2 }
   expect machine.resume(cores, fault) == :rolled_back(:return_tasks)
   expect machine.resume(cores) == :completed
-  expect tasks_on(machine, 1) == [1, 3] and interrupts_on(machine, 1) == [1, 3]
-  expect tasks_on(machine, 2) == [2, 4] and interrupts_on(machine, 2) == [2]
+  expect task_numbers(machine, 1) == [1, 3] and interrupt_numbers(machine, 1) == [1, 3]
+  expect task_numbers(machine, 2) == [2, 4] and interrupt_numbers(machine, 2) == [2]
 }
 
 test "nor does a restoration that fails part way through the displaced tasks" {
@@ -43,7 +35,7 @@ test "nor does a restoration that fails part way through the displaced tasks" {
   fault = Fault { stage: :return_tasks, after_batches: 2 }
   expect machine.restore_core(2, fault) == :rolled_back(:return_tasks)
   expect machine.restore_core(2) == :completed
-  expect tasks_on(machine, 2) == [1, 3, 4] and tasks_on(machine, 0) == [2]
+  expect task_numbers(machine, 2) == [1, 3, 4] and task_numbers(machine, 0) == [2]
 }
 
 fn some_cores(edit rng: Rng, among: [Size]) -> CoreSet {

@@ -1,5 +1,6 @@
 import hotplug { CoreSet, Fault, Fired, Machine }
 import random
+import ./helpers { timer_numbers }
 
 test "a timer fires once, when its deadline comes" {
   var machine = Machine.new(2)
@@ -15,7 +16,7 @@ test "deadlines may be any Int, and a tie goes to the timer that was armed first
   _ = machine.arm_timer(1, Int.max_value())
   _ = machine.arm_timer(0, Int.max_value())
   _ = machine.arm_timer(1, Int.min_value())
-  expect machine.timers_on(1).map(timer => timer.number) == [3, 1]
+  expect timer_numbers(machine, 1) == [3, 1]
   expect machine.fire_timers(Int.max_value()).map(fired => fired.timer.number) == [3, 1, 2]
 }
 
