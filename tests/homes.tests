@@ -1,5 +1,5 @@
 import hotplug { CoreSet, Fault, Machine, TaskId }
-import ./helpers { busy_machine, count_homes, item_events, step_to }
+import ./helpers { busy_machine, count_homes, interrupt_numbers, item_events, step_to }
 
 // On three cores, a task that permits 1 and 2 has been moved from 1 to 2 by a suspend.
 fn away_from_home() -> (Machine, TaskId) {
@@ -89,4 +89,20 @@ test "losing most of a core's homes doesn't change which batch brings each of th
   while machine.step() is none { arrived.push(machine.tasks_on(1).size - 4) }
   expect arrived == [0, 1, 1, 1, 2, 2, 3, 3]
   expect machine.tasks_on(1) == tasks[..4] + [tasks[10], tasks[20], tasks[30]]
+}
+
+test "a resume doesn't move an interrupt that has lost its home, or one that never had one" {
+  var machine = Machine.new(3)
+  permitted = CoreSet.of([1, 2])
+  interrupts = List.filled_by(3, _ => machine.add_interrupt(permitted))
+  _ = machine.suspend(CoreSet.of([1]))
+  expect interrupt_numbers(machine, 2) == [2, 1, 3]
+  expect interrupts.map(interrupt => machine.home_of_interrupt(interrupt)) == [1, none, 1]
+
+  machine.set_interrupt_cores(interrupts[0], permitted)
+  machine.remove_interrupt(interrupts[2])
+  _ = machine.add_interrupt(permitted)
+  _ = machine.take_log()
+  expect machine.resume(CoreSet.of([1])) == :completed and item_events(edit machine) == []
+  expect interrupt_numbers(machine, 2) == [2, 1, 4] and count_homes(machine) == 0
 }

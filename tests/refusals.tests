@@ -99,3 +99,29 @@ test "every kind of change is refused in words that are true of it" {
   expect refusal_of(() => machine.begin_suspend(CoreSet.of(online)))
     == "core {online[online.size - 1]} can't go, as that would leave no core online"
 }
+
+test "a set is refused in words that name its lowest core that's in the wrong state" {
+  var machine = Machine.new(4)
+  _ = machine.suspend(CoreSet.of([2, 3]))
+  expect refusal_of(() => { _ = machine.suspend(CoreSet.of([1, 2, 3])) })
+    == "core 2 is already offline"
+  expect refusal_of(() => { _ = machine.resume(CoreSet.of([0, 1, 2])) })
+    == "core 0 is already online"
+}
+
+test "a fault outside its change is refused in words that name its core" {
+  var machine = Machine.new(4)
+  _ = machine.suspend(CoreSet.of([2, 3]))
+  fault = Fault { stage: :move_tasks, core: 0 }
+  expect refusal_of(() => { _ = machine.suspend(CoreSet.of([1]), fault) })
+    == "the fault names core 0, which isn't in this change"
+}
+
+test "a closed core that has a whole batch of calls says so" {
+  var machine = Machine.new(2, batch_size: 1)
+  machine.begin(:remove, 1)
+  _ = machine.step()
+  _ = machine.send_call(from: 0, to: 1)
+  expect refusal_of(() => { _ = machine.send_call(from: 0, to: 1) })
+    == "core 1 is closed and already has a whole batch of calls"
+}

@@ -1,4 +1,4 @@
-import hotplug { CoreSet, Machine }
+import hotplug { CoreSet, Fired, Machine }
 import ./helpers { busy_machine, item_events, step_to, task_numbers }
 
 test "a removed core owns nothing, and the others share what it had" {
@@ -88,4 +88,18 @@ test "a flood of calls doesn't hold up a removal" {
   }
 
   expect machine.state_of(1) == :offline
+}
+
+test "a closed core still switches tasks and fires timers" {
+  var machine = Machine.new(2)
+  tasks = List.filled_by(2, _ => machine.spawn_task(CoreSet.of([1])))
+  timer = machine.arm_timer(1, deadline: 5)
+  machine.begin(:remove, 1)
+  _ = machine.step()
+  expect machine.switch_task(1) == tasks[1]
+  expect machine.fire_timers(5) == [Fired { timer, deadline: 5, core: 1 }]
+
+  expect machine.finish() == :completed and task_numbers(machine, 0) == [1, 2]
+  log = machine.take_log()
+  expect log.find(:paused(1, 0, 1)) is some(at) and log[at + 1] == :moved(:task(tasks[1]), 1, 0)
 }

@@ -72,3 +72,13 @@ test "other permitted cores that are gone too bring a new notice" {
   machine.set_interrupt_cores(interrupt, CoreSet.of([2]))
   expect machine.take_log() == [:displaced(:task(task), 0), :displaced(:interrupt(interrupt), 0)]
 }
+
+test "a task that's given other permitted cores, and is still displaced, keeps its place in line" {
+  var machine = Machine.new(3)
+  _ = machine.suspend(CoreSet.of([1, 2]))
+  tasks = List.filled_by(3, _ => machine.spawn_task(CoreSet.of([2])))
+  _ = machine.take_log()
+  machine.set_task_cores(tasks[0], CoreSet.of([1, 2]))
+  expect machine.take_log() == [:displaced(:task(tasks[0]), 0)]
+  expect machine.restore_core(2) == :completed and task_numbers(machine, 2) == [1, 2, 3]
+}

@@ -1,5 +1,5 @@
-import hotplug { CoreSet, Fault, Machine, Stage }
-import ./helpers { busy_machine, item_events, step_to, view }
+import hotplug { CoreSet, Fault, Fired, Machine, Stage }
+import ./helpers { busy_machine, item_events, step_to, task_numbers, view }
 
 test "a fault at any batch of any stage puts every queue back, in its old order" {
   stage = each(Stage.all)
@@ -160,4 +160,30 @@ test "a move by new permitted cores doesn't keep a later change from being rolle
   machine.set_interrupt_cores(interrupt, machine.all_cores)
   expect machine.remove_core(1, Fault { stage: :power_off }) == :rolled_back(:power_off)
   expect machine.core_of_interrupt(interrupt) == 1
+}
+
+test "a timer that was armed for a closed core stays where it was put" {
+  var machine = Machine.new(3)
+  machine.begin(:remove, 1)
+  expect machine.step() is none and machine.state_of(1) == :closed
+  timer = machine.arm_timer(1, deadline: 10)
+
+  _ = machine.fail_stage()
+  expect machine.finish() == :rolled_back(:drain_calls) and item_events(edit machine) == []
+  expect machine.fire_timers(10) == [Fired { timer, deadline: 10, core: 0 }]
+}
+
+test "a task goes back to the front if the one that it was behind has ended" {
+  var machine = Machine.new(2)
+  pinned = CoreSet.of([1])
+  tasks = List.filled_by(3, _ => machine.spawn_task(pinned))
+  machine.begin(:remove, 1)
+  for _ in 0..3 { _ = machine.step() }
+  expect task_numbers(machine, 1) == [1]
+
+  machine.end_task(tasks[0])
+  _ = machine.fail_stage()
+  expect machine.step() is none and machine.state_of(1) == :online
+  _ = machine.spawn_task(pinned)
+  expect machine.finish() == :rolled_back(:move_timers) and task_numbers(machine, 1) == [2, 3, 4]
 }
