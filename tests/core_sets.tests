@@ -1,5 +1,5 @@
 // A set is made before any machine can judge it, so it has to hold numbers of any size.
-import hotplug { CoreSet, Machine }
+import hotplug { CoreSet, Machine, Refusal }
 import random { Rng }
 
 const core_count = 130
@@ -9,18 +9,32 @@ fn some_number(edit rng: Rng) -> Size {
   if rng.below(2) == 0 { rng.below(2 * core_count) } else { 1 << rng.below(57) }
 }
 
+fn expect_refused(edit machine: Machine, permitted: CoreSet, expected: Refusal) {
+  expect machine.spawn_task(permitted) fails refusal and refusal == expected
+  expect machine.add_interrupt(permitted) fails refusal and refusal == expected
+}
+
 // A machine takes a set unless it's empty or its highest core is missing.
 fn expect_verdict(cores: CoreSet, highest: Size?) {
   var machine = Machine.new(core_count)
   expect cores.last() == highest
   match highest {
-    none => expect machine.spawn_task(cores) fails :no_permitted_core
-    some(core) if core >= core_count => expect machine.spawn_task(cores) fails :no_such_core(core)
+    none => expect_refused(edit machine, cores, :no_permitted_core)
+    some(core) if core >= core_count => expect_refused(edit machine, cores, :no_such_core(core))
     some(_) => {
       task = machine.spawn_task(cores)
       expect machine.core_of_task(task) == cores.first_from(0)
     }
   }
+}
+
+test "permitted cores are refused if there are none, or with the highest that doesn't exist" {
+  var machine = Machine.new(2)
+  expect_refused(edit machine, CoreSet.of([]), :no_permitted_core)
+  expect_refused(edit machine, CoreSet.range(1, 3), :no_such_core(2))
+  expect_refused(edit machine, CoreSet.of([0, 2, 70]), :no_such_core(70))
+  expect_refused(edit machine, CoreSet.of([1, 1 << 50]), :no_such_core(1 << 50))
+  expect_refused(edit machine, CoreSet.range(0, 1 << 50), :no_such_core((1 << 50) - 1))
 }
 
 test "a set has just the cores that were listed, in any order and with repeats" (seed: u64) {

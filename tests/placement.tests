@@ -44,22 +44,14 @@ test "interrupts are spread without regard to tasks" {
   expect machine.set_interrupt_cores(disk, machine.all_cores) fails :no_such_interrupt
 }
 
-test "a set of cores is refused if it's empty or names one that doesn't exist" {
-  var machine = Machine.new(2)
-  expect machine.spawn_task(CoreSet.of([])) fails :no_permitted_core
-  expect machine.add_interrupt(CoreSet.range(1, 3)) fails :no_such_core(2)
-  expect machine.tasks_on(-1) fails :no_such_core(-1)
+test "a core that doesn't exist has no queue" {
+  expect Machine.new(2).tasks_on(-1) fails :no_such_core(-1)
 }
 
 test "a caller can keep its own data by id" {
   var machine = Machine.new(1), names = Map<hotplug.TaskId, Text>()
   names[machine.spawn_task(machine.all_cores)] = "init"
   expect names.get(machine.tasks_on(0)[0]) == "init"
-}
-
-test "a set that names several missing cores is refused with the highest" {
-  var machine = Machine.new(2)
-  expect machine.spawn_task(CoreSet.of([0, 2, 70])) fails :no_such_core(70)
 }
 
 test "a caller can find its own task in the log, and tell which timer fired" {
@@ -69,10 +61,4 @@ test "a caller can find its own task in the log, and tell which timer fired" {
   _ = machine.remove_core(1)
   expect machine.take_log().has(:displaced(:task(task), 0))
   expect machine.fire_timers(10)[0].timer == timer
-}
-
-test "a missing core is refused however high its number is" {
-  var machine = Machine.new(2)
-  expect machine.spawn_task(CoreSet.of([1, 1 << 50])) fails :no_such_core(1125899906842624)
-  expect machine.add_interrupt(CoreSet.range(0, 1 << 50)) fails :no_such_core(1125899906842623)
 }
