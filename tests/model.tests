@@ -3,6 +3,7 @@
 // afterward.
 import hotplug { Call, Change, CoreCount, CoreSet, Event, Fault, Fired, Goal, Item, Machine, Stage }
 import random { Rng }
+import ./requests { Request, some_request }
 
 type Entry {
   item: Item,
@@ -383,45 +384,27 @@ fn Trial.mark_faulty(edit self) {
   expect @follow_log() == expected
 }
 
-// A third of the changes are to one core. Half are given a fault.
+// Half of the changes are given a fault.
 fn Trial.begin_change(edit self) {
   core = @some_core()
-  is_online = @model.online.has(core)
-  is_set = @rng.below(3) > 0
-  basis: Goal = if is_online { :remove } else { :restore }
-  goal: Goal = if not is_set { basis } else if is_online { :suspend } else { :resume }
-  others = List.filled_by(if is_set { @rng.below(6) } else { 0 }, _ => @some_core())
-  members =
-    Set.of(others.filter(other => @model.online.has(other) == is_online) + [core]).keys().sorted()
+  others = List.filled_by(@rng.below(6), _ => @some_core())
+  var request = some_request(edit @rng, core, others, @model.online)
+  if @rng.below(2) == 0 { request.add_fault(edit @rng, is_late: false) }
 
-  stages = Stage.all.filter(stage => stage.goal == basis)
-  planned = Fault {
-    stage: stages[@rng.below(stages.size)],
-    after_batches: @rng.below(3),
-    core: members.get(@rng.below(members.size + 1)).map(member => Int(member)),
-  }
-
-  fault = if @rng.below(2) == 0 { some(planned) } else { none }
+  Request { goal, members, fault } = request
   if @machine.change() is not none {
-    expect @request(goal, members, fault) fails :change_under_way
+    expect request.begin(edit @machine) fails :change_under_way
   } else if @model.online == members {
-    expect @request(goal, members, fault) fails :last_online_core(last) and last == members.last()
-  } else if not is_online and members.first_where(each => @model.faulty.has(each)) is some(lowest) {
-    expect @request(goal, members, fault) fails :core_faulty(named) and named == lowest
+    expect request.begin(edit @machine) fails :last_online_core(last) and last == members.last()
+  } else if not @model.online.has(core)
+      and members.first_where(each => @model.faulty.has(each)) is some(lowest) {
+    expect request.begin(edit @machine) fails :core_faulty(named) and named == lowest
   } else {
-    @request(goal, members, fault)
+    request.begin(edit @machine)
     @fault = fault.map(each => Fault { ..each, core: each.core else members[0] })
     expect @machine.changing_cores()?.iter().list() == members
     @model.members = members
-    expect @follow_log() == [:began(members[0], goal), :entered(members[0], stages[0])]
-  }
-}
-
-fn Trial.request(edit self, goal: Goal, members: [Size], fault: Fault?) {
-  match goal {
-    :remove | :restore => @machine.begin(goal, members[0], fault)
-    :suspend => @machine.begin_suspend(CoreSet.of(members), fault)
-    :resume => @machine.begin_resume(CoreSet.of(members), fault)
+    expect @follow_log() == [:began(members[0], goal), :entered(members[0], request.stages()[0])]
   }
 }
 

@@ -1,7 +1,8 @@
 // A change that fails and is tried again has to give the same result as one that never failed.
-import hotplug { CoreSet, Fault, Goal, Machine, Stage }
+import hotplug { CoreSet, Fault, Machine }
 import random { Rng }
 import ./helpers { interrupt_numbers, task_numbers, view }
+import ./requests { some_request }
 
 test "a failed restoration doesn't reverse the next" {
   var machine = Machine.new(2)
@@ -38,41 +39,26 @@ test "nor does a restoration that fails part way through the displaced tasks" {
   expect task_numbers(machine, 2) == [1, 3, 4] and task_numbers(machine, 0) == [2]
 }
 
-fn some_cores(edit rng: Rng, among: [Size]) -> CoreSet {
-  CoreSet.of(List.filled_by(1 + rng.below(3), _ => among[rng.below(among.size)]))
+fn some_cores(edit rng: Rng, among: [Size], count: Size) -> List<Size> {
+  List.filled_by(count, _ => among[rng.below(among.size)])
 }
 
 // Begins any kind of change to any cores, unless it's refused.
 fn begin_some_change(edit machine: Machine, edit rng: Rng, has_fault: Bool) {
   all = machine.all_cores.iter().list()
+  online = all.filter(core => machine.state_of(core) == :online)
   core = rng.below(all.size)
-  state = machine.state_of(core)
-  cores = some_cores(edit rng, all.filter(other => machine.state_of(other) == state))
-  goal: Goal = if state == :online { :remove } else { :restore }
-  is_set = rng.below(3) > 0
-
-  stages = Stage.all.filter(stage => stage.goal == goal)
-  planned = Fault {
-    stage: stages[max(rng.below(stages.size), rng.below(stages.size))],
-    after_batches: rng.below(8),
-    core: if is_set { rng.choice(cores.iter().list()) else core } else { core },
-  }
-
-  fault = if has_fault { some(planned) } else { none }
-  {
-    if not is_set {
-      machine.begin(goal, core, fault)
-    } else if goal == :remove {
-      machine.begin_suspend(cores, fault)
-    } else {
-      machine.begin_resume(cores, fault)
-    }
-  } catch _ {}
+  alike = all.filter(other => online.has(other) == online.has(core))
+  others = some_cores(edit rng, alike, count: rng.below(3))
+  var request = some_request(edit rng, core, others, online)
+  if has_fault { request.add_fault(edit rng, is_late: true) }
+  request.begin(edit machine) catch _ {}
 }
 
 // There are no timers or calls, since a failed change may leave them otherwise.
 fn act(edit machine: Machine, edit rng: Rng) {
-  permitted = some_cores(edit rng, machine.all_cores.iter().list())
+  all = machine.all_cores.iter().list()
+  permitted = CoreSet.of(some_cores(edit rng, all, count: 1 + rng.below(3)))
   core = rng.below(machine.core_count())
   task = rng.choice(machine.tasks_on(core))
   interrupt = rng.choice(machine.interrupts_on(core))
