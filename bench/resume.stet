@@ -1,4 +1,4 @@
-// Times changes that look at many displaced items and move none. test/resume.sh checks what it
+// Times changes that look at many displaced items and move none. test/speed.sh checks what it
 // prints.
 import hotplug { CoreSet, Fault, Machine }
 import random

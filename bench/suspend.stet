@@ -1,5 +1,5 @@
 // Times a suspend and a resume of every core but one, on 4,096 cores with a million tasks.
-// test/large.sh checks what it prints.
+// test/suspend.sh checks what it prints.
 import hotplug { CoreSet, Machine, TaskId }
 
 const core_count = 4096

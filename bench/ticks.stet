@@ -1,5 +1,5 @@
 // Times fire_timers as a clock ticks, and compares it and the other everyday calls on a small and a
-// large machine. test/ticks.sh checks what it prints.
+// large machine. test/speed.sh checks what it prints.
 import hotplug { CoreCount, CoreSet, Fault, Fired, Machine }
 
 const core_count = 4096
