@@ -2,22 +2,22 @@
 import ./loads { CoreCount }
 import ./tournament { has_winner, holds_winner, root_is_least, set_leaf }
 
-// A core's rank has its number in the low 32 bits, and its deadline above them. Any Int can be a
-// deadline, so a core that has none needs a rank beyond them all.
-const unset_rank = i128.max_value()
+// A core's key has its number in the low 32 bits, and its deadline above them. Any Int can be a
+// deadline, so a core that has none needs a key beyond them all.
+const unset_key = i128.max_value()
 
-// ranks is a tournament tree, in which core c's leaf is at core_count + c.
-pub type Alarms { pub readonly core_count: CoreCount, ranks: List<i128> }
-  claim @ranks.size == 2 * @core_count
+// keys is a tournament tree, in which core c's leaf is at core_count + c.
+pub type Alarms { pub readonly core_count: CoreCount, keys: List<i128> }
+  claim @keys.size == 2 * @core_count
   claim every core in 0..@core_count {
-    @ranks[@core_count + core] == unset_rank or u32.wrap(@ranks[@core_count + core]) == core
+    @keys[@core_count + core] == unset_key or u32.wrap(@keys[@core_count + core]) == core
   }
-  claim every node in 1..@core_count { holds_winner(@ranks, node) }
+  claim every node in 1..@core_count { holds_winner(@keys, node) }
 
 pub fn Alarms.new(core_count: CoreCount) -> Alarms {
   claim result.core_count == core_count and every core: Int { result.deadline(core) is none }
 
-  Alarms { core_count, ranks: List.filled(2 * core_count, unset_rank) }
+  Alarms { core_count, keys: List.filled(2 * core_count, unset_key) }
 }
 
 pub fn Alarms.set(edit self, core: Int, deadline: Int?) {
@@ -27,8 +27,8 @@ pub fn Alarms.set(edit self, core: Int, deadline: Int?) {
     @deadline(other) == if other == core { deadline } else { (old self).deadline(other) }
   }
 
-  rank = deadline.map(time => (i128(time) << 32) + core) else unset_rank
-  if @ranks[@core_count + core] != rank { set_leaf(edit @ranks, @core_count + core, rank) }
+  key = deadline.map(time => (i128(time) << 32) + core) else unset_key
+  if @keys[@core_count + core] != key { set_leaf(edit @keys, @core_count + core, key) }
 }
 
 // Returns the core that has the earliest deadline, if that has come.
@@ -39,12 +39,12 @@ pub fn Alarms.first_due(self, now: Int) -> Int? {
     if result is none and @deadline(core) is some(deadline) { deadline > now }
   }
 
-  proof has_winner(@ranks, 1)
-  prove every core in 0..@core_count { @ranks[1] <= @ranks[@core_count + core] } by {
-    root_is_least(@ranks, @core_count + core)
+  proof has_winner(@keys, 1)
+  prove every core in 0..@core_count { @keys[1] <= @keys[@core_count + core] } by {
+    root_is_least(@keys, @core_count + core)
   }
 
-  if @ranks[1] >> 32 <= now { Int(u32.wrap(@ranks[1])) } else { none }
+  if @keys[1] >> 32 <= now { Int(u32.wrap(@keys[1])) } else { none }
 }
 
 // For proofs
@@ -55,6 +55,6 @@ pub spec fn Alarms.deadline(self, core: Int) -> Int? {
   claim if result is not none { 0 <= core < @core_count }
 
   if core < 0 or core >= @core_count { return none }
-  rank = @ranks[@core_count + core]
-  if rank == unset_rank { none } else { Int(rank >> 32) }
+  key = @keys[@core_count + core]
+  if key == unset_key { none } else { Int(key >> 32) }
 }

@@ -7,18 +7,17 @@ import ./tournament { has_winner, holds_winner, root_is_least, set_leaf }
 // A core's number is stored in 32 bits.
 pub type CoreCount = Int where 1 <= it < 1 << 32
 
-// An open core's rank has its count in the high half and its number in the low half, so the lowest
-// rank is the core to pick.
-const closed_rank = u64.max_value()
+// An open core's key has its count in the high half and its number in the low half, so the lowest
+// key is the core to pick.
+const closed_key = u64.max_value()
 
-// ranks is a tournament tree, in which core c's leaf is at counts.size + c.
-pub type Loads { counts: List<u32>, ranks: List<u64> }
-  claim 1 <= @counts.size < 1 << 32 and @ranks.size == 2 * @counts.size
+// keys is a tournament tree, in which core c's leaf is at counts.size + c.
+pub type Loads { counts: List<u32>, keys: List<u64> }
+  claim 1 <= @counts.size < 1 << 32 and @keys.size == 2 * @counts.size
   claim every core, count in @counts {
-    @ranks[@counts.size + core] == closed_rank
-      or @ranks[@counts.size + core] == (count << 32) + core
+    @keys[@counts.size + core] == closed_key or @keys[@counts.size + core] == (count << 32) + core
   }
-  claim every node in 1..@counts.size { holds_winner(@ranks, node) }
+  claim every node in 1..@counts.size { holds_winner(@keys, node) }
 
 // Every core starts open and empty.
 pub fn Loads.new(core_count: CoreCount) -> Loads {
@@ -27,7 +26,7 @@ pub fn Loads.new(core_count: CoreCount) -> Loads {
 
   var loads = Loads {
     counts: List.filled(core_count, u32(0)),
-    ranks: List.filled(2 * core_count, closed_rank),
+    keys: List.filled(2 * core_count, closed_key),
   }
 
   for core in 0..core_count { loads.set_open(core, true) }
@@ -36,7 +35,7 @@ pub fn Loads.new(core_count: CoreCount) -> Loads {
 }
 
 pub fn Loads.count(self, core: Int) -> Size { @counts[core] }
-pub fn Loads.is_open(self, core: Int) -> Bool { @ranks[@counts.size + core] != closed_rank }
+pub fn Loads.is_open(self, core: Int) -> Bool { @keys[@counts.size + core] != closed_key }
 
 pub fn Loads.set_open(edit self, core: Int, is_open: Bool) {
   proved require 0 <= core < @core_count()
@@ -44,11 +43,7 @@ pub fn Loads.set_open(edit self, core: Int, is_open: Bool) {
   claim @has_set_open(old self, core, is_open)
 
   count = @counts[core]
-  set_leaf(
-    edit @ranks,
-    @counts.size + core,
-    if is_open { rank_of(count, core) } else { closed_rank },
-  )
+  set_leaf(edit @keys, @counts.size + core, if is_open { key_of(count, core) } else { closed_key })
 }
 
 pub fn Loads.add(edit self, core: Int, difference: Int) {
@@ -61,7 +56,7 @@ pub fn Loads.add(edit self, core: Int, difference: Int) {
   total = @count(core) + difference
   count = u32.of(total) else too_many_items(total)
   if @is_open(core) {
-    set_leaf(edit @ranks, @counts.size + core, rank_of(count, core))
+    set_leaf(edit @keys, @counts.size + core, key_of(count, core))
   }
 
   @counts[core] = count
@@ -75,12 +70,12 @@ pub fn Loads.lightest(self) -> Int {
     if @accepts(other) { @is_no_worse(result, other) }
   }
 
-  proof has_winner(@ranks, 1)
-  prove every core in 0..@counts.size { @ranks[1] <= @ranks[@counts.size + core] } by {
-    root_is_least(@ranks, @counts.size + core)
+  proof has_winner(@keys, 1)
+  prove every core in 0..@counts.size { @keys[1] <= @keys[@counts.size + core] } by {
+    root_is_least(@keys, @counts.size + core)
   }
 
-  core_of(@ranks[1]) else panic("the last open core is never closed")
+  core_of(@keys[1]) else panic("the last open core is never closed")
 }
 
 // Returns none if no permitted core is open.
@@ -97,39 +92,39 @@ pub fn Loads.lightest_of(self, permitted: CoreSet) -> Int? {
   lightest = @lightest()
   if permitted.has(lightest) { return lightest }
 
-  var best = closed_rank
+  var best = closed_key
   for done, run in permitted.shape.runs {
-    invariant best == closed_rank or any seen in 0..@counts.size {
-      permitted.includes(seen) and best == @ranks[@counts.size + seen]
+    invariant best == closed_key or any seen in 0..@counts.size {
+      permitted.includes(seen) and best == @keys[@counts.size + seen]
     }
 
     invariant every earlier in permitted.shape.runs[..done] {
-      every seen in earlier.first..=earlier.last { best <= @ranks[@counts.size + seen] }
+      every seen in earlier.first..=earlier.last { best <= @keys[@counts.size + seen] }
     }
 
     prove permitted.includes(run.last)
-    best = min(best, @least_rank(run))
+    best = min(best, @least_key(run))
   }
 
   core_of(best)
 }
 
-fn Loads.least_rank(self, run: Run) -> u64 {
+fn Loads.least_key(self, run: Run) -> u64 {
   proved require run.first <= run.last < @counts.size
-  claim any core in run.first..=run.last { result == @ranks[@counts.size + core] }
-  claim every core in run.first..=run.last { result <= @ranks[@counts.size + core] }
+  claim any core in run.first..=run.last { result == @keys[@counts.size + core] }
+  claim every core in run.first..=run.last { result <= @keys[@counts.size + core] }
 
-  @ranks[@counts.size + run.first..=@counts.size + run.last].min() else panic("no run is empty")
+  @keys[@counts.size + run.first..=@counts.size + run.last].min() else panic("no run is empty")
 }
 
-fn rank_of(count: u32, core: Int) -> u64 {
+fn key_of(count: u32, core: Int) -> u64 {
   claim if 0 <= core < 1 << 32 { result == (count << 32) + core }
 
   (u64(count) << 32) | u64(core)
 }
 
-fn core_of(rank: u64) -> Int? {
-  if rank == closed_rank { none } else { Int(u32.wrap(rank)) }
+fn core_of(key: u64) -> Int? {
+  if key == closed_key { none } else { Int(u32.wrap(key)) }
 }
 
 // For proofs
@@ -142,7 +137,7 @@ pub spec fn Loads.load(self, core: Int) -> Int {
 
 // Whether this core exists and is open.
 pub spec fn Loads.accepts(self, core: Int) -> Bool {
-  0 <= core < @counts.size and @ranks[@counts.size + core] != closed_rank
+  0 <= core < @counts.size and @keys[@counts.size + core] != closed_key
 }
 
 pub spec fn Loads.has_open_core(self) -> Bool {

@@ -8,16 +8,18 @@ type Link { previous: u32, next: u32 }
 pub type Queues {
   pub readonly queue_count: u32,
   links: List<Link>,
-  members: ProofOnly<List<List<u32>>>,  // What each queue holds, in order.
-  homes: ProofOnly<SpecMap<u32, Int>>,  // The queue that each slot is in.
+  members: ProofOnly<List<List<u32>>>,          // What each queue holds, in order.
+  queue_by_slot: ProofOnly<SpecMap<u32, Int>>,  // The queue that each slot is in.
 }
   claim @members.size == @queue_count and @queue_count <= @links.size
-  // Each queue has the slots whose home it is, once each.
+  // The two agree, and no queue has a slot twice.
   claim every queue, slots in @members {
-    every slot in slots { @homes.get(slot) == queue }
+    every slot in slots { @queue_by_slot.get(slot) == queue }
   }
   claim every slot: u32 {
-    if @homes.get(slot) is some(queue) { 0 <= queue < @members.size and @members[queue].has(slot) }
+    if @queue_by_slot.get(slot) is some(queue) {
+      0 <= queue < @members.size and @members[queue].has(slot)
+    }
   }
   claim every slots in @members { is_distinct(slots) }
   // The links go round each queue in that order.
@@ -26,14 +28,14 @@ pub type Queues {
 pub fn Queues.new(queue_count: Size) -> Queues {
   claim result.queue_count == queue_count
   claim every queue: Int { result.items(queue) == [] }
-  claim every slot: u32 { result.home(slot) is none }
+  claim every slot: u32 { result.queue_of(slot) is none }
 
   links = List.filled_by(queue_count, node => Link { previous: u32(node), next: u32(node) })
   Queues {
     queue_count: u32(queue_count),
     links,
     members: proof_only(range_list(0, queue_count).map(_ => List<u32>())),
-    homes: proof_only(SpecMap<u32, Int>()),
+    queue_by_slot: proof_only(SpecMap<u32, Int>()),
   }
 }
 
@@ -47,11 +49,11 @@ pub fn Queues.first(self, queue: Int) -> u32? {
 }
 
 pub fn Queues.after(self, slot: u32) -> u32? {
-  proved require @home(slot) is not none
+  proved require @queue_of(slot) is not none
   claim never panics except [too_many_items]
-  claim if @home(slot) is some(queue) { result == @items(queue).get(@position(slot) + 1) }
+  claim if @queue_of(slot) is some(queue) { result == @items(queue).get(@position(slot) + 1) }
 
-  prove if @home(slot) is some(queue) {
+  prove if @queue_of(slot) is some(queue) {
     is_link(@links, @queue_count, queue, @items(queue), @position(slot) + 1)
   }
 
@@ -59,9 +61,9 @@ pub fn Queues.after(self, slot: u32) -> u32? {
 }
 
 pub fn Queues.before(self, slot: u32) -> u32? {
-  proved require @home(slot) is not none
+  proved require @queue_of(slot) is not none
   claim never panics except [too_many_items]
-  claim if @home(slot) is some(queue) { result == @items(queue).get(@position(slot) - 1) }
+  claim if @queue_of(slot) is some(queue) { result == @items(queue).get(@position(slot) - 1) }
 
   @slot_of(@links[@node_of(slot)].previous)
 }
@@ -82,14 +84,14 @@ pub fn Queues.list(self, queue: Int) -> List<u32> {
 }
 
 pub fn Queues.push_front(edit self, queue: Int, slot: u32) {
-  proved require 0 <= queue < @queue_count and @home(slot) is none
+  proved require 0 <= queue < @queue_count and @queue_of(slot) is none
   claim @has_inserted(old self, queue, 0, slot)
 
   @link(u32(queue), slot, proof_only(Spot { queue, at: 0 }))
 }
 
 pub fn Queues.push_back(edit self, queue: Int, slot: u32) {
-  proved require 0 <= queue < @queue_count and @home(slot) is none
+  proved require 0 <= queue < @queue_count and @queue_of(slot) is none
   claim never panics except [too_many_items]
   claim @has_inserted(old self, queue, (old self).items(queue).size, slot)
 
@@ -97,24 +99,24 @@ pub fn Queues.push_back(edit self, queue: Int, slot: u32) {
 }
 
 pub fn Queues.insert_after(edit self, ahead: u32, slot: u32) {
-  proved require @home(ahead) is not none and @home(slot) is none
+  proved require @queue_of(ahead) is not none and @queue_of(slot) is none
   claim never panics except [too_many_items]
-  claim if (old self).home(ahead) is some(queue) {
+  claim if (old self).queue_of(ahead) is some(queue) {
     @has_inserted(old self, queue, (old self).position(ahead) + 1, slot)
   }
 
-  spec spot = Spot { queue: @home(ahead) else 0, at: @position(ahead) + 1 }
+  spec spot = Spot { queue: @queue_of(ahead) else 0, at: @position(ahead) + 1 }
   @link(@node_of(ahead), slot, proof_only(spot))
 }
 
 pub fn Queues.remove(edit self, slot: u32) {
-  proved require @home(slot) is not none
+  proved require @queue_of(slot) is not none
   claim never panics except [too_many_items]
-  claim if (old self).home(slot) is some(queue) {
+  claim if (old self).queue_of(slot) is some(queue) {
     @has_removed(old self, queue, (old self).position(slot), slot)
   }
 
-  spec queue = @home(slot) else 0
+  spec queue = @queue_of(slot) else 0
   spec at = @position(slot)
   spec slots = @items(queue)
   prove is_link(@links, @queue_count, queue, slots, at)
@@ -123,12 +125,12 @@ pub fn Queues.remove(edit self, slot: u32) {
   @links[previous].next = next
   @links[next].previous = previous
   @members = proof_only(@members.with_item_at(queue, slots.without(at)))
-  @homes = proof_only(@homes.without(slot))
+  @queue_by_slot = proof_only(@queue_by_slot.without(slot))
 }
 
 // Sends all that's ahead of this slot to the back of its queue, in constant time.
 pub fn Queues.rotate_to(edit self, queue: Int, slot: u32) {
-  proved require @home(slot) == queue
+  proved require @queue_of(slot) == queue
   claim never panics except [too_many_items]
   claim @has_rotated(old self, queue, (old self).position(slot), slot)
 
@@ -158,7 +160,7 @@ fn Queues.link(edit self, previous: u32, slot: u32, spot: ProofOnly<Spot>) {
   spec queue = spot.queue
   spec at = spot.at
   proved require 0 <= queue < @queue_count and 0 <= at <= @items(queue).size
-  proved require @home(slot) is none
+  proved require @queue_of(slot) is none
     and previous == node_at(@queue_count, queue, @items(queue), at - 1)
   claim @has_inserted(old self, queue, at, slot)
 
@@ -171,7 +173,7 @@ fn Queues.link(edit self, previous: u32, slot: u32, spot: ProofOnly<Spot>) {
   @links[link.previous].next = node
   @links[link.next].previous = node
   @members = proof_only(@members.with_item_at(queue, slots[..at] + [slot] + slots[at..]))
-  @homes = proof_only(@homes.with_entry(slot, queue))
+  @queue_by_slot = proof_only(@queue_by_slot.with_entry(slot, queue))
 }
 
 fn Queues.node_of(self, slot: u32) -> u32 {
@@ -189,16 +191,18 @@ pub spec fn Queues.items(self, queue: Int) -> [u32] {
   if 0 <= queue < @members.size { @members[queue] } else { [] }
 }
 
-pub spec fn Queues.home(self, slot: u32) -> Int? { @homes.get(slot) }
+pub spec fn Queues.queue_of(self, slot: u32) -> Int? { @queue_by_slot.get(slot) }
 
 // How many slots are ahead of this one in its queue.
-pub spec fn Queues.position(self, slot: u32) -> Int { @items(@home(slot) else 0).find(slot) else 0 }
+pub spec fn Queues.position(self, slot: u32) -> Int {
+  @items(@queue_of(slot) else 0).find(slot) else 0
+}
 
 pub spec fn Queues.has_inserted(self, before: Queues, queue: Int, at: Int, slot: u32) -> Bool {
   slots = before.items(queue)
   0 <= at <= slots.size
     and @items(queue) == slots[..at] + [slot] + slots[at..]
-    and @home(slot) == queue
+    and @queue_of(slot) == queue
     and @keeps_others(before, queue, slot)
 }
 
@@ -206,7 +210,7 @@ pub spec fn Queues.has_removed(self, before: Queues, queue: Int, at: Int, slot: 
   slots = before.items(queue)
   slots.get(at) == slot
     and @items(queue) == slots.without(at)
-    and @home(slot) is none
+    and @queue_of(slot) is none
     and @keeps_others(before, queue, slot)
 }
 
@@ -214,14 +218,14 @@ pub spec fn Queues.has_rotated(self, before: Queues, queue: Int, at: Int, slot: 
   slots = before.items(queue)
   slots.get(at) == slot
     and @items(queue) == slots[at..] + slots[..at]
-    and @home(slot) == queue
+    and @queue_of(slot) == queue
     and @keeps_others(before, queue, slot)
 }
 
 spec fn Queues.keeps_others(self, before: Queues, queue: Int, slot: u32) -> Bool {
   @queue_count == before.queue_count
     and (every other: Int { other == queue or @items(other) == before.items(other) })
-    and every other: u32 { other == slot or @home(other) == before.home(other) }
+    and every other: u32 { other == slot or @queue_of(other) == before.queue_of(other) }
 }
 
 spec fn is_distinct(slots: [u32]) -> Bool {

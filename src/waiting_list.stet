@@ -107,7 +107,7 @@ pub fn WaitingList.review_next(edit self) -> u32? {
 
 // For proofs
 
-pub spec fn WaitingList.has(self, slot: u32) -> Bool { @queues.home(slot) is not none }
+pub spec fn WaitingList.has(self, slot: u32) -> Bool { @queues.queue_of(slot) is not none }
 
 pub spec fn WaitingList.awaits_review(self, slot: u32) -> Bool {
   opaque
