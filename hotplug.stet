@@ -116,7 +116,7 @@ pub type Machine {
   // The journal has all that a rollback needs.
   claim @can_roll_back()
   claim every method except [
-    start,
+    begin_change,
     begin,
     begin_suspend,
     begin_resume,

@@ -41,7 +41,7 @@ fn bursts() {
 type Work = tasks | interrupts | timers | calls
 
 // What a core goes through while it holds the work. A suspended core is left offline.
-type Change = no_change | removal | failed_removal | suspend | suspend_and_resume
+type Treatment = no_change | removal | failed_removal | suspend | suspend_and_resume
 
 const visit_size = 20_000
 
@@ -69,8 +69,8 @@ fn end_item(edit machine: Machine, item: Item) {
   }
 }
 
-fn go_through(edit machine: Machine, change: Change, work: Work, core: Size) {
-  match change {
+fn go_through(edit machine: Machine, treatment: Treatment, work: Work, core: Size) {
+  match treatment {
     :no_change => _ = machine.run_calls(core)
     :removal => _ = machine.remove_core(core)
     :failed_removal => _ = machine.remove_core(
@@ -84,17 +84,17 @@ fn go_through(edit machine: Machine, change: Change, work: Work, core: Size) {
     :suspend | :suspend_and_resume => _ = machine.suspend(CoreSet.of([core]))
   }
 
-  if change == :suspend_and_resume { _ = machine.resume(CoreSet.of([core])) }
+  if treatment == :suspend_and_resume { _ = machine.resume(CoreSet.of([core])) }
   _ = machine.take_log()
 }
 
 // Work visits each core in turn. One item of each visit is left, or a batch of calls, since a core
 // has to give up its spare memory even if it's never emptied.
-fn visits(work: Work, change: Change) {
+fn visits(work: Work, treatment: Treatment) {
   var machine = Machine.new(core_count)
   for core in 1..core_count {
     items = add_work(edit machine, work, core)
-    go_through(edit machine, change, work, core)
+    go_through(edit machine, treatment, work, core)
     for at in 1..items.size { end_item(edit machine, items[at]) }
     if core == 8 { Console.print("at first: {peak_megabytes()} MB") }
   }
@@ -115,8 +115,9 @@ fn own_sets(work: Work) {
 fn main() {
   match Env.args() {
     [work, "own_sets"] if Work.from_name(work) is some(kind) => own_sets(kind)
-    [work, name] if Work.from_name(work) is some(kind) and Change.from_name(name) is some(change) =>
-      visits(kind, change)
+    [work, name]
+      if Work.from_name(work) is some(kind) and Treatment.from_name(name) is some(treatment) =>
+        visits(kind, treatment)
     ["relay"] => relay()
     ["bursts"] => bursts()
     else => panic("no workload has that name")

@@ -64,15 +64,15 @@ fn waiting_for(sets: [CoreSet]) -> Machine {
 }
 
 // These are the changes that look at what's displaced.
-type Change = resume | failed_resume | failed_suspend
+type Scenario = resume | failed_resume | failed_suspend
 
 // It takes the best of several tries, since other programs may be running.
-fn time_change(edit machine: Machine, change: Change, cores: CoreSet) -> Duration {
+fn time_scenario(edit machine: Machine, scenario: Scenario, cores: CoreSet) -> Duration {
   var best = 1h
   for _ in 0..3 {
-    if change == :failed_suspend { _ = machine.resume(cores) }
+    if scenario == :failed_suspend { _ = machine.resume(cores) }
     start = Clock.monotonic()
-    _ = match change {
+    _ = match scenario {
       :resume => machine.resume(cores)
       :failed_resume => machine.resume(cores, Fault {
         stage: :return_tasks,
@@ -83,7 +83,7 @@ fn time_change(edit machine: Machine, change: Change, cores: CoreSet) -> Duratio
     }
 
     best = min(best, Clock.monotonic() - start)
-    if change != :failed_resume { _ = machine.suspend(cores) }
+    if scenario != :failed_resume { _ = machine.suspend(cores) }
   }
 
   best
@@ -94,11 +94,11 @@ fn compare_with_one_core(title: Str, sets: [CoreSet], awaited: [Size], others: [
   var machine = waiting_for(sets), plain = waiting_for([CoreSet.of(awaited[..1])])
   for count in [1, 2, 64, others.size] {
     cores = CoreSet.of(others.last_items(count))
-    for change in Change.all {
-      elapsed = time_change(edit machine, change, cores)
-      limit = time_change(edit plain, change, cores) * 8 + 20ms
+    for scenario in Scenario.all {
+      elapsed = time_scenario(edit machine, scenario, cores)
+      limit = time_scenario(edit plain, scenario, cores) * 8 + 20ms
       verdict = if elapsed < limit and not has_moved(edit machine) { "ok" } else { "FAILED" }
-      Console.print("{verdict}: {title}: {change.name} of {count} in {elapsed}, against {limit}")
+      Console.print("{verdict}: {title}: {scenario.name} of {count} in {elapsed}, against {limit}")
     }
   }
 }

@@ -4,7 +4,7 @@ part of hotplug
 
 // Removes a core, running every step at once.
 pub fn Machine.remove_core(edit self, core: Int, fault: Fault? = none) -> Outcome fails Refusal {
-  claim succeeds == (old self).can_begin(:remove, core, fault)
+  claim succeeds == (old self).can_begin_one(:remove, core, fault)
   claim never panics except [too_many_items]
   claim if succeeds and result is :rolled_back(_) { @has_same_places(old self) }
   claim @has_same_homes(old self)
@@ -19,7 +19,7 @@ pub fn Machine.remove_core(edit self, core: Int, fault: Fault? = none) -> Outcom
 
 // Brings a core back, running every step at once.
 pub fn Machine.restore_core(edit self, core: Int, fault: Fault? = none) -> Outcome fails Refusal {
-  claim succeeds == (old self).can_begin(:restore, core, fault)
+  claim succeeds == (old self).can_begin_one(:restore, core, fault)
   claim never panics except [too_many_items]
   claim if succeeds and result is :rolled_back(_) {
     @has_same_places(old self) and @has_same_homes(old self)
@@ -37,7 +37,7 @@ pub fn Machine.restore_core(edit self, core: Int, fault: Fault? = none) -> Outco
 
 // Takes a set of cores offline together, running every step at once.
 pub fn Machine.suspend(edit self, cores: CoreSet, fault: Fault? = none) -> Outcome fails Refusal {
-  claim succeeds == (old self).can_start(:suspend, cores, fault)
+  claim succeeds == (old self).can_begin(:suspend, cores, fault)
   claim never panics except [too_many_items]
   claim if succeeds and result is :rolled_back(_) {
     @has_same_places(old self) and @has_same_homes(old self)
@@ -61,7 +61,7 @@ pub fn Machine.suspend(edit self, cores: CoreSet, fault: Fault? = none) -> Outco
 // Brings back a set of offline cores, and whatever has its home on them, running every step at
 // once.
 pub fn Machine.resume(edit self, cores: CoreSet, fault: Fault? = none) -> Outcome fails Refusal {
-  claim succeeds == (old self).can_start(:resume, cores, fault)
+  claim succeeds == (old self).can_begin(:resume, cores, fault)
   claim never panics except [too_many_items]
   claim if succeeds and result is :rolled_back(_) {
     @has_same_places(old self) and @has_same_homes(old self)
@@ -84,40 +84,40 @@ pub fn Machine.resume(edit self, cores: CoreSet, fault: Fault? = none) -> Outcom
 
 // Starts a change to one core, for step to carry out. Only one change can be under way at a time.
 pub fn Machine.begin(edit self, goal: Goal, core: Int, fault: Fault? = none) fails Refusal {
-  claim succeeds == (old self).can_begin(goal, core, fault)
+  claim succeeds == (old self).can_begin_one(goal, core, fault)
   claim never panics
   claim if succeeds { @has_one_member(core) and @has_begun(old self, goal, fault) }
 
   check_stage(fault, goal)
   @check_core(core)
-  @start(goal, CoreSet.range(core, core + 1), fault)
+  @begin_change(goal, CoreSet.range(core, core + 1), fault)
 }
 
 pub fn Machine.begin_suspend(edit self, cores: CoreSet, fault: Fault? = none) fails Refusal {
-  claim succeeds == (old self).can_start(:suspend, cores, fault)
+  claim succeeds == (old self).can_begin(:suspend, cores, fault)
   claim never panics
   claim if succeeds {
     identical(@cores.members, cores) and @has_begun(old self, :suspend, fault)
   }
 
   check_stage(fault, :suspend)
-  @start(:suspend, cores, fault)
+  @begin_change(:suspend, cores, fault)
 }
 
 pub fn Machine.begin_resume(edit self, cores: CoreSet, fault: Fault? = none) fails Refusal {
-  claim succeeds == (old self).can_start(:resume, cores, fault)
+  claim succeeds == (old self).can_begin(:resume, cores, fault)
   claim never panics
   claim if succeeds {
     identical(@cores.members, cores) and @has_begun(old self, :resume, fault)
   }
 
   check_stage(fault, :resume)
-  @start(:resume, cores, fault)
+  @begin_change(:resume, cores, fault)
 }
 
-fn Machine.start(edit self, goal: Goal, cores: CoreSet, fault: Fault?) fails Refusal {
+fn Machine.begin_change(edit self, goal: Goal, cores: CoreSet, fault: Fault?) fails Refusal {
   proved require fault is none or fault?.stage.goal == basis(goal)
-  claim succeeds == (old self).can_start(goal, cores, fault)
+  claim succeeds == (old self).can_begin(goal, cores, fault)
   claim never panics
   claim if succeeds {
     identical(@cores.members, cores) and @has_begun(old self, goal, fault)

@@ -54,7 +54,9 @@ pub type Roster<Kind> {
   }
 
 pub fn Roster.new(core_count: CoreCount) -> Roster<Kind> {
-  claim result.is_valid() and result.is_settled() and result.loads.core_count() == core_count
+  claim result.is_valid()
+    and result.has_nothing_to_return()
+    and result.loads.core_count() == core_count
   claim every core in 0..core_count { result.loads.accepts(core) }
   claim every id: Id<Kind> { result.find(id) is none }
 
@@ -103,7 +105,7 @@ pub fn Roster.add(edit self, take permitted: CoreSet) -> Move<Kind> {
   slot = @residents.insert(Resident { core, permitted })
   @queues.push_back(core, slot)
   @loads.add(core, 1)
-  @settle(slot, core)
+  @update_displaced(slot, core)
 }
 
 // Returns false if the resident had already gone.
@@ -148,7 +150,7 @@ pub fn Roster.set_permitted(edit self, id: Id<Kind>, take permitted: CoreSet) ->
   @residents.at(slot).permitted = permitted
   @homes.forget(slot)
   if better is some(to) { return @move(slot, u32(to), can_undo: false) }
-  @settle(slot, core)
+  @update_displaced(slot, core)
 }
 
 // Sends the first of a core's queue to the back, and returns the new first.
@@ -171,7 +173,7 @@ pub fn Roster.set_open(edit self, core: Int, is_open: Bool, among: CoreSet) {
   proved require @is_valid() and 0 <= core < @loads.core_count()
   proved require is_open or @loads.has_open_core_besides(core)
   proved require if is_opening {
-    among.includes(core) and (@is_settled() or identical(@opening.cores, among))
+    among.includes(core) and (@has_nothing_to_return() or identical(@opening.cores, among))
   }
 
   claim @keeps_all(old self) and @loads.has_set_open((old self).loads, core, is_open)
@@ -348,9 +350,9 @@ fn Roster.best_core(self, permitted: CoreSet) -> u32 {
 
 // Moves a resident to the back of another core's queue.
 fn Roster.move(edit self, slot: u32, to: u32, can_undo: Bool) -> Move<Kind> {
-  proved require @is_listed_as_marked(slot) and @queues.queue_of(slot) is not none
+  proved require @waits_if_displaced(slot) and @only_residents_wait()
   proved require @can_reassign(slot, to)
-  proved require to < @queues.queue_count
+  proved require @queues.queue_of(slot) is not none and to < @queues.queue_count
 
   was_behind = @queues.before(slot).map(ahead => @id_at(ahead))
   @queues.remove(slot)
@@ -360,19 +362,19 @@ fn Roster.move(edit self, slot: u32, to: u32, can_undo: Bool) -> Move<Kind> {
 
 // Does the bookkeeping for a resident that has just joined another core's queue.
 fn Roster.reassign(edit self, slot: u32, to: u32, can_undo: Bool) -> Move<Kind> {
-  proved require @is_listed_as_marked(slot)
+  proved require @waits_if_displaced(slot) and @only_residents_wait()
   proved require @can_reassign(slot, to)
 
   from = replace(edit @residents.at(slot).core, to)
   @residents.at(slot).can_undo = can_undo
   @loads.add(from, -1)
   @loads.add(to, 1)
-  @settle(slot, from)
+  @update_displaced(slot, from)
 }
 
 // Ends every change to a resident's core or permitted cores.
-fn Roster.settle(edit self, slot: u32, from: u32) -> Move<Kind> {
-  proved require @is_listed_as_marked(slot)
+fn Roster.update_displaced(edit self, slot: u32, from: u32) -> Move<Kind> {
+  proved require @waits_if_displaced(slot) and @only_residents_wait()
 
   id = @id_at(slot)
   edit resident = @residents.at(slot)
@@ -435,14 +437,18 @@ spec fn Roster.can_reassign(self, slot: u32, to: u32) -> Bool {
     and @loads.load(resident.core) > 0
 }
 
-spec fn Roster.is_listed_as_marked(self, slot: u32) -> Bool {
-  @residents.get(slot)?.is_displaced == @displaced.has(slot) and every other: u32 {
-    not @displaced.has(other) or @residents.get(other) is not none
-  }
+// A resident is in the waiting list just if its is_displaced says so. That may be out of date part
+// way through a move.
+spec fn Roster.waits_if_displaced(self, slot: u32) -> Bool {
+  @residents.get(slot)?.is_displaced == @displaced.has(slot)
 }
 
-// Whether no review has anything left to return.
-pub spec fn Roster.is_settled(self) -> Bool {
+spec fn Roster.only_residents_wait(self) -> Bool {
+  every slot: u32 { not @displaced.has(slot) or @residents.get(slot) is not none }
+}
+
+// No review is under way, or none of its cores is open.
+pub spec fn Roster.has_nothing_to_return(self) -> Bool {
   @displaced.unreviewed == 0
     or every core: Int { not (@opening.cores.includes(core) and @loads.accepts(core)) }
 }

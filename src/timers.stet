@@ -172,7 +172,7 @@ fn Timers.push(edit self, core: Int, entry: Entry) {
   @places.at(entry.slot).core = u32(core)
   edit heap = @heaps[core]
   heap.push(entry)
-  settle(edit heap, edit @places, heap.size - 1)
+  sift(edit heap, edit @places, heap.size - 1)
   @alarms.set(core, heap[0].deadline)
 }
 
@@ -189,14 +189,14 @@ fn Timers.pull(edit self, slot: u32) -> Entry {
   @loads.add(core, -1)
   edit heap = @heaps[core]
   entry = heap.swap_remove(position)
-  if position < heap.size { settle(edit heap, edit @places, position) }
+  if position < heap.size { sift(edit heap, edit @places, position) }
   @alarms.set(core, heap.first()?.deadline)
   if @high_waters[core].has_ebbed(from: heap.size + 1, to: heap.size) { heap.shrink_to_fit() }
   entry
 }
 
 // Restores the heap's order, given that only the entry at start may be out of place.
-fn settle(edit heap: [Entry], edit places: Arena<Place>, start: Int) {
+fn sift(edit heap: [Entry], edit places: Arena<Place>, start: Int) {
   proved require 0 <= start < heap.size and is_indexed_around(heap, places, start, heap[start])
   proved require is_ordered_around(heap, start) and heap.size < 1 << 32
   claim never panics
@@ -350,7 +350,7 @@ spec fn is_ordered(heap: [Entry]) -> Bool {
   every at in 1..heap.size { heap[(at - 1) / 2].deadline <= heap[at].deadline }
 }
 
-// The rest describe a heap while settle is looking for the place of `moving`.
+// The rest describe a heap while sift is looking for the place of `moving`.
 
 spec fn entry_around(
   heap: [Entry],

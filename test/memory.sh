@@ -29,8 +29,8 @@ expect_level() {
 }
 
 for work in tasks interrupts timers calls; do
-  for change in no_change removal failed_removal suspend suspend_and_resume; do
-    expect_level $work $change
+  for treatment in no_change removal failed_removal suspend suspend_and_resume; do
+    expect_level $work $treatment
   done
 done
 
