@@ -76,6 +76,27 @@ pub fn CoreSet.first_from(self, start: Int) -> Size? {
   max(run.first, start)
 }
 
+// Returns the lowest core that passes the test.
+internal fn CoreSet.first_where(self, passes: pure fn(Int) -> Bool) -> Int? {
+  claim never panics
+  claim terminates
+  claim if result is some(core) { @includes(core) and passes(core) }
+  claim if result is none {
+    every core: Int { not (@includes(core) and passes(core)) }
+  }
+
+  var start = 0
+  while @first_from(start) is some(core) {
+    decreases (@last() else 0) + 1 - start
+    invariant every seen in 0..start { not (@includes(seen) and passes(seen)) }
+
+    if passes(core) { return core }
+    start = core + 1
+  }
+
+  none
+}
+
 pub fn CoreSet.last(self) -> Size? {
   claim if result is some(core) { @includes(core) }
   claim every core: Int {

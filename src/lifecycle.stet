@@ -85,12 +85,20 @@ pub fn Lifecycle.begin(edit self, members: CoreSet, goal: Goal) fails Refusal {
   if @change is not none { fail :change_under_way }
   match goal {
     :remove | :suspend => {
-      if @first_that_is(:offline, members) is some(core) { fail :already_offline(core) }
+      if members.first_where(each => @states.get(each) == :offline) is some(core) {
+        fail :already_offline(core)
+      }
+
       if not @has_online_core_besides(members) { fail :last_online_core(highest) }
     }
     :restore | :resume => {
-      if @first_that_is(:online, members) is some(core) { fail :already_online(core) }
-      if @first_faulty(members) is some(core) { fail :core_faulty(core) }
+      if members.first_where(each => @states.get(each) == :online) is some(core) {
+        fail :already_online(core)
+      }
+
+      if members.first_where(each => @faulty.get(each) == true) is some(core) {
+        fail :core_faulty(core)
+      }
     }
   }
 
@@ -100,48 +108,6 @@ pub fn Lifecycle.begin(edit self, members: CoreSet, goal: Goal) fails Refusal {
   @highest = highest
   @last_done = none
   @finished = proof_only([])
-}
-
-fn Lifecycle.first_that_is(self, state: CoreState, among: CoreSet) -> Int? {
-  proved require every core: Int { not among.includes(core) or 0 <= core < @states.size }
-  claim never panics
-  claim terminates
-  claim if result is some(core) { among.includes(core) and @states.get(core) == state }
-  claim if result is none {
-    every core: Int { not among.includes(core) or @states.get(core) != state }
-  }
-
-  var start = 0
-  while among.first_from(start) is some(core) {
-    decreases @states.size - start
-    invariant every seen in 0..start { not among.includes(seen) or @states.get(seen) != state }
-
-    if @states[core] == state { return core }
-    start = core + 1
-  }
-
-  none
-}
-
-fn Lifecycle.first_faulty(self, among: CoreSet) -> Int? {
-  proved require every core: Int { not among.includes(core) or 0 <= core < @states.size }
-  claim never panics
-  claim terminates
-  claim if result is some(core) { among.includes(core) and @is_faulty(core) }
-  claim if result is none {
-    every core: Int { not among.includes(core) or not @is_faulty(core) }
-  }
-
-  var start = 0
-  while among.first_from(start) is some(core) {
-    decreases @states.size - start
-    invariant every seen in 0..start { not among.includes(seen) or not @is_faulty(seen) }
-
-    if @faulty[core] { return core }
-    start = core + 1
-  }
-
-  none
 }
 
 fn Lifecycle.has_online_core_besides(self, members: CoreSet) -> Bool {
