@@ -231,7 +231,7 @@ pub fn Machine.finish(edit self) -> Outcome fails Refusal {
   claim if succeeds { @follows(old self, (old self).failing_stage(), result) }
 
   loop {
-    decreases (@stage_rank(), @cores_left(), @backlog())
+    decreases (@stages_left(), @cores_left(), @backlog())
     invariant identical(self, old self) or @follows(old self, (old self).failing_stage(), none)
     invariant @cores.change?.failed is not none or @has_moved_once(old self)
     invariant @has_right_homes_so_far(old self)  // This is what homes_follow_step carries forward.

@@ -317,15 +317,30 @@ spec fn Machine.has_done(self, before: Machine, core: Int, stage: Stage, count: 
   }
 }
 
-// This falls with each stage, whether or not one fails, and is 0 once the change has ended.
-spec fn Machine.stage_rank(self) -> Int {
+// At most this many stages remain, counting the current one. Until one fails, that allows for the
+// longest rollback, so it falls with each stage, whether or not that fails.
+spec fn Machine.stages_left(self) -> Int {
   Change { stage, failed, .. } = @cores.change else return 0
-  if failed is none { return 30 - Int(stage) }
+  if failed is not none { return rollback_stages_from(stage) }
+  stages_from(stage) + rollback_stages_from(:power_on)
+}
+
+// How many stages there are from this one to the last of its goal, counting both.
+spec fn stages_from(stage: Stage) -> Int {
+  last: Stage = if stage.goal == :remove { :power_off } else { :return_tasks }
+  Int(last) - Int(stage) + 1
+}
+
+// A rollback may power its cores on, then opens or closes them, and then undoes the moves. It ends
+// with the rest of a goal's stages, of which a removal has more.
+spec fn rollback_stages_from(stage: Stage) -> Int {
+  from_undoing = 1 + stages_from(:drain_calls)
+  from_opening_or_closing = 1 + from_undoing
   match stage {
-    :power_on => 13
-    :stop_placements | :allow_placements => 12
-    :undo_moves => 11
-    else => 10 - Int(stage)
+    :power_on => 1 + from_opening_or_closing
+    :stop_placements | :allow_placements => from_opening_or_closing
+    :undo_moves => from_undoing
+    else => stages_from(stage)
   }
 }
 
@@ -346,8 +361,8 @@ spec fn Machine.is_nearer_its_end(self, before: Machine) -> Bool {
 }
 
 spec fn Machine.is_at_later_turn(self, before: Machine) -> Bool {
-  0 <= @stage_rank() < before.stage_rank()
-    or (@stage_rank() == before.stage_rank() and 0 <= @cores_left() < before.cores_left())
+  0 <= @stages_left() < before.stages_left()
+    or (@stages_left() == before.stages_left() and 0 <= @cores_left() < before.cores_left())
 }
 
 spec fn Machine.is_at(self, core: Int, stage: Stage) -> Bool {
