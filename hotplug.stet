@@ -45,8 +45,8 @@ pub type TimerId = arena.Id<Timer>
 // The most calls, tasks, timers or interrupts that one step handles.
 pub type BatchSize = Int where it >= 1
 
-// The claims below are written in the words of src/rules.stet. Those on every method also cover any
-// that's added later.
+// The claims below are written in the words of src/rules.stet, src/rollback_rules.stet and
+// src/home_rules.stet. Those on every method also cover any that's added later.
 pub type Machine {
   cores: Lifecycle,
   tasks: Roster<Task>,
@@ -488,8 +488,8 @@ pub fn Machine.interrupts_on(self, core: Int) -> List<InterruptId> fails Refusal
 // Cross-core calls
 
 // Queues a call for the core `to`. No other core can run it, so it's never moved. A closed core
-// takes calls only while it has less than a batch, which keeps the final pause short. If it fails
-// with mailbox_full, try again after a step.
+// takes calls only while it has less than a batch, which keeps the final pause short, and otherwise
+// this fails with mailbox_full. run_calls makes room. A step may not, and may turn the core off.
 pub fn Machine.send_call(edit self, from: Int, to: Int) -> Call fails Refusal {
   claim never panics except [too_many_numbers]
   claim succeeds

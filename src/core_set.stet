@@ -1,7 +1,7 @@
 import splitmix
 
-// The cores that a task or an interrupt is permitted to use. Copies share their memory, so make a
-// set once and give it to as many tasks as you like.
+// A set of cores: those that a task or an interrupt is permitted to use, or those that a change
+// takes offline or brings back. Copies share their memory, so make a set once and reuse it.
 //
 // No machine has checked the numbers yet, so a set's memory mustn't depend on how high they are, as
 // a bit set's would.
