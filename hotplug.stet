@@ -12,11 +12,11 @@ import ./src/arena { Id }
 import ./src/core_set
 import ./src/event_log { EventLog, Sighting }
 import ./src/events
-import ./src/high_water { HighWater }
 import ./src/homes { unless_in }
 import ./src/lifecycle { Lifecycle }
 import ./src/limits { next_number, too_many_items, too_many_numbers }
 import ./src/loads { Loads }
+import ./src/mailbox { Mailbox }
 import ./src/refusal
 import ./src/roster { Move, Resident, Roster, home_on_leaving }
 import ./src/stages { basis }
@@ -52,8 +52,7 @@ pub type Machine {
   tasks: Roster<Task>,
   timers: Timers,
   interrupts: Roster<Interrupt>,
-  mailboxes: List<Deque<Call>>,
-  mailbox_high_waters: List<HighWater>,
+  mailboxes: List<Mailbox>,
   calls_sent: Int = 0,
   log: EventLog = EventLog.new(),
   journal: List<JournalEntry> = [],  // What the latest change has moved, oldest first.
@@ -67,7 +66,7 @@ pub type Machine {
   pub readonly all_cores: CoreSet,
 }
   claim @tasks.is_valid() and @timers.is_valid() and @interrupts.is_valid()
-  claim @mailboxes.size == @cores.states.size and @mailbox_high_waters.size == @mailboxes.size
+  claim @mailboxes.size == @cores.states.size
   // Work is placed on open cores, and those are exactly the ones that are online.
   claim is_open_where_online(@tasks.loads, @cores.states)
   claim is_open_where_online(@timers.loads, @cores.states)
@@ -76,10 +75,10 @@ pub type Machine {
   claim is_empty_where_offline(@tasks.loads, @cores.states)
   claim is_empty_where_offline(@timers.loads, @cores.states)
   claim is_empty_where_offline(@interrupts.loads, @cores.states)
-  claim every core, state in @cores.states { state != :offline or @mailboxes[core].size == 0 }
+  claim every core, state in @cores.states { state != :offline or @mailboxes[core].count() == 0 }
   // What a stage has cleared off a leaving core stays off, so little is left for the final pause.
   claim every core, mailbox in @mailboxes {
-    (not has_passed(@cores, core, :drain_calls) or mailbox.size <= @batch_size)
+    (not has_passed(@cores, core, :drain_calls) or mailbox.count() <= @batch_size)
       and (not has_passed(@cores, core, :move_tasks) or @tasks.loads.load(core) <= 1)
       and (not has_passed(@cores, core, :move_timers) or @timers.loads.load(core) == 0)
       and (not has_passed(@cores, core, :redirect_interrupts) or @interrupts.loads.load(core) == 0)
@@ -217,8 +216,7 @@ pub fn Machine.new(core_count: CoreCount, batch_size: BatchSize = 32) -> Machine
     tasks: Roster.new(core_count),
     timers: Timers.new(core_count),
     interrupts: Roster.new(core_count),
-    mailboxes: List.filled(core_count, Deque<Call>()),
-    mailbox_high_waters: List.filled(core_count, HighWater.new()),
+    mailboxes: List.filled(core_count, Mailbox.new()),
     batch_size,
     all_cores: CoreSet.range(0, core_count),
   }
@@ -503,13 +501,13 @@ pub fn Machine.send_call(edit self, from: Int, to: Int) -> Call fails Refusal {
   if @state_of(from) == :offline { fail :core_offline(from) }
   match @state_of(to) {
     :offline => fail :core_offline(to)
-    :closed => if @mailboxes[to].size >= @batch_size { fail :mailbox_full(to) }
+    :closed => if @mailboxes[to].count() >= @batch_size { fail :mailbox_full(to) }
     :online => {}
   }
 
   @calls_sent = next_number(@calls_sent)
   call = Call { number: @calls_sent, from, to }
-  @mailboxes[to].push_back(call)
+  @mailboxes[to].push(call)
   call
 }
 
@@ -522,10 +520,8 @@ pub fn Machine.run_calls(edit self, core: Int) -> List<Call> fails Refusal {
     result == (old self).pending(core) and @has_only_set_calls(old self, core, [])
   }
 
-  calls = @calls_on(core)
-  @mailboxes[core].clear()
-  trim(edit @mailboxes[core], edit @mailbox_high_waters[core], had: calls.size)
-  calls
+  @check_core(core)
+  @mailboxes[core].take_all()
 }
 
 pub fn Machine.calls_on(self, core: Int) -> List<Call> fails Refusal {
@@ -534,18 +530,10 @@ pub fn Machine.calls_on(self, core: Int) -> List<Call> fails Refusal {
   claim if succeeds { result == @pending(core) }
 
   @check_core(core)
-  @mailboxes[core].map(call => call)
+  @mailboxes[core].list()
 }
 
 // Helpers
-
-// Call this after calls have left a mailbox.
-fn trim(edit mailbox: Deque<Call>, edit high_water: HighWater, had: Size) {
-  claim never panics
-  claim mailbox.size == old mailbox.size and identical(mailbox.items(), old mailbox.items())
-
-  if high_water.has_ebbed(from: had, to: mailbox.size) { mailbox.shrink_to_fit() }
-}
 
 fn Machine.check_core(self, core: Int) fails Refusal { _ = @cores.state_of(core) }
 

@@ -177,7 +177,7 @@ fn Machine.finish_turn(edit self, core: Int, stage: Stage) -> Outcome? {
   proved require @is_at(core, stage) and not @has_fault_at(core, stage)
   proved require @work_left(core, stage) == 0 and not @cores.is_turn_barred()
   proved require stage != :power_off
-    or (@mailboxes[core].size == 0 and @tasks.loads.load(core) == 0)
+    or (@mailboxes[core].count() == 0 and @tasks.loads.load(core) == 0)
   claim never panics
   claim if result is some(:rolled_back(_)) { @is_all_at_origins() }
   claim @log.shows_at_most(old @log, moves: 0, drains: 0)
@@ -305,7 +305,9 @@ pub fn Machine.changing_cores(self) -> CoreSet? {
 fn Machine.run_batch(edit self, core: Int, stage: Stage) -> Bool {
   proved require @is_at(core, stage)
   claim @has_run_batch(old self, core, stage, result)
-  claim if stage == :power_off { @mailboxes[core].size == 0 and @tasks.loads.load(core) == 0 }
+  claim if stage == :power_off {
+    @mailboxes[core].count() == 0 and @tasks.loads.load(core) == 0
+  }
 
   match stage {
     :stop_placements | :power_on | :allow_placements => true  // These only change the core's state.
@@ -326,25 +328,10 @@ fn Machine.run_batch(edit self, core: Int, stage: Stage) -> Bool {
 fn Machine.drain_calls(edit self, core: Int) -> Bool {
   proved require 0 <= core < @mailboxes.size
   claim @has_run_batch(old self, core, :drain_calls, result)
-  claim identical(self, Machine {
-    ..old self,
-    log: @log,
-    mailboxes: @mailboxes,
-    mailbox_high_waters: @mailbox_high_waters,
-  })
+  claim identical(self, Machine { ..old self, log: @log, mailboxes: @mailboxes })
 
-  had = @mailboxes[core].size
-  for done in 0..@batch_size {
-    invariant @log.shows_at_most(old @log, moves: 0, drains: done)
-    invariant @mailboxes.size == old @mailboxes.size
-    invariant @mailboxes[core].size == (old @mailboxes)[core].size - done
-
-    call = @mailboxes[core].pop_front() else break
-    @log.push(:drained(call))
-  }
-
-  trim(edit @mailboxes[core], edit @mailbox_high_waters[core], had)
-  @mailboxes[core].is_empty()
+  @mailboxes[core].drain(@batch_size, edit @log, proof_only(core))
+  @mailboxes[core].count() == 0
 }
 
 // The running task stays until the final pause.
@@ -436,10 +423,10 @@ fn Machine.redirect_interrupts(edit self, core: Int) -> Bool {
 fn Machine.final_pause(edit self, core: Int) {
   proved require @is_at(core, :power_off)
   claim @has_run_batch(old self, core, :power_off, is_done: true)
-  claim @mailboxes[core].size == 0 and @tasks.loads.load(core) == 0
+  claim @mailboxes[core].count() == 0 and @tasks.loads.load(core) == 0
 
   proof members_are_closed(self)
-  @log.push(:paused(core, @mailboxes[core].size, @tasks.count(core)))
+  @log.push(:paused(core, @mailboxes[core].count(), @tasks.count(core)))
   _ = @drain_calls(core)
   spec before = @snapshot()
   if @tasks.evict_first(core, @cores.is_going_to(:suspend), is_running: true) is some(move) {

@@ -8,7 +8,7 @@ pub proof fn offline_core_owns_nothing(machine: Machine, core: Int) {
   claim every task: TaskId { machine.core_of_task(task) != core }
   claim every timer: TimerId { machine.core_of_timer(timer) != core }
   claim every interrupt: InterruptId { machine.core_of_interrupt(interrupt) != core }
-  claim machine.mailboxes[core].size == 0
+  claim machine.mailboxes[core].count() == 0
 }
 
 // Nothing is displaced while a core that it permits is online, unless that core has only just
@@ -77,7 +77,7 @@ spec fn Machine.can_permit(self, permitted: CoreSet) -> Bool {
 spec fn Machine.takes_calls(self, core: Int) -> Bool {
   match @cores.states.get(core) {
     some(:online) => true
-    some(:closed) => (@mailboxes.get(core)?.size else 0) < @batch_size
+    some(:closed) => (@mailboxes.get(core)?.count() else 0) < @batch_size
     some(:offline) | none => false
   }
 }
@@ -260,7 +260,7 @@ spec fn Machine.has_moved_nothing_twice(self, before: Machine) -> Bool {
 // How many items a stage that works in batches has yet to handle.
 spec fn Machine.work_left(self, core: Int, stage: Stage) -> Int {
   match stage {
-    :drain_calls => @mailboxes.get(core)?.size else 0
+    :drain_calls => @mailboxes.get(core)?.count() else 0
     :move_tasks => max(@tasks.loads.load(core) - 1, 0)
     :move_timers => @timers.loads.load(core)
     :redirect_interrupts => @interrupts.loads.load(core)
