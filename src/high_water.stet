@@ -5,17 +5,17 @@
 const always_kept = 64
 
 // The most that a list has held since it last shrank.
-pub type HighWater { mark: Size }
+pub type HighWater { peak: Size }
 
-pub fn HighWater.new() -> HighWater { HighWater { mark: 0 } }
+pub fn HighWater.new() -> HighWater { HighWater { peak: 0 } }
 
 // Call this whenever items leave the list, with its sizes before and after, and shrink the list if
 // it returns true. By then three items have left for each that has to be copied.
 pub fn HighWater.has_ebbed(edit self, from: Size, to: Size) -> Bool {
   claim never panics
 
-  @mark = max(@mark, from)
-  if @mark <= always_kept or to > @mark / 4 { return false }
-  @mark = to
+  @peak = max(@peak, from)
+  if @peak <= always_kept or to > @peak / 4 { return false }
+  @peak = to
   true
 }

@@ -13,15 +13,23 @@ pub data Fired { timer: Id<Timer>, deadline: Int, core: Int }
 type Place { core: u32, position: u32 }
 type Entry { deadline: Int, slot: u32 }
 
+// One core's timers. It gives back its spare memory as they leave.
+type TimerHeap { entries: List<Entry> = [], high_water: HighWater = HighWater.new() }
+
+// Leaves the last entry in the gap, for sift to put in order.
+fn TimerHeap.swap_remove(edit self, position: Int) -> Entry {
+  entry = @entries.swap_remove(position)
+  if @high_water.has_ebbed(from: @entries.size + 1, to: @entries.size) { @entries.shrink_to_fit() }
+  entry
+}
+
 // is_valid isn't a claim on the type, since a timer that's being moved is briefly in no heap.
 pub type Timers {
   places: Arena<Place>,
-  heaps: List<List<Entry>>,
-  high_waters: List<HighWater>,
+  heaps: List<TimerHeap>,
   alarms: Alarms,
   pub readonly loads: Loads,
 }
-  claim @high_waters.size == @heaps.size
   claim every pub method { @is_valid() }
   claim every pub method except [set_open] { @loads.only_fills_open_cores((old self).loads) }
 
@@ -32,14 +40,13 @@ pub fn Timers.new(core_count: CoreCount) -> Timers {
 
   Timers {
     places: Arena.new(),
-    heaps: List.filled(core_count, []),
-    high_waters: List.filled(core_count, HighWater.new()),
+    heaps: List.filled(core_count, TimerHeap {}),
     alarms: Alarms.new(core_count),
     loads: Loads.new(core_count),
   }
 }
 
-pub fn Timers.count(self, core: Int) -> Size { @heaps[core].size }
+pub fn Timers.count(self, core: Int) -> Size { @heaps[core].entries.size }
 pub fn Timers.core_of(self, id: Id<Timer>) -> Int? { Int(@places.at(try @places.slot_of(id)).core) }
 
 // Returns a core's timers in the order that they'll fire.
@@ -52,7 +59,7 @@ pub fn Timers.list(self, core: Int) -> List<Id<Timer>> {
 
   claim result.all_distinct(id => id)
 
-  @heaps[core]
+  @heaps[core].entries
     .sorted_by(entry => (entry.deadline, @id_at(entry.slot).number))
     .map(entry => @id_at(entry.slot))
 }
@@ -64,7 +71,7 @@ pub fn Timers.arm(edit self, wanted_core: Int, deadline: Int) -> Id<Timer> {
   claim if @loads.accepts(wanted_core) { @find(result)?.core == wanted_core }
 
   core = if @loads.is_open(wanted_core) { wanted_core } else { @loads.lightest() }
-  slot = @places.insert(Place { core: u32(core), position: u32(@heaps[core].size) })
+  slot = @places.insert(Place { core: u32(core), position: u32(@heaps[core].entries.size) })
   @push(core, Entry { deadline, slot })
   @id_at(slot)
 }
@@ -98,7 +105,7 @@ pub fn Timers.fire(edit self, now: Int) -> List<Fired> {
     invariant @has_fired(old self, fired) and every timer in fired { timer.deadline <= now }
 
     // Finishing a core while its heap is in the cache is faster than going by deadline.
-    while @heaps[core].first() is some(first) and first.deadline <= now {
+    while @heaps[core].entries.first() is some(first) and first.deadline <= now {
       invariant @has_fired(old self, fired) and every timer in fired { timer.deadline <= now }
 
       timer = @id_at(first.slot)
@@ -110,7 +117,9 @@ pub fn Timers.fire(edit self, now: Int) -> List<Fired> {
   prove every id: Id<Timer> {
     if @find(id) is some(armed) { armed.deadline > now }
   } by {
-    if @places.find(id) is some(place) { first_is_earliest(@heaps[place.core], place.position) }
+    if @places.find(id) is some(place) {
+      first_is_earliest(@heaps[place.core].entries, place.position)
+    }
   }
 
   fired.sort_by(each => (each.deadline, each.timer.number))
@@ -136,7 +145,7 @@ pub fn Timers.evict(edit self, core: Int) -> (Id<Timer>, Int)? {
     @loads.load(core) == 0 and identical(self, old self)
   }
 
-  slot = (try @heaps[core].last()).slot
+  slot = (try @heaps[core].entries.last()).slot
   to = @loads.lightest()
   @push(to, @pull(slot))
   (@id_at(slot), to)
@@ -170,7 +179,7 @@ fn Timers.push(edit self, core: Int, entry: Entry) {
 
   @loads.add(core, 1)
   @places.at(entry.slot).core = u32(core)
-  edit heap = @heaps[core]
+  edit heap = @heaps[core].entries
   heap.push(entry)
   sift(edit heap, edit @places, heap.size - 1)
   @alarms.set(core, heap[0].deadline)
@@ -187,11 +196,10 @@ fn Timers.pull(edit self, slot: u32) -> Entry {
 
   Place { core, position } = @places.at(slot)
   @loads.add(core, -1)
-  edit heap = @heaps[core]
-  entry = heap.swap_remove(position)
+  entry = @heaps[core].swap_remove(position)
+  edit heap = @heaps[core].entries
   if position < heap.size { sift(edit heap, edit @places, position) }
   @alarms.set(core, heap.first()?.deadline)
-  if @high_waters[core].has_ebbed(from: heap.size + 1, to: heap.size) { heap.shrink_to_fit() }
   entry
 }
 
@@ -260,7 +268,7 @@ pub spec fn Timers.find(self, id: Id<Timer>) -> Armed? {
 
 spec fn Timers.armed_at(self, slot: u32) -> Armed? {
   core = (try @places.get(slot)).core
-  entry = try entry_of(try @heaps.get(core), @places, slot)
+  entry = try entry_of((try @heaps.get(core)).entries, @places, slot)
   Armed { core, deadline: entry.deadline }
 }
 
@@ -281,7 +289,8 @@ spec fn Timers.has_valid_heaps(self) -> Bool {
     and @loads.has_open_core()
     and @has_alarms_set()
     and every core, heap in @heaps {
-      heap.size == @loads.load(core) and is_ordered(heap) and every at, entry in heap {
+      entries = heap.entries
+      entries.size == @loads.load(core) and is_ordered(entries) and every at, entry in entries {
         @places.get(entry.slot) is some(place) and place.core == core and place.position == at
       }
     }
@@ -289,7 +298,7 @@ spec fn Timers.has_valid_heaps(self) -> Bool {
 
 spec fn Timers.has_alarms_set(self) -> Bool {
   @alarms.core_count == @heaps.size
-    and every core, heap in @heaps { @alarms.deadline(core) == heap.first()?.deadline }
+    and every core, heap in @heaps { @alarms.deadline(core) == heap.entries.first()?.deadline }
 }
 
 pub spec fn Timers.keeps_all(self, before: Timers) -> Bool {
