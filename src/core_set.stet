@@ -5,14 +5,16 @@ import splitmix
 //
 // No machine has checked the numbers yet, so a set's memory mustn't depend on how high they are, as
 // a bit set's would.
-pub type CoreSet { internal readonly shape: Frozen<Shape> }
+pub type CoreSet { shape: Frozen<Shape> }
   claim are_in_order(@shape.runs)
 
-// Sets that have the same cores have the same fingerprint, and others almost never do.
-internal data Shape { fingerprint: u64, runs: List<Run> }
+data Shape { fingerprint: u64, runs: List<Run> }
 
 // The cores from first to last, including both.
 internal data Run { first: Size, last: Size }
+
+// A set that has no more runs than this is compared with another about as quickly as a lookup.
+const few_runs = 4
 
 pub fn CoreSet.of(cores: [Size]) -> CoreSet {
   claim every core: Int {
@@ -105,6 +107,23 @@ pub fn CoreSet.last(self) -> Size? {
 
   @shape.runs.last()?.last
 }
+
+// Returns the runs of adjacent cores, lowest first.
+internal fn CoreSet.runs(self) -> [Run] {
+  claim every run in result { run.first <= run.last }
+  claim every core: Int { @includes(core) == covers(result, core) }
+
+  @shape.runs
+}
+
+// Whether `meets` may be slow, if the other set is scattered too.
+internal fn CoreSet.is_scattered(self) -> Bool { @shape.runs.size > few_runs }
+
+// Sets that have the same cores have the same fingerprint, and others almost never do.
+internal fn CoreSet.fingerprint(self) -> u64 { @shape.fingerprint }
+
+// Copies of a set share a Frozen, so for them `==` doesn't have to read the runs.
+internal fn CoreSet.is_same_as(self, other: CoreSet) -> Bool { @shape == other.shape }
 
 // Whether any core is in both. It skips to the next run of whichever set is behind, so it takes
 // about two searches for each run of the one that has fewer.

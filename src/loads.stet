@@ -92,13 +92,14 @@ pub fn Loads.lightest_of(self, permitted: CoreSet) -> Int? {
   lightest = @lightest()
   if permitted.has(lightest) { return lightest }
 
+  runs = permitted.runs()
   var best = closed_key
-  for done, run in permitted.shape.runs {
+  for done, run in runs {
     invariant best == closed_key or any seen in 0..@counts.size {
       permitted.includes(seen) and best == @keys[@counts.size + seen]
     }
 
-    invariant every earlier in permitted.shape.runs[..done] {
+    invariant every earlier in runs[..done] {
       every seen in earlier.first..=earlier.last { best <= @keys[@counts.size + seen] }
     }
 

@@ -1,9 +1,6 @@
 // The cores that open together, and which sets of permitted cores have any of them.
 import ./core_set { CoreSet }
 
-// If either set has no more runs than this, comparing them is about as quick as a lookup.
-const few_runs = 4
-
 type Answer { permitted: CoreSet, meets: Bool }
 
 // Two scattered sets take long to compare, and many items may share one. So `answers` remembers
@@ -21,13 +18,10 @@ pub fn Opening.meets(edit self, permitted: CoreSet) -> Bool {
   claim never panics
   claim result == permitted.shares_core(@cores) and identical(@cores, old @cores)
 
-  if min(permitted.shape.runs.size, @cores.shape.runs.size) <= few_runs {
-    return permitted.meets(@cores)
-  }
+  if not (permitted.is_scattered() and @cores.is_scattered()) { return permitted.meets(@cores) }
 
-  // Copies of a set share a Frozen, so `==` doesn't have to read their runs.
-  key = permitted.shape.fingerprint
-  if @answers.get(key) is some(known) and known.permitted.shape == permitted.shape {
+  key = permitted.fingerprint()
+  if @answers.get(key) is some(known) and known.permitted.is_same_as(permitted) {
     return known.meets
   }
 
