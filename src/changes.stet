@@ -459,7 +459,7 @@ fn Machine.return_interrupts(edit self, core: Int) -> Bool {
       next = @interrupts.bring_home(core, @homes_seen)
       @homes_seen += 1
     } else if has_review {
-      next = @interrupts.review_next(@cores.only_member())
+      next = @interrupts.review_next()
     }
 
     if next is some(move) {
@@ -496,7 +496,7 @@ fn Machine.return_tasks(edit self, core: Int) -> Bool {
       next = @tasks.bring_home(core, @homes_seen)
       @homes_seen += 1
     } else if has_review {
-      next = @tasks.review_next(@cores.only_member())
+      next = @tasks.review_next()
     }
 
     if next is some(move) {

@@ -132,11 +132,6 @@ pub fn Lifecycle.is_turn_barred(self) -> Bool {
     and @faulty[change.core]
 }
 
-// Returns none if the change has several.
-pub fn Lifecycle.only_member(self) -> Int? {
-  if @lowest == @highest { @lowest } else { none }
-}
-
 // Whether no other core has yet to go through the current stage.
 pub fn Lifecycle.is_last_turn(self) -> Bool {
   @change is some(change) and change.core == @last_core(change)

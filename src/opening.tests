@@ -21,3 +21,13 @@ test "it agrees with a search of both sets, the first time that it's asked and a
     expect opening.meets(CoreSet.of(list)) == list.any(core => cores.has(core))
   }
 }
+
+test "an item goes to the opening core that has the fewest, of those that it permits" {
+  cores: List<Size> = each([2], [2, 3])
+  var loads = Loads.new(5), opening = Opening.new(CoreSet.of(cores))
+  for core in 1..5 { loads.set_open(core, cores.has(core)) }
+  loads.add(2, 1)
+  expect opening.core_for(CoreSet.of([1, 4]), loads) is none
+  expect opening.core_for(CoreSet.of([1, 2]), loads) == 2
+  expect opening.core_for(CoreSet.range(1, 5), loads) == cores.last()
+}

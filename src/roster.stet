@@ -198,14 +198,8 @@ pub fn Roster.set_open(edit self, core: Int, is_open: Bool, among: CoreSet) {
 pub fn Roster.is_reviewed(self) -> Bool { @displaced.is_reviewed() }
 
 // Looks at one displaced resident, and moves it to the best core that it permits, if one is open.
-// Only an opening core can be, so the permitted cores are searched only if the resident will move.
-// If just one core has opened, passing it saves even that.
-pub fn Roster.review_next(edit self, only_opened: Int?) -> Move<Kind>? {
+pub fn Roster.review_next(edit self) -> Move<Kind>? {
   proved require @is_valid()
-  proved require if only_opened is some(only) {
-    @loads.accepts(only) and every core: Int { @opening.cores.includes(core) == (core == only) }
-  }
-
   claim never panics except [too_many_items]
   claim @displaced.unreviewed == max(old @displaced.unreviewed - 1, 0)
   claim if result is some(move) {
@@ -221,12 +215,7 @@ pub fn Roster.review_next(edit self, only_opened: Int?) -> Move<Kind>? {
   }
 
   slot = try @displaced.review_next()
-  permitted = @residents.at(slot).permitted
-  to = try match only_opened {
-    some(only) => if permitted.has(only) { some(only) } else { none }
-    none => if @opening.meets(permitted) { @loads.lightest_of(permitted) } else { none }
-  }
-
+  to = try @opening.core_for(@residents.at(slot).permitted, @loads)
   move = @move(slot, u32(to), can_undo: true)
   prove @residents.keeps_others(old @residents, slot)
     and @displaced.keeps_others(old @displaced, slot)
