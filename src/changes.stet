@@ -196,14 +196,19 @@ fn Machine.finish_turn(edit self, core: Int, stage: Stage) -> Outcome? {
   proof is_back_at_origins(before)
   outcome = @cores.finish_turn()
   @homes_seen = 0
-  is_open = @cores.states[core] == :online
-  @tasks.set_open(core, is_open, @cores.members)
-  @timers.set_open(core, is_open)
-  @interrupts.set_open(core, is_open, @cores.members)
+  if stage == :allow_placements {
+    @tasks.open(core, @cores.members)
+    @timers.set_open(core, true)
+    @interrupts.open(core, @cores.members)
+  } else if stage == :stop_placements {
+    @tasks.close(core)
+    @timers.set_open(core, false)
+    @interrupts.close(core)
+  }
 
   // A core that's back is nobody's home. That also takes back the homes that a failed suspend gave.
   // Nor is a faulty core anybody's home once it's offline.
-  if outcome is not none and is_open {
+  if outcome is not none and @cores.states[core] == :online {
     @tasks.forget_homes(@cores.members)
     @interrupts.forget_homes(@cores.members)
   } else if stage == :power_off and @cores.faulty[core] {

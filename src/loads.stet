@@ -159,6 +159,10 @@ pub spec fn Loads.is_closed(self, core: Int) -> Bool {
   0 <= core < @counts.size and not @accepts(core)
 }
 
+pub spec fn Loads.holds_only_on_open_cores(self) -> Bool {
+  every core: Int { @accepts(core) or @load(core) == 0 }
+}
+
 pub spec fn Loads.has_set_open(self, before: Loads, core: Int, is_open: Bool) -> Bool {
   @core_count() == before.core_count() and every other: Int {
     @load(other) == before.load(other)

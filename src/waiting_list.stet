@@ -1,4 +1,15 @@
-// A set of slots that can be gone through a few at a time, while others join and leave.
+// The line in which displaced tasks, or interrupts, wait for a core that they permit.
+//
+// They wait in the order that they became displaced, and one that's moved or given other permitted
+// cores keeps its place for as long as it's displaced. When cores open, a *review* goes along the
+// line, a few at a time, and those that permit one of them leave. It sends each that it sees to the
+// back, so when it ends, the rest are in their old order. Only one that joins or ends part way
+// through a review can upset that.
+//
+// A rollback restores the order in three steps:
+// 1. The move of each that leaves the line records the one that it waited behind (`ahead_of`).
+// 2. Closing a core again returns those that the review has seen to the front (`rewind_review`).
+// 3. The moves are undone newest first, and each puts its slot back where it waited (`put_behind`).
 import ./limits { too_many_items }
 import ./queues { Queues }
 
@@ -15,7 +26,7 @@ pub type WaitingList {
 }
   claim @queues.queue_count == 1 and @unreviewed <= @size
   claim @size == @queues.items(only_queue).size
-  claim if @first_seen is some(slot) { @has(slot) }
+  claim if @first_seen is some(slot) { @has(slot) and @unreviewed > 0 }
 
 pub fn WaitingList.new() -> WaitingList {
   claim result.unreviewed == 0 and every slot: u32 { not result.has(slot) }
@@ -53,31 +64,39 @@ pub fn WaitingList.ahead_of(self, slot: u32) -> u32? {
   if @first_seen == slot { none } else { @queues.before(slot) }
 }
 
-// Puts a slot behind another, or else at the front. That starts a review, so that none is missed.
+// Puts a slot behind another, or else at the front. It mustn't be done during a review.
 pub fn WaitingList.put_behind(edit self, slot: u32, ahead: u32?) {
   proved require @has(slot) and if ahead is some(other) { @has(other) and other != slot }
   claim never panics except [too_many_items]
-  claim @has_started_review(old self)
+  claim @has_same_slots(old self) and @unreviewed == old @unreviewed
 
-  @start_review()
   @queues.remove(slot)
   if ahead is some(other) {
     @queues.insert_after(other, slot)
   } else {
     @queues.push_front(only_queue, slot)
   }
-
-  // This spares the prover a long search.
-  prove every other: u32 { @has(other) == (old self).has(other) }
 }
 
-// A review sees every slot that's here from its start to its end, and may see some twice. If one
-// was part way through, the slots that it had seen go back to the front.
+// A review sees every slot that's here from its start to its end, and may see some twice. The last
+// one has ended or been rewound by now.
 pub fn WaitingList.start_review(edit self) {
-  claim never panics except [too_many_items]
-  claim @has_started_review(old self)
+  claim never panics
+  claim @has_same_slots(old self) and every slot: u32 { @awaits_review(slot) == @has(slot) }
 
-  if @first_seen.take() is some(slot) { @queues.rotate_to(only_queue, slot) }
+  @unreviewed = @size
+}
+
+// If a review is part way through, takes it back to its start, with the slots in their old order.
+pub fn WaitingList.rewind_review(edit self) {
+  claim never panics except [too_many_items]
+  claim @has_same_slots(old self) and (@unreviewed == 0) == (old @unreviewed == 0)
+  claim every slot: u32 {
+    if (old self).awaits_review(slot) { @awaits_review(slot) }
+  }
+
+  first = @first_seen.take() else return
+  @queues.rotate_to(only_queue, first)
   @unreviewed = @size
 }
 
@@ -101,7 +120,7 @@ pub fn WaitingList.review_next(edit self) -> u32? {
   @queues.remove(slot)
   @queues.push_back(only_queue, slot)
   @unreviewed -= 1
-  @first_seen = if @is_reviewed() { none } else { some(@first_seen else slot) }
+  @first_seen = if @unreviewed == 0 { none } else { some(@first_seen else slot) }
   slot
 }
 
@@ -117,10 +136,8 @@ pub spec fn WaitingList.awaits_review(self, slot: u32) -> Bool {
   @has(slot) and @queues.position(slot) < @unreviewed
 }
 
-pub spec fn WaitingList.has_started_review(self, before: WaitingList) -> Bool {
-  every slot: u32 {
-    @has(slot) == before.has(slot) and @awaits_review(slot) == @has(slot)
-  }
+pub spec fn WaitingList.has_same_slots(self, before: WaitingList) -> Bool {
+  every slot: u32 { @has(slot) == before.has(slot) }
 }
 
 // No other slot has joined, left or missed its review, and the review has got no longer.
