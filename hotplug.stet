@@ -6,7 +6,8 @@
 
 pub module
 
-part src/changes, src/rollback, src/rules, src/rollback_rules, src/home_rules
+part src/changes, src/steps, src/stage_work, src/rollback, src/marks
+part src/rules, src/rollback_rules, src/home_rules
 
 import ./src/arena { Id }
 import ./src/core_set
