@@ -20,11 +20,7 @@ pub fn Machine.mark_faulty(edit self, core: Int) fails Refusal {
   spec before = @snapshot()
   @cores.mark_faulty(core)
   @log.push(:marked_faulty(core))
-  if @cores.states[core] == :offline {
-    @tasks.forget_homes(CoreSet.range(core, core + 1))
-    @interrupts.forget_homes(CoreSet.range(core, core + 1))
-  }
-
+  take_homes_if_retired(edit @tasks, edit @interrupts, @cores, core)
   proof if @cores.change is not none { turn_keeps_journal(before, @snapshot()) }
 }
 
@@ -34,4 +30,18 @@ pub fn Machine.is_faulty(self, core: Int) -> Bool fails Refusal {
 
   @check_core(core)
   @cores.faulty[core]
+}
+
+// A core that's both faulty and offline is nobody's home, whichever it became first.
+inline fn take_homes_if_retired(
+  edit tasks: Roster<Task>,
+  edit interrupts: Roster<Interrupt>,
+  cores: Lifecycle,
+  core: Int,
+) {
+  if cores.faulty[core] and cores.states[core] == :offline {
+    retired = CoreSet.range(core, core + 1)
+    tasks.forget_homes(retired)
+    interrupts.forget_homes(retired)
+  }
 }
