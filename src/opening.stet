@@ -21,7 +21,7 @@ pub fn Opening.new(take cores: CoreSet) -> Opening {
 
 // Returns the best open core that a displaced item permits. Only an opening core can be both, so
 // the permitted cores are searched only if the item will move and there's a choice of cores.
-pub fn Opening.core_for(edit self, permitted: CoreSet, loads: Loads) -> Int? {
+pub inline fn Opening.core_for(edit self, permitted: CoreSet, loads: Loads) -> Int? {
   proved require loads.has_open_core() and loads.has_all(permitted)
   proved require every core: Int {
     if loads.accepts(core) and permitted.includes(core) { @cores.includes(core) }
@@ -40,7 +40,7 @@ pub fn Opening.core_for(edit self, permitted: CoreSet, loads: Loads) -> Int? {
   }
 }
 
-fn Opening.meets(edit self, permitted: CoreSet) -> Bool {
+inline fn Opening.meets(edit self, permitted: CoreSet) -> Bool {
   claim never panics
   claim result == permitted.shares_core(@cores) and identical(@cores, old @cores)
 

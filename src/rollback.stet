@@ -6,7 +6,10 @@ part of hotplug
 pub data Fault { stage: Stage, after_batches: Size = 0, core: Int? = none }
 
 // A move in the journal. Calls aren't there, since one that has run can't be taken back.
-type JournalEntry = task(Move<Task>) | timer(TimerId, from: u32) | interrupt(Move<Interrupt>)
+type JournalEntry =
+  | task(Move<Task>)
+  | timer(TimerId, from: u32, to: u32)
+  | interrupt(Move<Interrupt>)
 
 // Makes the current stage fail now. The next steps roll the change back, unless there's nothing to
 // undo, in which case this returns the outcome.
@@ -66,7 +69,7 @@ fn Machine.undo_moves(edit self, core: Int) -> Bool {
     entry = @journal.pop() else break
     match entry {
       :task(move) => if @tasks.undo(move) is some(back) { @log.report(:task(back.id), back) }
-      :timer(timer, to) => if @timers.move_to(timer, to) is some(from) {
+      :timer(timer, to, _) => if @timers.move_to(timer, to) is some(from) {
         @log.push(:moved(:timer(timer), from, to))
       }
       :interrupt(move) => if @interrupts.undo(move) is some(back) {

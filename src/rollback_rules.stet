@@ -123,13 +123,13 @@ spec fn Snapshot.leads_back(self, entry: JournalEntry, change: Change) -> Bool {
   from < @cores.states.size
     and (@origin(item_of(entry)) else from) == from
     and is_well_formed(entry)
-    and (entry is not :timer(_, _) or was_online(@cores, from, change))
+    and (entry is not :timer(_, _, _) or was_online(@cores, from, change))
 }
 
 spec fn item_of(entry: JournalEntry) -> Item {
   match entry {
     :task(move) => :task(move.id)
-    :timer(timer, _) => :timer(timer)
+    :timer(timer, _, _) => :timer(timer)
     :interrupt(move) => :interrupt(move.id)
   }
 }
@@ -137,7 +137,7 @@ spec fn item_of(entry: JournalEntry) -> Item {
 spec fn source_of(entry: JournalEntry) -> Int {
   match entry {
     :task(move) => move.from
-    :timer(_, from) => from
+    :timer(_, from, _) => from
     :interrupt(move) => move.from
   }
 }
@@ -145,7 +145,7 @@ spec fn source_of(entry: JournalEntry) -> Int {
 spec fn is_well_formed(entry: JournalEntry) -> Bool {
   match entry {
     :task(move) => move.was_behind != move.id
-    :timer(_, _) => true
+    :timer(_, _, _) => true
     :interrupt(move) => move.was_behind != move.id
   }
 }
@@ -278,7 +278,7 @@ proof fn newest_entry_leads_back(snapshot: Snapshot) {
   claim if snapshot.journal.last() is some(entry) {
     source_of(entry) < snapshot.cores.states.size
       and is_well_formed(entry)
-      and (entry is not :timer(_, _) or snapshot.cores.states.get(source_of(entry)) == :online)
+      and (entry is not :timer(_, _, _) or snapshot.cores.states.get(source_of(entry)) == :online)
   }
 }
 

@@ -190,7 +190,8 @@ pub fn Roster.close(edit self, core: Int) {
 pub fn Roster.is_reviewed(self) -> Bool { @displaced.is_reviewed() }
 
 // Looks at one displaced resident, and moves it to the best core that it permits, if one is open.
-pub fn Roster.review_next(edit self) -> Move<Kind>? {
+// This is inline, as is Opening.core_for, since a call would cost a third as much as the look.
+pub inline fn Roster.review_next(edit self) -> Move<Kind>? {
   proved require @is_valid()
   claim never panics except [too_many_items]
   claim @displaced.unreviewed == max(old @displaced.unreviewed - 1, 0)

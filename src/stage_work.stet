@@ -1,6 +1,16 @@
 // What each stage does in one batch. The exception is undo_moves, which is in rollback.stet.
 part of hotplug
 
+// One stage on one core, and what stays the same throughout it. Working that out again for each
+// item would make a review a quarter slower.
+type Turn {
+  core: Int,
+  stage: Stage,
+  gives_home: Bool,
+  homes: Size,       // How many of the core's homes a resume has to go through in this stage.
+  has_review: Bool,  // The displaced are reviewed once for all the cores, in the turn of the last.
+}
+
 // Returns whether the stage has done all its work on this core.
 fn Machine.run_batch(edit self, core: Int, stage: Stage) -> Bool {
   proved require @is_at(core, stage)
@@ -12,15 +22,15 @@ fn Machine.run_batch(edit self, core: Int, stage: Stage) -> Bool {
   match stage {
     :stop_placements | :power_on | :allow_placements => true  // These only change the core's state.
     :drain_calls => @drain_calls(core)
-    :move_tasks => @move_tasks(core)
-    :move_timers => @move_timers(core)
-    :redirect_interrupts => @redirect_interrupts(core)
+    :move_tasks => @move_batch(core, :move_tasks)
+    :move_timers => @move_batch(core, :move_timers)
+    :redirect_interrupts => @move_batch(core, :redirect_interrupts)
+    :return_interrupts => @move_batch(core, :return_interrupts)
+    :return_tasks => @move_batch(core, :return_tasks)
     :power_off => {
       @final_pause(core)
       true
     }
-    :return_interrupts => @return_interrupts(core)
-    :return_tasks => @return_tasks(core)
     :undo_moves => @undo_moves(core)
   }
 }
@@ -34,90 +44,6 @@ fn Machine.drain_calls(edit self, core: Int) -> Bool {
   @mailboxes[core].count() == 0
 }
 
-// The running task stays until the final pause.
-fn Machine.move_tasks(edit self, core: Int) -> Bool {
-  proved require @is_at(core, :move_tasks)
-  claim @has_run_batch(old self, core, :move_tasks, result)
-
-  proof members_are_closed(self)
-  gives_home = @cores.is_going_to(:suspend)
-  for done in 0..@batch_size {
-    invariant @is_all_reported() and @can_roll_back()
-    invariant @log.shows_at_most(old @log, moves: done, drains: 0)
-    invariant @has_moved_once(old self)
-    invariant @tasks.loads.only_fills_open_cores((old self).tasks.loads)
-    invariant @tasks.has_placed_well((old self).tasks)
-    invariant @tasks.has_cleared((old self).tasks, @cores.members, gives_home)
-    invariant @work_left(core, :move_tasks) == (old self).work_left(core, :move_tasks) - done
-
-    spec before = @snapshot()
-    move = @tasks.evict_second(core, gives_home) else break
-    prove (old self).tasks.loads.accepts(move.to) and not @cores.members.includes(move.to)
-    @journal.push(:task(move))
-    proof move_can_be_undone(before, @snapshot(), :task(move))
-    @log.report(:task(move.id), move)
-  }
-
-  // These spare the prover a long search.
-  prove @tasks.has_cleared((old self).tasks, @cores.members, gives_home)
-  prove @has_given_homes(old self)
-  prove @has_moved_once(old self)
-  prove @has_done(old self, core, :move_tasks, @batch_size)
-  @tasks.count(core) <= 1
-}
-
-fn Machine.move_timers(edit self, core: Int) -> Bool {
-  proved require @is_at(core, :move_timers)
-  claim @has_run_batch(old self, core, :move_timers, result)
-
-  for done in 0..@batch_size {
-    invariant @is_all_reported() and @can_roll_back()
-    invariant @log.shows_at_most(old @log, moves: done, drains: 0)
-    invariant @has_moved_once(old self)
-    invariant @work_left(core, :move_timers) == (old self).work_left(core, :move_timers) - done
-
-    spec before = @snapshot()
-    (timer, to) = @timers.evict(core) else break
-    @journal.push(:timer(timer, u32(core)))
-    proof move_can_be_undone(before, @snapshot(), :timer(timer, u32(core)))
-    @log.push(:moved(:timer(timer), core, to))
-  }
-
-  @timers.count(core) == 0
-}
-
-fn Machine.redirect_interrupts(edit self, core: Int) -> Bool {
-  proved require @is_at(core, :redirect_interrupts)
-  claim @has_run_batch(old self, core, :redirect_interrupts, result)
-
-  proof members_are_closed(self)
-  gives_home = @cores.is_going_to(:suspend)
-  for done in 0..@batch_size {
-    invariant @is_all_reported() and @can_roll_back()
-    invariant @log.shows_at_most(old @log, moves: done, drains: 0)
-    invariant @has_moved_once(old self)
-    invariant @interrupts.loads.only_fills_open_cores((old self).interrupts.loads)
-    invariant @interrupts.has_placed_well((old self).interrupts)
-    invariant @interrupts.has_cleared((old self).interrupts, @cores.members, gives_home)
-    invariant @work_left(core, :redirect_interrupts)
-      == (old self).work_left(core, :redirect_interrupts) - done
-
-    spec before = @snapshot()
-    move = @interrupts.evict_first(core, gives_home, is_running: false) else break
-    prove (old self).interrupts.loads.accepts(move.to) and not @cores.members.includes(move.to)
-    @journal.push(:interrupt(move))
-    proof move_can_be_undone(before, @snapshot(), :interrupt(move))
-    @log.report(:interrupt(move.id), move)
-  }
-
-  // These spare the prover a long search.
-  prove @interrupts.has_cleared((old self).interrupts, @cores.members, gives_home)
-  prove @has_given_homes(old self)
-  prove @has_moved_once(old self)
-  prove @has_done(old self, core, :redirect_interrupts, @batch_size)
-  @interrupts.count(core) == 0
-}
-
 // A real kernel stops every core for this, so the earlier stages leave it only the calls that came
 // after the drain, and the running task.
 fn Machine.final_pause(edit self, core: Int) {
@@ -125,90 +51,120 @@ fn Machine.final_pause(edit self, core: Int) {
   claim @has_run_batch(old self, core, :power_off, is_done: true)
   claim @mailboxes[core].count() == 0 and @tasks.loads.load(core) == 0
 
-  proof members_are_closed(self)
   @log.push(:paused(core, @mailboxes[core].count(), @tasks.count(core)))
   _ = @drain_calls(core)
+  @move_next(@turn(core, :power_off))
+}
+
+// This and its helpers are inline, and run_batch passes each stage as a constant, so that each is
+// compiled to a loop of its own. One loop for them all was much slower.
+inline fn Machine.move_batch(edit self, core: Int, stage: Stage) -> Bool {
+  proved require @is_at(core, stage) and moves_in_batches(stage)
+  claim @has_run_batch(old self, core, stage, result)
+
+  turn = @turn(core, stage)
+  for done in 0..@batch_size {
+    invariant @keeps_change(old self) and @is_in(turn) and @has_done(old self, core, stage, done)
+    invariant @log.shows_at_most(old @log, moves: done, drains: 0)
+    invariant @has_given_homes(old self) and @has_moved_once(old self)
+
+    if @has_moved_all(turn) { return true }
+    @move_next(turn)
+  }
+
+  @has_moved_all(turn)
+}
+
+inline fn Machine.turn(self, core: Int, stage: Stage) -> Turn {
+  proved require @is_at(core, stage)
+  claim @is_in(result) and result.core == core and result.stage == stage
+
+  homes = if not @cores.is_going_to(:resume) {
+    0
+  } else if stage == :return_tasks {
+    @tasks.homes.count(core)
+  } else {
+    @interrupts.homes.count(core)
+  }
+
+  Turn {
+    core,
+    stage,
+    gives_home: @cores.is_going_to(:suspend),
+    homes,
+    has_review: @cores.is_last_turn(),
+  }
+}
+
+// Makes the stage's next move, if it has one, and puts that in the journal and the log. A stage
+// that returns items looks at just one, which may stay where it is.
+inline fn Machine.move_next(edit self, turn: Turn) {
+  proved require @is_in(turn) and (moves_in_batches(turn.stage) or turn.stage == :power_off)
+  claim @keeps_change(old self) and @is_in(turn) and @has_done(old self, turn.core, turn.stage, 1)
+  claim @log.shows_at_most(old @log, moves: 1, drains: 0)
+  claim @has_given_homes(old self) and @has_moved_once(old self)
+  claim turn.stage != :power_off or @tasks.loads.load(turn.core) == 0
+  claim identical(@mailboxes, old @mailboxes)
+
+  Turn { core, stage, gives_home, .. } = turn
+  proof if stage is :move_tasks | :redirect_interrupts | :power_off { members_are_closed(self) }
   spec before = @snapshot()
-  if @tasks.evict_first(core, @cores.is_going_to(:suspend), is_running: true) is some(move) {
-    prove (old self).tasks.loads.accepts(move.to) and not @cores.members.includes(move.to)
-    @journal.push(:task(move))
-    proof move_can_be_undone(before, @snapshot(), :task(move))
-    @log.report(:task(move.id), move)
+  next: JournalEntry? = match stage {
+    // The running task is first in its queue, and stays until the final pause.
+    :move_tasks => @tasks.evict_second(core, gives_home).map(move => :task(move))
+    :power_off => @tasks.evict_first(core, gives_home, is_running: true).map(move => :task(move))
+    :move_timers => @timers.evict(core).map(((timer, to)) => :timer(timer, u32(core), u32(to)))
+    :redirect_interrupts =>
+      @interrupts.evict_first(core, gives_home, is_running: false).map(move => :interrupt(move))
+    :return_interrupts =>
+      return_next(edit @interrupts, edit @homes_seen, turn).map(move => :interrupt(move))
+    :return_tasks => return_next(edit @tasks, edit @homes_seen, turn).map(move => :task(move))
+    else => panic("no other stage moves an item")
+  }
+
+  entry = next else {
+    proof nothing_has_moved(before, @snapshot())
+    return
+  }
+
+  @journal.push(entry)
+  proof move_can_be_undone(before, @snapshot(), entry)
+  match entry {
+    :task(move) => @log.report(:task(move.id), move)
+    :timer(timer, from, to) => @log.push(:moved(:timer(timer), from, to))
+    :interrupt(move) => @log.report(:interrupt(move.id), move)
   }
 }
 
-// A resume first brings each core what has its home there. What's still displaced after that is
-// reviewed just once for all the cores that opened, in the turn of the last.
-fn Machine.return_interrupts(edit self, core: Int) -> Bool {
-  proved require @is_at(core, :return_interrupts)
-  claim @has_run_batch(old self, core, :return_interrupts, result)
+// The claims judge this by work_left, so the two are kept apart.
+inline fn Machine.has_moved_all(self, turn: Turn) -> Bool {
+  proved require @is_in(turn) and moves_in_batches(turn.stage)
+  claim result == (@work_left(turn.core, turn.stage) == 0)
 
-  homes = if @cores.is_going_to(:resume) { @interrupts.homes.count(core) } else { 0 }
-  has_review = @cores.is_last_turn()
-  for done in 0..@batch_size {
-    invariant @is_all_reported() and @can_roll_back()
-    invariant @log.shows_at_most(old @log, moves: done, drains: 0)
-    invariant @has_moved_once(old self)
-    invariant @is_homecoming_on_track(@interrupts, :return_interrupts)
-    invariant @has_done(old self, core, :return_interrupts, done)
-    invariant done == 0 or @work_left(core, :return_interrupts) > 0
-
-    spec before = @snapshot()
-    var next: Move<Interrupt>? = none
-    if @homes_seen < homes {
-      next = @interrupts.bring_home(core, @homes_seen)
-      @homes_seen += 1
-    } else if has_review {
-      next = @interrupts.review_next()
-    }
-
-    if next is some(move) {
-      @journal.push(:interrupt(move))
-      proof move_can_be_undone(before, @snapshot(), :interrupt(move))
-      @log.report(:interrupt(move.id), move)
-    } else {
-      proof nothing_has_moved(before, @snapshot())
-    }
-
-    if @homes_seen >= homes and (not has_review or @interrupts.is_reviewed()) { return true }
+  match turn.stage {
+    :move_tasks => @tasks.count(turn.core) <= 1
+    :move_timers => @timers.count(turn.core) == 0
+    :redirect_interrupts => @interrupts.count(turn.core) == 0
+    :return_interrupts => has_returned_all(@interrupts, @homes_seen, turn)
+    :return_tasks => has_returned_all(@tasks, @homes_seen, turn)
+    else => panic("no other stage moves items in batches")
   }
-
-  false
 }
 
-fn Machine.return_tasks(edit self, core: Int) -> Bool {
-  proved require @is_at(core, :return_tasks)
-  claim @has_run_batch(old self, core, :return_tasks, result)
-
-  homes = if @cores.is_going_to(:resume) { @tasks.homes.count(core) } else { 0 }
-  has_review = @cores.is_last_turn()
-  for done in 0..@batch_size {
-    invariant @is_all_reported() and @can_roll_back()
-    invariant @log.shows_at_most(old @log, moves: done, drains: 0)
-    invariant @has_moved_once(old self)
-    invariant @is_homecoming_on_track(@tasks, :return_tasks)
-    invariant @has_done(old self, core, :return_tasks, done)
-    invariant done == 0 or @work_left(core, :return_tasks) > 0
-
-    spec before = @snapshot()
-    var next: Move<Task>? = none
-    if @homes_seen < homes {
-      next = @tasks.bring_home(core, @homes_seen)
-      @homes_seen += 1
-    } else if has_review {
-      next = @tasks.review_next()
-    }
-
-    if next is some(move) {
-      @journal.push(:task(move))
-      proof move_can_be_undone(before, @snapshot(), :task(move))
-      @log.report(:task(move.id), move)
-    } else {
-      proof nothing_has_moved(before, @snapshot())
-    }
-
-    if @homes_seen >= homes and (not has_review or @tasks.is_reviewed()) { return true }
+// A resume first brings a core what has its home there. The review of the displaced comes after.
+inline fn return_next<Kind>(
+  edit roster: Roster<Kind>,
+  edit homes_seen: Size,
+  turn: Turn,
+) -> Move<Kind>? {
+  if homes_seen < turn.homes {
+    homes_seen += 1
+    return roster.bring_home(turn.core, rank: homes_seen - 1)
   }
 
-  false
+  if turn.has_review { roster.review_next() } else { none }
+}
+
+inline fn has_returned_all<Kind>(roster: Roster<Kind>, homes_seen: Size, turn: Turn) -> Bool {
+  homes_seen >= turn.homes and (not turn.has_review or roster.is_reviewed())
 }
