@@ -266,6 +266,9 @@ pub fn Machine.end_task(edit self, task: TaskId) fails Refusal {
   claim if succeeds { @has_only_lost_home(old self, :task(task)) }
 
   if not @tasks.remove(task) { fail :no_such_task }
+
+  // This spares the prover a long search.
+  proof nothing_has_moved((old self).snapshot(), @snapshot())
 }
 
 // Replaces a task's permitted cores. It moves only if they leave out its own core and include one
@@ -347,6 +350,9 @@ pub fn Machine.arm_timer(edit self, core: Int, deadline: Int) -> TimerId fails R
   timer = @timers.arm(core, deadline)
   @origins = proof_only(@origins.without(:timer(timer)))
   @log.introduce(:timer(timer), proof_only(@timers.find(timer)?.core else 0))
+
+  // This spares the prover a long search.
+  proof nothing_has_moved((old self).snapshot(), @snapshot())
   timer
 }
 
@@ -425,6 +431,9 @@ pub fn Machine.remove_interrupt(edit self, interrupt: InterruptId) fails Refusal
   claim if succeeds { @has_only_lost_home(old self, :interrupt(interrupt)) }
 
   if not @interrupts.remove(interrupt) { fail :no_such_interrupt }
+
+  // This spares the prover a long search.
+  proof nothing_has_moved((old self).snapshot(), @snapshot())
 }
 
 pub fn Machine.set_interrupt_cores(edit self, interrupt: InterruptId, take permitted: CoreSet)
