@@ -274,9 +274,7 @@ pub fn Roster.forget_homes(edit self, cores: CoreSet) {
 // if that core is now closed.
 pub fn Roster.undo(edit self, move: Move<Kind>) -> Move<Kind>? {
   proved require @is_valid() and move.from < @loads.core_count() and move.was_behind != move.id
-
-  // A resident becomes displaced again only by leaving a closed core, so no review is then upset.
-  proved require @has_nothing_to_return() or @loads.holds_only_on_open_cores()
+  proved require @can_undo_moves()
   claim never panics except [too_many_items]
   claim (result is not none)
     == ((old self).find(move.id) is some(resident)
@@ -438,6 +436,12 @@ spec fn Roster.only_residents_wait(self) -> Bool {
 pub spec fn Roster.has_nothing_to_return(self) -> Bool {
   @displaced.unreviewed == 0
     or every core: Int { not (@opening.cores.includes(core) and @loads.accepts(core)) }
+}
+
+// Undoing a move makes a resident displaced again only if it takes it off a closed core. So while
+// this holds, none rejoins the waiting list during a review.
+pub spec fn Roster.can_undo_moves(self) -> Bool {
+  @has_nothing_to_return() or @loads.holds_only_on_open_cores()
 }
 
 pub spec fn Roster.keeps_all(self, before: Roster<Kind>) -> Bool {

@@ -54,6 +54,14 @@ fn Machine.finish_turn(edit self, core: Int, stage: Stage) -> Outcome? {
   outcome = @cores.finish_turn()
   @homes_seen = 0
   open_or_close(edit @tasks, edit @timers, edit @interrupts, core, stage, among: @cores.members)
+
+  // These spare the prover a long search.
+  prove is_open_where_online(@tasks.loads, @cores.states)
+  prove is_open_where_online(@interrupts.loads, @cores.states)
+  prove is_review_on_track(@tasks, @cores, :return_tasks)
+  prove is_review_on_track(@interrupts, @cores, :return_interrupts)
+  prove @tasks.keeps_all((old self).tasks) and @interrupts.keeps_all((old self).interrupts)
+
   take_homes_if_retired(edit @tasks, edit @interrupts, @cores, core)
   if outcome is not none { take_homes_if_back(edit @tasks, edit @interrupts, @cores) }
   proof turn_keeps_journal(before, @snapshot())
