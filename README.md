@@ -1,34 +1,78 @@
 # hotplug
-A kernel state machine that removes and restores the cores of a simulated machine, or suspends and
-resumes a set of them. It moves a core's tasks, timers and interrupts in batches, logs where each
-one went, and rolls back if a stage fails. You can make any stage fail, and mark a core as faulty so
-that it stays off. It uses no ports.
+This package takes the cores of a simulated machine offline, and brings them back. A kernel turns a
+core off to save power, or to retire one that's faulty, and first has to move that core's tasks,
+timers and interrupts elsewhere without losing any.
 
-Add it to your program with `stet add PATH/TO/THIS/FOLDER kernel/hotplug`.
+The package does that for one core or for a set of them, in ordered stages. It moves things in
+batches, logs where each one went, and rolls back if a stage fails. You can make any stage fail, to
+see the rollback, and can mark a core as faulty so that it stays off. It touches no real hardware,
+file or network.
+
+It's proved that an offline core owns nothing, that nothing is lost or duplicated, and that the last
+online core can't be removed. The order of each core's queues is only tested.
+[The last section](#whats-proved-and-whats-only-tested) has both lists in full.
+
+## A first example
+Run these commands from this folder. They make a new project that can import the package.
+
+```sh
+package=$PWD
+cd "$(mktemp -d)"
+stet new . tool empty
+stet add "$package" kernel/hotplug
+```
+
+Replace that project's src/main.stet with this program.
 
 ```stet
 import kernel/hotplug { CoreSet, Fault, Machine }
 
 fn main() {
   var machine = Machine.new(4)
-  audio = machine.spawn_task(CoreSet.of([2]))
+  _ = machine.spawn_task(CoreSet.of([2]))  // This task permits only core 2.
+  _ = machine.arm_timer(2, deadline: 100)
 
-  // The first try is made to fail. The second moves the task to core 0, with a notice.
+  // The first try is made to fail, and is rolled back. Its log is thrown away.
   if machine.remove_core(2, Fault { stage: :move_timers }) is :rolled_back(stage) {
-    Console.print("{stage.name} failed, so trying again")
-    _ = machine.remove_core(2)
+    Console.print("{stage.name} failed, and core 2 is still {machine.state_of(2).name}")
+    _ = machine.take_log()
   }
 
-  if machine.restore_core(2) == :completed and machine.core_of_task(audio) == 2 {
-    Console.print("the task is back on core 2")
-  }
-
+  _ = machine.remove_core(2)
+  _ = machine.restore_core(2)
   for event in machine.take_log() { Console.print("{event}") }
 }
 ```
 
-demo/main.stet also uses the machine in the middle of a removal. Build it with
-`stet build demo/main.stet -o tmp/demo`, or read what it prints in demo/expected.txt.
+Then `stet run` prints this. The task has to leave the only core that it permits, so it gets a
+notice, and it goes back when that core does.
+
+```text
+move_timers failed, and core 2 is still online
+core 2: asked to remove
+core 2: stop_placements
+core 2: drain_calls
+core 2: move_tasks
+core 2: move_timers
+timer 1 moved from core 2 to core 0
+core 2: redirect_interrupts
+core 2: power_off
+core 2: paused for 0 calls and 1 task
+task 1 moved from core 2 to core 0
+notice: task 1 is on core 0, as its permitted cores are gone
+core 2: completed
+core 2: asked to restore
+core 2: power_on
+core 2: allow_placements
+core 2: return_interrupts
+core 2: return_tasks
+task 1 moved from core 0 to core 2
+task 1 regained its preference on core 2
+core 2: completed
+```
+
+The other examples below run in the same way. For one that shows a rollback's log, and uses the
+machine in the middle of a removal, run `stet run demo/main.stet` from this folder.
 
 ## Stages
 | Removing a core | What happens |
@@ -178,7 +222,7 @@ machine has held at once, counting items, their sets of permitted cores, and cal
 its spare room as work leaves it, so now and then ending or firing an item copies what the core
 still has. bench/memory.stet passes 100,000 timers along 256 cores in 14 MB.
 
-## What's proved, and what isn't
+## What's proved, and what's only tested
 These are proved of `Machine`, down through its queues, heaps and counts, whatever you call between
 the steps. An *item* is a task, a timer or an interrupt, and a *change* is a removal, restoration,
 suspend or resume.
@@ -227,19 +271,20 @@ suspend or resume.
 The proofs assume that memory doesn't run out, and that std works as it says.
 
 These are only tested:
-- The order of a core's queues, even after a rollback or a resume, and that it's the running task
-  that waits for the pause. The order in which timers are listed and fired.
-- That a change which was rolled back makes no difference to where tasks and interrupts go later.
-- That work goes to the core that has the fewest, and that a rollback, or new permitted cores, move
-  nothing without need.
-- That a timer is armed on the core that you name, if that's online.
-- What a rollback does with an item that was created, or had its permitted cores set, meanwhile.
-- Which core and batch a fault strikes at, which `Refusal` is given and in what words, and that an
-  id is never reused.
-- The log's other events, such as `entered`, `paused`, `failed` and `ended`.
-- What `CoreSet.iter` yields.
-- How time and memory grow. The scripts in test/ run the programs in bench/ that measure suspends,
-  resumes, ticks and memory, and a test counts a resume's steps.
+- A core's queues are in the right order, even after a rollback or a resume, and it's the running
+  task that waits for the pause. Timers are listed and fired in order.
+- A change that was rolled back makes no difference to where tasks and interrupts go later.
+- Work goes to the core that has the fewest. A rollback, or new permitted cores, move nothing
+  without need.
+- A timer is armed on the core that you name, if that's online.
+- A rollback treats an item that was created, or had its permitted cores set, meanwhile as NOTES.md
+  says.
+- A fault strikes at the core and batch that it names. A refused request gets the right `Refusal`,
+  in the right words, and an id is never reused.
+- The log's other events, such as `entered`, `paused`, `failed` and `ended`, are right.
+- `CoreSet.iter` yields a set's cores in rising order.
+- Time and memory grow as described above. The scripts in test/ run the programs in bench/ that
+  measure suspends, resumes, ticks and memory, and a test counts a resume's steps.
 
 The tests fail each stage at each batch on each core of a set, and make refused requests between the
 steps. They also follow random histories on up to 135 cores with a plain model, which learns of
@@ -248,5 +293,6 @@ those histories, on up to 8 cores, mark cores as they go. Others run on two mach
 one also suffers failed changes, and the two have to stay the same.
 test/importer.sh runs them again, with the examples above, from a project that imports the package.
 
-`stet prove --list-claims` lists the claims. A program that imports the package proves some of them
-again, which makes its first `stet prove` take two or three minutes.
+To check all this, run `stet prove --thorough` and `stet test --thorough --scripts` from this
+folder. `stet prove --list-claims` lists the claims. A program that imports the package proves some
+of them again, which can make its first `stet prove` take two or three minutes.

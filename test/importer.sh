@@ -4,16 +4,20 @@
 set -eu
 
 package=$PWD
-project=$(mktemp -d)
-trap 'rm -rf "$project"' EXIT
-cd "$project"
-stet new . tool empty
-stet add "$package" kernel/hotplug
+TMPDIR=$(mktemp -d)
+export TMPDIR
+trap 'rm -rf "$TMPDIR"' EXIT
 
-use_example() {
-  awk -v wanted="$1" '/^```/ { inside = /stet/ && ++seen == wanted; next } inside' \
-    "$package/README.md" > src/main.stet
+# Prints one of README.md's blocks, given its language and its number among those.
+block() {
+  awk -v fence="\`\`\`$1" -v wanted="$2" \
+    '/^```/ { inside = $0 == fence && ++seen == wanted; next } inside' "$package/README.md"
 }
+
+use_example() { block stet "$1" > src/main.stet; }
+
+# This makes the project, inside TMPDIR, and goes there.
+eval "$(block sh 1)"
 
 use_example 1
 mkdir tests
@@ -22,7 +26,8 @@ for file in "$package"/tests/*.tests; do
 done
 
 stet test
-stet run | grep 'the task is back on core 2'
+stet run > printed
+block text 1 | diff - printed
 
 use_example 2
 stet run > printed
