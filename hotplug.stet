@@ -402,6 +402,9 @@ pub fn Machine.timers_on(self, core: Int) -> List<TimerId> fails Refusal {
 }
 
 // Interrupts
+//
+// A Roster does the work for these and for tasks. The methods are written out for each kind because
+// callers get a type of id and a refusal for each, and the claims name the field that changes.
 
 // Routes a new interrupt line to a core. Interrupts are placed by the same rules as tasks.
 pub fn Machine.add_interrupt(edit self, take permitted: CoreSet) -> InterruptId fails Refusal {

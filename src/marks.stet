@@ -32,7 +32,8 @@ pub fn Machine.is_faulty(self, core: Int) -> Bool fails Refusal {
   @cores.faulty[core]
 }
 
-// A core that's both faulty and offline is nobody's home, whichever it became first.
+// A core that's both faulty and offline is nobody's home, whichever it became first. The claims
+// judge this by Lifecycle.is_retired, so it makes its own test.
 inline fn take_homes_if_retired(
   edit tasks: Roster<Task>,
   edit interrupts: Roster<Interrupt>,

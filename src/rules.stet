@@ -82,7 +82,8 @@ spec fn Machine.takes_calls(self, core: Int) -> Bool {
   }
 }
 
-// What can_begin says of a set that has just this core.
+// What can_begin says of a set that has just this core. It's spelled out because a caller may pass
+// a negative core, which no set can hold.
 spec fn Machine.can_begin_one(self, goal: Goal, core: Int, fault: Fault?) -> Bool {
   @cores.change is none
     and @cores.states.get(core) == lifecycle.start_of(goal)
